@@ -62,3 +62,12 @@ test "a shutdown tells an idle client, and doesn't wait for it" with scenarios {
     expect send("a", "") == "421 server shutting down at operator request\r\n"
   })
 }
+
+test "each kind of bad line has its code, and leaves the connection open" with scenarios {
+  with_server(() => {
+    expect ask("") == unknown_command
+    expect ask("QUIT now") == "501 syntax error, illegal parameters\r\n"
+    expect ask("OPTION MIME") == "502 command not implemented\r\n"
+    expect ask("CLIENT a test") == "250 ok\r\n"
+  })
+}

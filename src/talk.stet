@@ -18,7 +18,7 @@ pub fn handle_connection(edit connection: listener.Connection) {
   loop {
     connection.mark_idle()  // A shutdown doesn't wait for a connection that is between commands.
     status: Status = match read_line(edit connection) {
-      some(line) => if line.equals_no_case_ascii("quit") { :closing } else { :unknown_command }
+      some(line) => reply.to_line(line)
       none => :line_too_long
     }
 

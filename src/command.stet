@@ -1,0 +1,28 @@
+// Reads a command line (RFC 2229 section 3).
+import ./words
+
+pub type Command = client | quit
+
+pub type CommandError = unknown_command | bad_parameters | not_implemented
+
+type Verb = client | quit | auth | saslauth | saslresp | option
+
+// The first word is judged by itself, so an unknown command is reported as that, whatever follows.
+pub fn parse(line: [u8]) -> Command fails CommandError {
+  start = line.skip(0, words.blanks)
+  end = start + (line[start..].find_in(words.blanks) else line.size - start)
+  verb = parse_verb(line[start..end]) else fail CommandError.unknown_command
+  if verb is :auth | :saslauth | :saslresp | :option { fail CommandError.not_implemented }
+  with_parameters(verb, line[end..]) else fail CommandError.bad_parameters
+}
+
+fn parse_verb(word: [u8]) -> Verb? { Verb.from_name((try word.utf8()).lower_ascii()) }
+
+fn with_parameters(verb: Verb, rest: [u8]) -> Command? {
+  parameters = try words.split(try rest.utf8())
+  match (verb, parameters[..]) {
+    (:client, [_, ..]) => :client
+    (:quit, []) => :quit
+    else => none
+  }
+}

@@ -1,0 +1,20 @@
+test "a command's name may be in any case, with blanks around it" {
+  expect parse(each("QUIT", "quit", " \tQuit ")) == :quit
+  expect parse("CLIENT libcurl 7.88.1") == :client
+}
+
+test "an unknown command is reported as that, whatever follows it" {
+  expect parse(each("", " ", "FETCH", "QUITS", `"QUIT"`, `FETCH "steam`)) fails :unknown_command
+  expect parse([0xff, 0xfe]) fails :unknown_command
+}
+
+test "a known command has to have the right parameters" {
+  expect parse(each("QUIT now", `QUIT ""`, "CLIENT", `CLIENT "open`)) fails :bad_parameters
+  expect parse(concat(["CLIENT ", [0xff]])) fails :bad_parameters
+}
+
+test "authentication and options are left out" {
+  expect parse(
+    each("AUTH ann 1f", "SASLAUTH x", "SASLRESP x", "OPTION MIME")
+  ) fails :not_implemented
+}

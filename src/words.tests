@@ -1,0 +1,26 @@
+fn splits_as(line: Str, expected: [Text]) -> Bool {
+  split(line) is some(found) and found == expected
+}
+
+test "runs of spaces and tabs separate words" {
+  expect splits_as("", [])
+  expect splits_as(" \t ", [])
+  expect splits_as(" vol1 \t café ", ["vol1", "café"])
+}
+
+test "a quoted phrase is one word" {
+  expect splits_as(`* "steam engine"`, ["*", "steam engine"])
+  expect splits_as(`* 'steam  engine'`, ["*", "steam  engine"])
+  expect splits_as(`"" ''`, ["", ""])
+  expect splits_as(`"Watt's" 'the "Rocket"'`, ["Watt's", `the "Rocket"`])
+  expect splits_as(`steam" "en'gine'`, ["steam engine"])
+}
+
+test "a backslash takes the next character as it is" {
+  expect splits_as(`steam\ engine O\'Brien`, ["steam engine", "O'Brien"])
+  expect splits_as(`"a\"b\\" 'c\'' \n`, [`a"b\`, "c'", "n"])
+}
+
+test "a line that breaks the grammar is refused" {
+  expect split(each(`"steam`, `O'Brien`, `"a'`, `"a\"`, `a\`, "a\rb", "\"a\tb\"", "\u{7f}")) is none
+}
