@@ -2,7 +2,7 @@
 
 pub const blanks = ascii_set(" \t")
 
-fn is_control(c: Char) -> Bool { c < ' ' or c == '\u{7f}' }
+pub fn is_control(c: Char) -> Bool { c < ' ' or c == '\u{7f}' }
 
 // Splits a line at spaces and tabs. Single or double quotes keep a phrase together, a backslash
 // takes the next character as it is, and pieces that touch make one word. Returns none if a quote

@@ -1,0 +1,57 @@
+const top = "volume: vol1\ntitle: Origins\n"
+
+test "a file gives a name, a title, and entries in order of their headings" {
+  parsed = parse("""
+    # A comment.
+    volume: vol1
+    title: Volume I: Origins
+
+    heading: Watt, James
+      pages: 12,45-47 , xiv
+      See Also: Boulton, Matthew
+      pages: 203n
+    heading: engines
+      see: steam engine
+    heading: #1 furnace
+    """)
+  expect parsed.name == "vol1" and parsed.title == "Volume I: Origins"
+  expect parsed.entries.map(entry => copy entry.heading) == ["#1 furnace", "engines", "Watt, James"]
+  expect parsed.entries[1].cross_references
+    == [CrossReference { relation: :see, heading: "steam engine" }]
+  expect parsed.entries[2].locators == ["12", "45-47", "xiv", "203n"]
+  expect parsed.entries[2].cross_references
+    == [CrossReference { relation: :see_also, heading: "Boulton, Matthew" }]
+}
+
+test "a file from Windows may have a byte-order mark and CR LF" {
+  expect parse("\u{feff}volume: v\r\ntitle: T\r\nheading: coal\r\n").entries[0].heading == "coal"
+}
+
+test "a volume may have no headings yet" { expect parse(top).entries.is_empty() }
+
+fn mistake_in(contents: [u8]) -> (Int, Problem)? {
+  _ = parse(contents) catch e { return (e.line_number, e.problem) }
+  none
+}
+
+test "a mistake is reported with its line" {
+  expect mistake_in("") == (1, :no_name)
+  expect mistake_in("\nheading: coal") == (2, :no_name)
+  expect mistake_in("volume: v") == (1, :no_title)
+  expect mistake_in("volume: v\nheading: coal") == (2, :no_title)
+  expect mistake_in("volume: {each("*", "!", "vol 1", "v\"")}\ntitle: T") == (1, :bad_name)
+  expect mistake_in("{top}volume: vol2") == (3, :second_header)
+  expect mistake_in("{top}{each("coal", "page: 1", "heading")}") == (3, :unknown_field)
+  expect mistake_in("{top}pages: 1") == (3, :no_heading)
+  expect mistake_in("{top}heading: \u{a0}") == (3, :empty_value)
+  expect mistake_in("{top}heading: coal\npages: 1,,2") == (4, :empty_value)
+  expect mistake_in("{top}heading: coal\r.\r250 ok") == (3, :control_character)
+  expect mistake_in("{top}heading: coal\n\nheading: coal") == (5, :repeated_heading)
+  expect mistake_in(concat([top, "heading: caf", [0xe9]])) == (3, :not_utf8)
+}
+
+test "sizes are counted in characters, and for each locator" {
+  expect mistake_in("{top}heading: {"é".repeat(300)}") is none
+  expect mistake_in("{top}heading: {"é".repeat(301)}") == (3, :long_value)
+  expect mistake_in("{top}heading: coal\npages: 1{", 2".repeat(1000)}") is none
+}
