@@ -1,11 +1,11 @@
 // Reads a command line (RFC 2229 section 3).
 import ./words
 
-pub type Command = client | quit
+pub type Command = show_databases | show_info(database: Text) | client | quit
 
 pub type CommandError = unknown_command | bad_parameters | not_implemented
 
-type Verb = client | quit | auth | saslauth | saslresp | option
+type Verb = show | client | quit | auth | saslauth | saslresp | option
 
 // The first word is judged by itself, so an unknown command is reported as that, whatever follows.
 pub fn parse(line: [u8]) -> Command fails CommandError {
@@ -21,8 +21,17 @@ fn parse_verb(word: [u8]) -> Verb? { Verb.from_name((try word.utf8()).lower_asci
 fn with_parameters(verb: Verb, rest: [u8]) -> Command? {
   parameters = try words.split(try rest.utf8())
   match (verb, parameters[..]) {
+    (:show, [topic, ..]) => parse_show(topic.lower_ascii(), parameters[1..])
     (:client, [_, ..]) => :client
     (:quit, []) => :quit
+    else => none
+  }
+}
+
+fn parse_show(topic: Str, parameters: [Text]) -> Command? {
+  match (topic, parameters) {
+    ("db" | "databases", []) => :show_databases
+    ("info", [database]) => :show_info(database)
     else => none
   }
 }

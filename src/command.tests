@@ -18,3 +18,11 @@ test "authentication and options are left out" {
     each("AUTH ann 1f", "SASLAUTH x", "SASLRESP x", "OPTION MIME")
   ) fails :not_implemented
 }
+
+test "SHOW needs a topic that it knows" {
+  expect parse(each("SHOW DB", "show Databases")) == :show_databases
+  expect parse("SHOW INFO Vol1") == :show_info("Vol1")
+  expect parse(
+    each("SHOW", "SHOW PAGES", "SHOW DB vol1", "SHOW INFO", "SHOW INFO a b")
+  ) fails :bad_parameters
+}

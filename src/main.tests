@@ -1,12 +1,21 @@
 // These tests run the real main on a simulated network and clock, and check what a client sees.
-import server/scenarios { checkpoint, send_sigterm, wait, write_bytes }
+import server/scenarios { checkpoint, run_command, send_sigterm, wait, write_bytes }
 
-// Starts the server, and connects a client named "a", which has read the banner.
-fn with_server(scenario: fn()) {
-  scenarios.run(main, settings: ["--listen", "127.0.0.1:8090"], () => {
+const vol1: [u8] = embed "../sample/vol1.txt"
+const vol2: [u8] = embed "../sample/vol2.txt"
+
+// Starts the server on these files, and connects a client named "a", which has read the banner.
+fn with_files(files: [(Str, [u8])], scenario: fn()) {
+  var arguments: List<Str> = ["--listen", "127.0.0.1:8090"]
+  for (name, _) in files { arguments.push(name) }
+  scenarios.run(main, settings: arguments, files: files, () => {
     expect send("a", "").starts_with("220 ")
     scenario()
   })
+}
+
+fn with_server(scenario: fn()) {
+  with_files([("vol1.txt", vol1), ("vol2.txt", vol2)], scenario)
 }
 
 // Sends text on the named connection, which stays open, and returns what arrives within a second.
@@ -16,7 +25,11 @@ fn send(connection: Str, text: Str) -> Text {
 
 fn ask(command: Str) -> Text { send("a", "{command}\r\n") }
 
+// Ends each line as the protocol does.
+fn crlf(text: Str) -> Text { "{text}\n".replace("\n", "\r\n") }
+
 const unknown_command = "500 syntax error, command not recognized\r\n"
+const unknown_database = "550 invalid database, use SHOW DB for a list\r\n"
 
 test "the banner offers no capabilities, and has a new message id each time" with scenarios {
   with_server(() => {
@@ -69,5 +82,43 @@ test "each kind of bad line has its code, and leaves the connection open" with s
     expect ask("QUIT now") == "501 syntax error, illegal parameters\r\n"
     expect ask("OPTION MIME") == "502 command not implemented\r\n"
     expect ask("CLIENT a test") == "250 ok\r\n"
+  })
+}
+
+test "SHOW DB lists a database for each file" with scenarios {
+  with_server(() => {
+    expect ask("SHOW DB") == crlf("""
+      110 2 databases present
+      vol1 "The Age of Steam, Volume I: Mines"
+      vol2 "The Age of Steam, Volume II: Rails and Ships"
+      .
+      250 ok
+      """)
+  })
+}
+
+test "with no files, there are no databases" with scenarios {
+  with_files([], () => { expect ask("SHOW DB") == "554 no databases present\r\n" })
+}
+
+test "SHOW INFO describes one volume, and a title can't end the text" with scenarios {
+  with_files([("v.txt", "volume: v\ntitle: .\nheading: coal")], () => {
+    expect ask("SHOW INFO V") == crlf("112 database information follows\n..\n1 heading\n.\n250 ok")
+    for name in ["vol1", "*", "!"] { expect ask("SHOW INFO {name}") == unknown_database }
+  })
+}
+
+test "the server doesn't start unless every file is good" with scenarios {
+  files: List<(Str, [u8])> = [("vol1.txt", vol1), ("bad.txt", "volume: v\ntitle: T\npages: 1")]
+  scenarios.run(main, autostart: false, files: files, () => {
+    for (second, message) in [
+      ("bad.txt", "bad.txt, line 3: there's no heading: above this line"),
+      ("vol1.txt", "vol1.txt: an earlier file has a volume of the same name"),
+      ("missing.txt", "missing.txt"),
+    ] {
+      ended = run_command("--listen 127.0.0.1:8090 vol1.txt {second}")
+      expect ended.exit_code == 1 and ended.stdout == ""
+      expect ended.stderr.contains(message)
+    }
   })
 }

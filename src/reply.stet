@@ -1,31 +1,42 @@
-// The answers that the server gives, and how each is written on the wire.
-import ./command
+// Decides what the server answers to each line.
+import ./command { Command }
+import ./library { Library }
 
-// The codes are from RFC 2229.
-pub table Status  | code: Int | message: Str {
-  closing         | 221       | "closing connection"
-  ok              | 250       | "ok"
-  unavailable     | 420       | "server temporarily unavailable"
-  shutting_down   | 421       | "server shutting down at operator request"
-  unknown_command | 500       | "syntax error, command not recognized"
-  line_too_long   | 500       | "syntax error, line too long"
-  bad_parameters  | 501       | "syntax error, illegal parameters"
-  not_implemented | 502       | "command not implemented"
+// The replies that are a single line. The codes are from RFC 2229.
+pub table Status   | code: Int | message: Str {
+  closing          | 221       | "closing connection"
+  ok               | 250       | "ok"
+  unavailable      | 420       | "server temporarily unavailable"
+  shutting_down    | 421       | "server shutting down at operator request"
+  unknown_command  | 500       | "syntax error, command not recognized"
+  line_too_long    | 500       | "syntax error, line too long"
+  bad_parameters   | 501       | "syntax error, illegal parameters"
+  not_implemented  | 502       | "command not implemented"
+  unknown_database | 550       | "invalid database, use SHOW DB for a list"
+  no_databases     | 554       | "no databases present"
 }
 
 pub fn Status.line(self) -> Text { "{@code} {@message}" }
 
-pub fn to_line(line: [u8]) -> Status {
+pub type Reply = status(Status) | databases | info(volume: Int)
+
+pub fn to_line(line: [u8], books: Library) -> Reply {
   request = command.parse(line) catch e {
     return match e {
-      :unknown_command => :unknown_command
-      :bad_parameters => :bad_parameters
-      :not_implemented => :not_implemented
+      :unknown_command => :status(:unknown_command)
+      :bad_parameters => :status(:bad_parameters)
+      :not_implemented => :status(:not_implemented)
     }
   }
 
+  to_command(request, books)
+}
+
+fn to_command(request: Command, books: Library) -> Reply {
   match request {
-    :client => :ok
-    :quit => :closing
+    :show_databases => if books.volumes.is_empty() { :status(:no_databases) } else { :databases }
+    :show_info(name) => :info(books.position_of(name) else return :status(:unknown_database))
+    :client => :status(:ok)
+    :quit => :status(:closing)
   }
 }

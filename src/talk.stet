@@ -2,29 +2,50 @@
 import codec
 import net
 import server/listener
-import ./reply { Status }
+import ./library { Library }
+import ./reply { Reply, Status }
+import ./wire
 
 // RFC 2229 section 2.3 has a server accept lines of this many bytes.
 const max_line_size = 6144
+
+// A large reply is sent in pieces of about this many bytes.
+const write_size = 16 << 10
 
 pub const options: listener.Options = listener.Options {
   idle_timeout: 10m,  // People type at this protocol, and stop to think.
   shutdown_timeout: 4s,
   files_per_connection: 0,
+  memory_per_connection: 64 << 10,
 }
 
-pub fn handle_connection(edit connection: listener.Connection) {
+pub fn handle_connection(edit connection: listener.Connection, books: Library) {
   connection.send("{banner()}\r\n")
   loop {
     connection.mark_idle()  // A shutdown doesn't wait for a connection that is between commands.
-    status: Status = match read_line(edit connection) {
-      some(line) => reply.to_line(line)
-      none => :line_too_long
+    answer: Reply = match read_line(edit connection) {
+      some(line) => reply.to_line(line, books)
+      none => :status(:line_too_long)
     }
 
-    connection.send("{status.line()}\r\n")
-    if status is :closing { return }
+    send_reply(edit connection, answer, books)
+    if answer is :status(:closing) { return }
   }
+}
+
+fn send_reply(edit connection: listener.Connection, answer: Reply, books: Library) {
+  var unsent = ""
+  wire.write(answer, books, line => {
+    if unsent.size >= write_size {
+      connection.send(unsent)
+      unsent.clear()
+    }
+
+    unsent.add(line)
+    unsent.add("\r\n")
+  })
+
+  connection.send(unsent)
 }
 
 // The banner ends with the optional capabilities, of which there are none, and a unique message id.

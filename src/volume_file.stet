@@ -14,7 +14,7 @@ table Field | label: Str | max_size: Int {
   see_also  | "see also" | 300
 }
 
-pub table Problem   | message: Str {
+pub table Problem   | message: Literal {
   not_utf8          | "the line isn't UTF-8"
   unknown_field     | "expected volume:, title:, heading:, pages:, see: or see also:"
   empty_value       | "a value is missing"

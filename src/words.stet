@@ -39,3 +39,15 @@ pub fn split(line: Str) -> List<Text>? {
   if is_in_word { words.push(word) }
   words
 }
+
+// Writes any text that has no control characters as one word.
+pub fn quote(text: Str) -> Text {
+  var quoted = "\""
+  for c in text.chars {
+    if c is '"' | '\\' { quoted.push('\\') }
+    quoted.push_char(c)
+  }
+
+  quoted.push('"')
+  quoted
+}

@@ -24,3 +24,10 @@ test "a backslash takes the next character as it is" {
 test "a line that breaks the grammar is refused" {
   expect split(each(`"steam`, `O'Brien`, `"a'`, `"a\"`, `a\`, "a\rb", "\"a\tb\"", "\u{7f}")) is none
 }
+
+expect quote(`the "Rocket's" \`) == `"the \"Rocket's\" \\"`
+
+test "quoted phrases are read back as they were" (phrases: List<Text>) {
+  if phrases.any(phrase => phrase.chars.any(c => is_control(c))) { return }
+  expect splits_as(phrases.map(phrase => quote(phrase)).join(" "), phrases)
+}
