@@ -1,11 +1,16 @@
 // Reads a command line (RFC 2229 section 3).
 import ./words
 
-pub type Command = show_databases | show_info(database: Text) | client | quit
+pub type Command =
+  | define(database: Text, word: Text)
+  | show_databases
+  | show_info(database: Text)
+  | client
+  | quit
 
 pub type CommandError = unknown_command | bad_parameters | not_implemented
 
-type Verb = show | client | quit | auth | saslauth | saslresp | option
+type Verb = define | show | client | quit | auth | saslauth | saslresp | option
 
 // The first word is judged by itself, so an unknown command is reported as that, whatever follows.
 pub fn parse(line: [u8]) -> Command fails CommandError {
@@ -21,6 +26,7 @@ fn parse_verb(word: [u8]) -> Verb? { Verb.from_name((try word.utf8()).lower_asci
 fn with_parameters(verb: Verb, rest: [u8]) -> Command? {
   parameters = try words.split(try rest.utf8())
   match (verb, parameters[..]) {
+    (:define, [database, word]) => :define(database, word)
     (:show, [topic, ..]) => parse_show(topic.lower_ascii(), parameters[1..])
     (:client, [_, ..]) => :client
     (:quit, []) => :quit

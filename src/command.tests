@@ -26,3 +26,8 @@ test "SHOW needs a topic that it knows" {
     each("SHOW", "SHOW PAGES", "SHOW DB vol1", "SHOW INFO", "SHOW INFO a b")
   ) fails :bad_parameters
 }
+
+test "DEFINE takes a database and one word" {
+  expect parse(`define * "steam engine"`) == :define("*", "steam engine")
+  expect parse(each("DEFINE", "DEFINE vol1", "DEFINE vol1 steam engine")) fails :bad_parameters
+}

@@ -30,6 +30,7 @@ fn crlf(text: Str) -> Text { "{text}\n".replace("\n", "\r\n") }
 
 const unknown_command = "500 syntax error, command not recognized\r\n"
 const unknown_database = "550 invalid database, use SHOW DB for a list\r\n"
+const no_match = "552 no match\r\n"
 
 test "the banner offers no capabilities, and has a new message id each time" with scenarios {
   with_server(() => {
@@ -120,5 +121,47 @@ test "the server doesn't start unless every file is good" with scenarios {
       expect ended.exit_code == 1 and ended.stdout == ""
       expect ended.stderr.contains(message)
     }
+  })
+}
+
+const steam_engine_in_vol1 = """
+  151 "steam engine" vol1 "The Age of Steam, Volume I: Mines"
+  steam engine
+    Pages: 25-40, 77, 102-118
+    See also: \{Boulton, Matthew}
+    See also: \{Watt, James}
+  .
+  """
+
+const steam_engine_in_vol2 = """
+  151 "steam engine" vol2 "The Age of Steam, Volume II: Rails and Ships"
+  steam engine
+    Pages: 5-12, 190
+    See also: \{steamships}
+  .
+  """
+
+test "DEFINE gives a heading's pages and cross-references from the chosen volumes" with scenarios {
+  with_server(() => {
+    expect ask(`DEFINE * "steam engine"`)
+      == crlf("150 2 definitions retrieved\n{steam_engine_in_vol1}\n{steam_engine_in_vol2}\n250 ok")
+    expect ask(`DEFINE ! 'steam engine'`)
+      == crlf("150 1 definitions retrieved\n{steam_engine_in_vol1}\n250 ok")
+    expect ask(`DEFINE vol2 Steam\ Engine`)
+      == crlf("150 1 definitions retrieved\n{steam_engine_in_vol2}\n250 ok")
+    expect ask("DEFINE ! steamships").contains(`151 "steamships" vol2 `)
+    expect ask("DEFINE vol1 engines")
+      .ends_with(crlf("\nengines\n  See: \{steam engine}\n.\n250 ok"))
+  })
+}
+
+test "DEFINE tells no match from an unknown database and from bad syntax" with scenarios {
+  with_server(() => {
+    for rest in ["vol2 coal", "* stea", "! canals", `* ""`] {
+      expect ask("DEFINE {rest}") == no_match
+    }
+
+    expect ask("DEFINE vol3 coal") == unknown_database
+    expect ask("DEFINE vol1 steam engine") == "501 syntax error, illegal parameters\r\n"
   })
 }

@@ -1,6 +1,7 @@
 // Decides what the server answers to each line.
 import ./command { Command }
 import ./library { Library }
+import ./volume { Span }
 
 // The replies that are a single line. The codes are from RFC 2229.
 pub table Status   | code: Int | message: Str {
@@ -13,12 +14,17 @@ pub table Status   | code: Int | message: Str {
   bad_parameters   | 501       | "syntax error, illegal parameters"
   not_implemented  | 502       | "command not implemented"
   unknown_database | 550       | "invalid database, use SHOW DB for a list"
+  no_match         | 552       | "no match"
   no_databases     | 554       | "no databases present"
 }
 
 pub fn Status.line(self) -> Text { "{@code} {@message}" }
 
-pub type Reply = status(Status) | databases | info(volume: Int)
+pub type Reply =
+  | status(Status)
+  | definitions(List<Span>)  // There's a span for each of the library's volumes.
+  | databases
+  | info(volume: Int)
 
 pub fn to_line(line: [u8], books: Library) -> Reply {
   request = command.parse(line) catch e {
@@ -34,6 +40,11 @@ pub fn to_line(line: [u8], books: Library) -> Reply {
 
 fn to_command(request: Command, books: Library) -> Reply {
   match request {
+    :define(database, word) => {
+      scope = books.scope_of(database) else return :status(:unknown_database)
+      spans = books.search(scope, word)
+      if spans.all(span => span.size() == 0) { :status(:no_match) } else { :definitions(spans) }
+    }
     :show_databases => if books.volumes.is_empty() { :status(:no_databases) } else { :databases }
     :show_info(name) => :info(books.position_of(name) else return :status(:unknown_database))
     :client => :status(:ok)

@@ -29,6 +29,18 @@ pub fn Volume.new(name: Str, title: Str, take entries: List<Entry>) -> Volume {
   Volume { name, title, entries }
 }
 
+// The positions of some neighboring entries, from `start` up to but not including `end`.
+pub data Span { start: Size = 0, end: Size = 0 } where start <= end
+
+pub fn Span.size(self) -> Size { @end - @start }
+
+// The entries are in order of their keys, so those that fit a query are next to each other.
+pub fn Volume.find(self, query: Str) -> Span {
+  key = key_of(query)
+  start = @entries.partition_point(entry => entry.key < key)
+  Span { start, end: start + @entries[start..].partition_point(entry => entry.key == key) }
+}
+
 // Headings are compared by this key, which ignores case, spacing, and whether an accented letter
 // was typed as one character or two.
 fn key_of(text: Str) -> Text { unicode.name_key(unicode.words(text).join(" ")) }

@@ -1,12 +1,23 @@
 // Writes a reply as the lines that RFC 2229 gives for it.
 import ./library { Library }
 import ./reply { Reply, Status }
+import ./volume { Entry, Span, Volume }
 import ./words { quote }
+
+// Locators are wrapped to lines of this many characters, unless one alone is longer.
+const text_width = 72
 
 // Passes each line to `send`, without its line ending, so that a large reply is never held whole.
 pub fn write<E>(answer: Reply, books: Library, send: fn(Str) fails E) fails E {
   match answer {
     :status(status) => return send(status.line())
+    :definitions(spans) => {
+      send("150 {spans.sum(span => span.size())} definitions retrieved")
+      for_each_found(books, spans, (source, entry) => {
+        send("151 {quote(entry.heading)} {source.name} {quote(source.title)}")
+        send_text(definition(entry), send)
+      })
+    }
     :databases => {
       send("110 {books.volumes.size} databases present")
       send_text(books.volumes.map(each => "{each.name} {quote(each.title)}"), send)
@@ -19,6 +30,39 @@ pub fn write<E>(answer: Reply, books: Library, send: fn(Str) fails E) fails E {
   }
 
   send(Status.ok.line())
+}
+
+fn for_each_found<E>(books: Library, spans: [Span], visit: fn(Volume, Entry) fails E) fails E {
+  for position, span in spans {
+    source = books.volumes[position]
+    for entry in source.entries[span.start..span.end] { visit(source, entry) }
+  }
+}
+
+// DICT clients show a word in braces as a link to its definition.
+fn definition(entry: Entry) -> List<Text> {
+  var lines: List<Text> = [copy entry.heading]
+  lines.append(locator_lines(entry.locators))
+  for reference in entry.cross_references {
+    lines.push("  {reference.relation.label}: \{{reference.heading}}")
+  }
+
+  lines
+}
+
+fn locator_lines(locators: [Text]) -> List<Text> {
+  var lines = List<Text>(), line = "  Pages:"
+  for position, locator in locators {
+    item = if position + 1 < locators.size { " {locator}," } else { " {locator}" }
+    if position > 0 and line.char_count() + item.char_count() > text_width {
+      lines.push(replace(edit line, "        "))
+    }
+
+    line.add(item)
+  }
+
+  if not locators.is_empty() { lines.push(line) }
+  lines
 }
 
 fn send_text<E>(lines: [Text], send: fn(Str) fails E) fails E {
