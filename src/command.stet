@@ -3,14 +3,16 @@ import ./words
 
 pub type Command =
   | define(database: Text, word: Text)
+  | match_word(database: Text, strategy: Text, word: Text)
   | show_databases
+  | show_strategies
   | show_info(database: Text)
   | client
   | quit
 
 pub type CommandError = unknown_command | bad_parameters | not_implemented
 
-type Verb = define | show | client | quit | auth | saslauth | saslresp | option
+type Verb = define | match | show | client | quit | auth | saslauth | saslresp | option
 
 // The first word is judged by itself, so an unknown command is reported as that, whatever follows.
 pub fn parse(line: [u8]) -> Command fails CommandError {
@@ -27,6 +29,7 @@ fn with_parameters(verb: Verb, rest: [u8]) -> Command? {
   parameters = try words.split(try rest.utf8())
   match (verb, parameters[..]) {
     (:define, [database, word]) => :define(database, word)
+    (:match, [database, strategy, word]) => :match_word(database, strategy, word)
     (:show, [topic, ..]) => parse_show(topic.lower_ascii(), parameters[1..])
     (:client, [_, ..]) => :client
     (:quit, []) => :quit
@@ -37,6 +40,7 @@ fn with_parameters(verb: Verb, rest: [u8]) -> Command? {
 fn parse_show(topic: Str, parameters: [Text]) -> Command? {
   match (topic, parameters) {
     ("db" | "databases", []) => :show_databases
+    ("strat" | "strategies", []) => :show_strategies
     ("info", [database]) => :show_info(database)
     else => none
   }

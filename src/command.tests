@@ -21,6 +21,7 @@ test "authentication and options are left out" {
 
 test "SHOW needs a topic that it knows" {
   expect parse(each("SHOW DB", "show Databases")) == :show_databases
+  expect parse(each("SHOW STRAT", "show Strategies")) == :show_strategies
   expect parse("SHOW INFO Vol1") == :show_info("Vol1")
   expect parse(
     each("SHOW", "SHOW PAGES", "SHOW DB vol1", "SHOW INFO", "SHOW INFO a b")
@@ -30,4 +31,9 @@ test "SHOW needs a topic that it knows" {
 test "DEFINE takes a database and one word" {
   expect parse(`define * "steam engine"`) == :define("*", "steam engine")
   expect parse(each("DEFINE", "DEFINE vol1", "DEFINE vol1 steam engine")) fails :bad_parameters
+}
+
+test "MATCH takes a database, a strategy and one word" {
+  expect parse("match ! prefix 'steam e'") == :match_word("!", "prefix", "steam e")
+  expect parse(each("MATCH", "MATCH * steam", "MATCH * prefix steam e")) fails :bad_parameters
 }

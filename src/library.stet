@@ -1,5 +1,5 @@
 // All of the volumes, each of which is one DICT database.
-import ./volume { Span, Volume }
+import ./volume { Span, Strategy, Volume }
 
 pub type Library { pub readonly volumes: List<Volume> = [] }
 
@@ -29,7 +29,7 @@ pub fn Library.scope_of(self, name: Str) -> Scope? {
 }
 
 // Returns a span for each volume, which is empty if the volume has no match or wasn't searched.
-pub fn Library.search(self, scope: Scope, query: Str) -> List<Span> {
+pub fn Library.search(self, scope: Scope, strategy: Strategy, query: Str) -> List<Span> {
   var spans = List<Span>(), has_match = false
   for position, each in @volumes {
     is_searched = match scope {
@@ -38,7 +38,7 @@ pub fn Library.search(self, scope: Scope, query: Str) -> List<Span> {
       :only(chosen) => position == chosen
     }
 
-    span = if is_searched { each.find(query) } else { Span {} }
+    span = if is_searched { each.find(strategy, query) } else { Span {} }
     if span.size() > 0 { has_match = true }
     spans.push(span)
   }

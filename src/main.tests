@@ -165,3 +165,56 @@ test "DEFINE tells no match from an unknown database and from bad syntax" with s
     expect ask("DEFINE vol1 steam engine") == "501 syntax error, illegal parameters\r\n"
   })
 }
+
+test "MATCH lists the headings that fit the strategy and the volumes" with scenarios {
+  with_server(() => {
+    expect ask("MATCH * prefix STEAM") == crlf("""
+      152 4 matches found
+      vol1 "steam"
+      vol1 "steam engine"
+      vol2 "steam engine"
+      vol2 "steamships"
+      .
+      250 ok
+      """)
+    expect ask("MATCH * . steam") == ask("MATCH * prefix steam")
+    expect ask("MATCH * EXACT steam") == crlf("152 1 matches found\nvol1 \"steam\"\n.\n250 ok")
+    expect ask(`MATCH vol2 prefix "steam e"`)
+      == crlf("152 1 matches found\nvol2 \"steam engine\"\n.\n250 ok")
+    expect ask("MATCH ! prefix ba")
+      == crlf("152 2 matches found\nvol2 \"Bath\"\nvol2 \"bath\"\n.\n250 ok")
+  })
+}
+
+test "MATCH checks the syntax, then the database, then the strategy" with scenarios {
+  with_server(() => {
+    expect ask("MATCH vol3 soundex") == "501 syntax error, illegal parameters\r\n"
+    expect ask("MATCH vol3 soundex coal") == unknown_database
+    expect ask("MATCH vol1 soundex coal") == "551 invalid strategy, use SHOW STRAT for a list\r\n"
+    expect ask("MATCH vol2 prefix coal") == no_match
+  })
+}
+
+test "each heading can be looked up just as MATCH listed it" with scenarios {
+  with_server(() => {
+    listed = ask(`MATCH * prefix ""`)
+    lines = listed.lines().filter(line => line.starts_with("vol"))
+    expect lines.size == 12 and lines.has(`vol2 "\"Rocket\" (locomotive)"`)
+    for line in lines {
+      (name, heading) = line.cut(' ')
+      expect ask("DEFINE {line}").contains("\r\n151 {try heading} {name} ")
+    }
+  })
+}
+
+test "SHOW STRAT lists the strategies" with scenarios {
+  with_server(() => {
+    expect ask("SHOW STRAT") == crlf("""
+      111 2 strategies available
+      exact "Match whole headings"
+      prefix "Match the beginnings of headings"
+      .
+      250 ok
+      """)
+  })
+}

@@ -1,7 +1,7 @@
 // Decides what the server answers to each line.
 import ./command { Command }
 import ./library { Library }
-import ./volume { Span }
+import ./volume { Span, Strategy }
 
 // The replies that are a single line. The codes are from RFC 2229.
 pub table Status   | code: Int | message: Str {
@@ -14,16 +14,20 @@ pub table Status   | code: Int | message: Str {
   bad_parameters   | 501       | "syntax error, illegal parameters"
   not_implemented  | 502       | "command not implemented"
   unknown_database | 550       | "invalid database, use SHOW DB for a list"
+  unknown_strategy | 551       | "invalid strategy, use SHOW STRAT for a list"
   no_match         | 552       | "no match"
   no_databases     | 554       | "no databases present"
 }
 
 pub fn Status.line(self) -> Text { "{@code} {@message}" }
 
+// A search's reply has a span for each of the library's volumes.
 pub type Reply =
   | status(Status)
-  | definitions(List<Span>)  // There's a span for each of the library's volumes.
+  | definitions(List<Span>)
+  | matches(List<Span>)
   | databases
+  | strategies
   | info(volume: Int)
 
 pub fn to_line(line: [u8], books: Library) -> Reply {
@@ -42,12 +46,26 @@ fn to_command(request: Command, books: Library) -> Reply {
   match request {
     :define(database, word) => {
       scope = books.scope_of(database) else return :status(:unknown_database)
-      spans = books.search(scope, word)
-      if spans.all(span => span.size() == 0) { :status(:no_match) } else { :definitions(spans) }
+      spans = books.search(scope, :exact, word)
+      if is_empty(spans) { :status(:no_match) } else { :definitions(spans) }
+    }
+    :match_word(database, strategy_name, word) => {
+      scope = books.scope_of(database) else return :status(:unknown_database)
+      strategy = strategy_of(strategy_name) else return :status(:unknown_strategy)
+      spans = books.search(scope, strategy, word)
+      if is_empty(spans) { :status(:no_match) } else { :matches(spans) }
     }
     :show_databases => if books.volumes.is_empty() { :status(:no_databases) } else { :databases }
+    :show_strategies => :strategies
     :show_info(name) => :info(books.position_of(name) else return :status(:unknown_database))
     :client => :status(:ok)
     :quit => :status(:closing)
   }
 }
+
+// A period asks for the server's default strategy.
+fn strategy_of(name: Str) -> Strategy? {
+  if name == "." { :prefix } else { Strategy.from_name(name.lower_ascii()) }
+}
+
+fn is_empty(spans: [Span]) -> Bool { spans.all(span => span.size() == 0) }

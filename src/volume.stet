@@ -34,11 +34,28 @@ pub data Span { start: Size = 0, end: Size = 0 } where start <= end
 
 pub fn Span.size(self) -> Size { @end - @start }
 
+pub table Strategy | description: Str {
+  exact            | "Match whole headings"
+  prefix           | "Match the beginnings of headings"
+}
+
 // The entries are in order of their keys, so those that fit a query are next to each other.
-pub fn Volume.find(self, query: Str) -> Span {
-  key = key_of(query)
+pub fn Volume.find(self, strategy: Strategy, query: Str) -> Span {
+  key = query_key(strategy, query)
   start = @entries.partition_point(entry => entry.key < key)
-  Span { start, end: start + @entries[start..].partition_point(entry => entry.key == key) }
+  size = @entries[start..].partition_point(entry => match strategy {
+    :exact => entry.key == key
+    :prefix => entry.key.starts_with(key)
+  })
+
+  Span { start, end: start + size }
+}
+
+// A space at the end of a prefix counts, so "new " finds "New York" and not "Newton".
+fn query_key(strategy: Strategy, query: Str) -> Text {
+  key = key_of(query)
+  ends_a_word = not key.is_empty() and query.chars.last() is some(c) and c.is_space()
+  if strategy is :prefix and ends_a_word { "{key} " } else { key }
 }
 
 // Headings are compared by this key, which ignores case, spacing, and whether an accented letter

@@ -1,7 +1,7 @@
 // Writes a reply as the lines that RFC 2229 gives for it.
 import ./library { Library }
 import ./reply { Reply, Status }
-import ./volume { Entry, Span, Volume }
+import ./volume { Entry, Span, Strategy, Volume }
 import ./words { quote }
 
 // Locators are wrapped to lines of this many characters, unless one alone is longer.
@@ -18,9 +18,21 @@ pub fn write<E>(answer: Reply, books: Library, send: fn(Str) fails E) fails E {
         send_text(definition(entry), send)
       })
     }
+    :matches(spans) => {
+      send("152 {spans.sum(span => span.size())} matches found")
+      for_each_found(books, spans, (source, entry) => {
+        send(text_line("{source.name} {quote(entry.heading)}"))
+      })
+
+      send(".")
+    }
     :databases => {
       send("110 {books.volumes.size} databases present")
       send_text(books.volumes.map(each => "{each.name} {quote(each.title)}"), send)
+    }
+    :strategies => {
+      send("111 {Strategy.all.size} strategies available")
+      send_text(Strategy.all.map(each => "{each.name} {quote(each.description)}"), send)
     }
     :info(position) => {
       shown = books.volumes[position]

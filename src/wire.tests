@@ -32,3 +32,7 @@ test "the longest values that a file may have fit RFC 2229's lines" {
   expect lines[0] == "150 1 definitions retrieved"
   expect lines.all(line => line.char_count() + 2 <= 1024)
 }
+
+test "a volume's name can't lose a period in a list of matches" {
+  expect lines_for("MATCH * exact coal", Volume(".v", "T", [Entry("coal")]))[1] == `..v "coal"`
+}
