@@ -7,12 +7,26 @@ pub type Command =
   | show_databases
   | show_strategies
   | show_info(database: Text)
+  | show_server
   | client
+  | status
+  | help
   | quit
 
 pub type CommandError = unknown_command | bad_parameters | not_implemented
 
-type Verb = define | match | show | client | quit | auth | saslauth | saslresp | option
+type Verb =
+  | define
+  | match
+  | show
+  | client
+  | status
+  | help
+  | quit
+  | auth
+  | saslauth
+  | saslresp
+  | option
 
 // The first word is judged by itself, so an unknown command is reported as that, whatever follows.
 pub fn parse(line: [u8]) -> Command fails CommandError {
@@ -32,6 +46,8 @@ fn with_parameters(verb: Verb, rest: [u8]) -> Command? {
     (:match, [database, strategy, word]) => :match_word(database, strategy, word)
     (:show, [topic, ..]) => parse_show(topic.lower_ascii(), parameters[1..])
     (:client, [_, ..]) => :client
+    (:status, []) => :status
+    (:help, []) => :help
     (:quit, []) => :quit
     else => none
   }
@@ -42,6 +58,7 @@ fn parse_show(topic: Str, parameters: [Text]) -> Command? {
     ("db" | "databases", []) => :show_databases
     ("strat" | "strategies", []) => :show_strategies
     ("info", [database]) => :show_info(database)
+    ("server", []) => :show_server
     else => none
   }
 }

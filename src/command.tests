@@ -9,7 +9,9 @@ test "an unknown command is reported as that, whatever follows it" {
 }
 
 test "a known command has to have the right parameters" {
-  expect parse(each("QUIT now", `QUIT ""`, "CLIENT", `CLIENT "open`)) fails :bad_parameters
+  expect parse(
+    each("QUIT now", "HELP me", "STATUS 1", `QUIT ""`, "CLIENT", `CLIENT "open`)
+  ) fails :bad_parameters
   expect parse(concat(["CLIENT ", [0xff]])) fails :bad_parameters
 }
 

@@ -218,3 +218,21 @@ test "SHOW STRAT lists the strategies" with scenarios {
       """)
   })
 }
+
+test "HELP names each command, and the server describes itself" with scenarios {
+  with_server(() => {
+    help = ask("HELP")
+    expect help.starts_with("113 help text follows\r\n") and help.ends_with("\r\n.\r\n250 ok\r\n")
+    for name in ["DEFINE", "MATCH", "SHOW", "CLIENT", "STATUS", "HELP", "QUIT"] {
+      expect help.contains("\r\n{name} ")
+    }
+
+    expect ask("STATUS") == "210 running\r\n"
+    expect ask("SHOW SERVER") == crlf("""
+      114 server information follows
+      Index heading lookup server, with 2 volumes
+      .
+      250 ok
+      """)
+  })
+}

@@ -5,6 +5,7 @@ import ./volume { Span, Strategy }
 
 // The replies that are a single line. The codes are from RFC 2229.
 pub table Status   | code: Int | message: Str {
+  running          | 210       | "running"
   closing          | 221       | "closing connection"
   ok               | 250       | "ok"
   unavailable      | 420       | "server temporarily unavailable"
@@ -29,6 +30,8 @@ pub type Reply =
   | databases
   | strategies
   | info(volume: Int)
+  | server
+  | help
 
 pub fn to_line(line: [u8], books: Library) -> Reply {
   request = command.parse(line) catch e {
@@ -58,7 +61,10 @@ fn to_command(request: Command, books: Library) -> Reply {
     :show_databases => if books.volumes.is_empty() { :status(:no_databases) } else { :databases }
     :show_strategies => :strategies
     :show_info(name) => :info(books.position_of(name) else return :status(:unknown_database))
+    :show_server => :server
     :client => :status(:ok)
+    :status => :status(:running)
+    :help => :help
     :quit => :status(:closing)
   }
 }

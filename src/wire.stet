@@ -7,6 +7,22 @@ import ./words { quote }
 // Locators are wrapped to lines of this many characters, unless one alone is longer.
 const text_width = 72
 
+const help_text = """
+  DEFINE database heading        show a heading's pages and cross-references
+  MATCH database strategy text   list the headings that fit
+  SHOW DB                        list the databases, one for each volume
+  SHOW STRAT                     list the strategies
+  SHOW INFO database             describe a volume
+  SHOW SERVER                    describe this server
+  CLIENT text                    identify your client
+  STATUS                         check that the server is running
+  HELP                           show this text
+  QUIT                           close the connection
+
+  As a database, * is every volume, and ! is the first that has a match.
+  As a strategy, . is prefix. Quote a phrase, as in DEFINE * "steam engine".
+  """
+
 // Passes each line to `send`, without its line ending, so that a large reply is never held whole.
 pub fn write<E>(answer: Reply, books: Library, send: fn(Str) fails E) fails E {
   match answer {
@@ -38,6 +54,15 @@ pub fn write<E>(answer: Reply, books: Library, send: fn(Str) fails E) fails E {
       shown = books.volumes[position]
       send("112 database information follows")
       send_text([copy shown.title, shown.entries.size.with_noun("heading", "headings")], send)
+    }
+    :server => {
+      volumes = books.volumes.size.with_noun("volume", "volumes")
+      send("114 server information follows")
+      send_text(["Index heading lookup server, with {volumes}"], send)
+    }
+    :help => {
+      send("113 help text follows")
+      send_text(help_text.lines().map(line => copy line), send)
     }
   }
 
