@@ -1,5 +1,6 @@
 // These tests run the real main on a simulated network and clock, and check what a client sees.
-import server/scenarios { checkpoint, run_command, send_sigterm, wait, write_bytes }
+import tasks
+import server/scenarios { checkpoint, close, run_command, send_sigterm, wait, write_bytes }
 
 const vol1: [u8] = embed "../sample/vol1.txt"
 const vol2: [u8] = embed "../sample/vol2.txt"
@@ -235,4 +236,53 @@ test "HELP names each command, and the server describes itself" with scenarios {
       250 ok
       """)
   })
+}
+
+const batch: List<Text> = [
+  "CLIENT a test",
+  `DEFINE * "Séguin, Marc"`,
+  `DEFINE * "steam`,
+  "MATCH * prefix s",
+  "",
+  "MATCH vol1 soundex coal",
+  "SHOW DB",
+]
+
+fn one_at_a_time() -> Text { batch.map(command => ask(command)).join("") }
+
+test "a batch gets the same answers wherever its bytes are cut" with scenarios {
+  with_server(() => {
+    expected = one_at_a_time()
+    bytes = crlf(batch.join("\n")).into_bytes()
+    for cut in 0..bytes.size {
+      expect write_bytes("a", bytes[..cut], 1s).bytes() + write_bytes("a", bytes[cut..], 1s).bytes()
+        == expected.bytes
+    }
+
+    expect bytes.flat_map(byte => write_bytes("a", [byte], 1s).bytes()) == expected.bytes
+    expect send("a", "{batch.join("\n")}\n") == expected
+  })
+}
+
+test "clients that send at once each get their own answers" with scenarios {
+  with_server(() => {
+    expected = batch.map(command => ask(command))
+    replies = simulate(only: [], () => {
+      tasks.map_index(3, i => send("client-{i}", crlf(batch[i..].join("\n"))))
+    })
+
+    for i, received in replies { expect received.cut('\n').1 == some(expected[i..].join("")) }
+  })
+}
+
+test "a client that leaves partway through a command harms nobody" with scenarios {
+  with_server(() => {
+    _ = send("b", `DEFINE * "ste`)
+    close("b")
+    expect ask("STATUS") == "210 running\r\n"
+  })
+}
+
+test "a first command may look like an HTTP request" with scenarios {
+  with_server(() => { expect ask("DEFINE * HTTP/1.1") == no_match })
 }

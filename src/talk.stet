@@ -17,6 +17,10 @@ pub const options: listener.Options = listener.Options {
   shutdown_timeout: 4s,
   files_per_connection: 0,
   memory_per_connection: 64 << 10,
+
+  // Without this, a client that begins with `DEFINE * HTTP/1.1` is taken for a browser and cut off.
+  // A web page gains nothing here, since no command changes anything, and no reply is HTTP.
+  http: true,
 }
 
 pub fn handle_connection(edit connection: listener.Connection, books: Library) {
