@@ -12,6 +12,9 @@ const max_line_size = 6144
 // A large reply is sent in pieces of about this many bytes.
 const write_size = 16 << 10
 
+// A client may send this many bytes of commands before it reads any reply.
+const max_backlog = 16 << 20
+
 pub const options: listener.Options = listener.Options {
   idle_timeout: 10m,  // People type at this protocol, and stop to think.
   shutdown_timeout: 4s,
@@ -24,7 +27,7 @@ pub const options: listener.Options = listener.Options {
 }
 
 pub fn handle_connection(edit connection: listener.Connection, books: Library) {
-  connection.send("{banner()}\r\n")
+  send(edit connection, "{banner()}\r\n")
   loop {
     connection.mark_idle()  // A shutdown doesn't wait for a connection that is between commands.
     answer: Reply = match read_line(edit connection) {
@@ -41,7 +44,7 @@ fn send_reply(edit connection: listener.Connection, answer: Reply, books: Librar
   var unsent = ""
   wire.write(answer, books, line => {
     if unsent.size >= write_size {
-      connection.send(unsent)
+      send(edit connection, unsent)
       unsent.clear()
     }
 
@@ -49,7 +52,13 @@ fn send_reply(edit connection: listener.Connection, answer: Reply, books: Librar
     unsent.add("\r\n")
   })
 
-  connection.send(unsent)
+  send(edit connection, unsent)
+}
+
+// A plain `send` stops reading while it waits, so the server and a client that's still writing a
+// large batch would each wait for the other.
+fn send(edit connection: listener.Connection, text: Str) {
+  connection.send_while_reading(text, max_backlog)
 }
 
 // The banner ends with the optional capabilities, of which there are none, and a unique message id.
