@@ -36,3 +36,87 @@ test "the longest values that a file may have fit RFC 2229's lines" {
 test "a volume's name can't lose a period in a list of matches" {
   expect lines_for("MATCH * exact coal", Volume(".v", "T", [Entry("coal")]))[1] == `..v "coal"`
 }
+
+// With so few letters, headings often tie, or begin one another.
+table Letter | typed: Str | plain: Str {
+  a          | "a"        | "a"
+  upper_a    | "A"        | "a"
+  b          | "b"        | "b"
+  accented   | "É"        | "é"
+  space      | " "        | " "
+}
+
+type Database = each | first | v0 | v1 | v2
+
+// Lower case, with no space at the start and none doubled.
+fn plain(letters: [Letter]) -> Text {
+  var text = ""
+  for letter in letters {
+    if letter != :space or not (text.is_empty() or text.ends_with(" ")) { text.add(letter.plain) }
+  }
+
+  text
+}
+
+fn typed(letters: [Letter]) -> Text { letters.map(letter => letter.typed).join("") }
+
+test "MATCH agrees with a look at every heading" (
+  volumes: [List<List<Letter>>; 3],
+  query: List<Letter>,
+) {
+  var books = Library()
+  for number, headings in volumes {
+    expect books.add(Volume("v{number}", "T", headings.map(heading => Entry(typed(heading)))))
+  }
+
+  for database in Database.all {
+    for strategy in Strategy.all {
+      for size in 0..=min(query.size, 3) {
+        var lines = List<Text>()
+        name = match database {
+          :each => "*"
+          :first => "!"
+          :v0 | :v1 | :v2 => database.name
+        }
+
+        command = "MATCH {name} {strategy.name} '{typed(query[..size])}'"
+        write(reply.to_line(command, books), books, line => lines.push(line))
+
+        expected = model_matches(volumes, database, strategy, plain(query[..size]))
+        if expected.is_empty() {
+          expect lines == ["552 no match"]
+        } else {
+          expect lines[0] == "152 {expected.size} matches found"
+          expect lines[1..lines.size - 2].sorted() == expected.sorted()
+        }
+      }
+    }
+  }
+}
+
+fn model_matches(
+  volumes: [List<List<Letter>>],
+  database: Database,
+  strategy: Strategy,
+  query: Str,
+) -> List<Text> {
+  var lines = List<Text>()
+  for number, headings in volumes {
+    if not (database is :each
+        or (database is :first and lines.is_empty())
+        or database.name == "v{number}") {
+      continue
+    }
+
+    for heading in headings {
+      fits = match strategy {
+        :exact => plain(heading).trim() == query.trim()
+        :prefix => plain(heading).trim().starts_with(query)
+      }
+
+      if fits { lines.push("v{number} \"{typed(heading)}\"") }
+    }
+  }
+
+  lines
+}
