@@ -2,6 +2,10 @@
 import ./volume { Span, Strategy, Volume }
 
 pub type Library { pub readonly volumes: List<Volume> = [] }
+  // No name stands for two volumes.
+  claim every j in 0..@volumes.size {
+    every i in 0..j { not @volumes[i].name.equals_no_case_ascii(@volumes[j].name) }
+  }
 
 pub fn Library.new() -> Library { Library {} }
 
@@ -19,8 +23,20 @@ pub fn Library.position_of(self, name: Str) -> Int? {
 // Which volumes a search covers. `first_with_a_match` stops at the first that has any match.
 pub type Scope = all | first_with_a_match | only(volume: Int)
 
+pub spec fn Library.has_database(self, name: Str) -> Bool {
+  name == "*" or name == "!" or any each in @volumes { each.name.equals_no_case_ascii(name) }
+}
+
 // Returns what a DICT database name stands for, or none if there's no such database.
 pub fn Library.scope_of(self, name: Str) -> Scope? {
+  claim match result {
+    some(:all) => name == "*"
+    some(:first_with_a_match) => name == "!"
+    some(:only(position)) =>
+      0 <= position < @volumes.size and @volumes[position].name.equals_no_case_ascii(name)
+    none => not @has_database(name)
+  }
+
   match name {
     "*" => :all
     "!" => :first_with_a_match
@@ -28,20 +44,84 @@ pub fn Library.scope_of(self, name: Str) -> Scope? {
   }
 }
 
+spec fn has_fit(searched: Volume, strategy: Strategy, query: Str) -> Bool {
+  any entry in searched.entries { entry.fits(strategy, query) }
+}
+
+spec fn Library.covers(self, position: Int, scope: Scope, strategy: Strategy, query: Str) -> Bool {
+  match scope {
+    :all => true
+    :first_with_a_match => every earlier, each in @volumes {
+      if earlier < position { not has_fit(each, strategy, query) }
+    }
+    :only(chosen) => position == chosen
+  }
+}
+
+// Says that `span` has just those entries of one volume that the search should find.
+spec fn Library.is_span_right(
+  self,
+  position: Int,
+  span: Span,
+  scope: Scope,
+  strategy: Strategy,
+  query: Str,
+) -> Bool {
+  0 <= position < @volumes.size
+    and span.end <= @volumes[position].entries.size
+    and every index, entry in @volumes[position].entries {
+      span.has(index) == (@covers(position, scope, strategy, query) and entry.fits(strategy, query))
+    }
+}
+
+pub spec fn Library.are_spans_right(
+  self,
+  spans: [Span],
+  scope: Scope,
+  strategy: Strategy,
+  query: Str,
+) -> Bool {
+  spans.size == @volumes.size
+    and every position, span in spans { @is_span_right(position, span, scope, strategy, query) }
+}
+
+// Says that a heading fits in some volume that the client asked about.
+pub spec fn Library.has_match(self, scope: Scope, strategy: Strategy, query: Str) -> Bool {
+  any position, each in @volumes {
+    (scope is not :only(_) or scope == :only(position)) and has_fit(each, strategy, query)
+  }
+}
+
 // Returns a span for each volume, which is empty if the volume has no match or wasn't searched.
-pub fn Library.search(self, scope: Scope, strategy: Strategy, query: Str) -> List<Span> {
-  var spans = List<Span>(), has_match = false
+// Returns none if they would all be empty.
+pub fn Library.search(self, scope: Scope, strategy: Strategy, query: Str) -> List<Span>? {
+  claim if result is some(found) { @are_spans_right(found, scope, strategy, query) }
+
+  // Nobody is told that there's no match when there is one, or the reverse.
+  claim (result is not none) == @has_match(scope, strategy, query)
+
+  var spans = List<Span>(), is_found = false
   for position, each in @volumes {
+    invariant spans.size == position
+    invariant every done, span in spans { @is_span_right(done, span, scope, strategy, query) }
+    invariant is_found == any done in 0..position {
+      (scope is not :only(_) or scope == :only(done)) and has_fit(@volumes[done], strategy, query)
+    }
+
     is_searched = match scope {
       :all => true
-      :first_with_a_match => not has_match
+      :first_with_a_match => not is_found
       :only(chosen) => position == chosen
     }
 
     span = if is_searched { each.find(strategy, query) } else { Span {} }
-    if span.size() > 0 { has_match = true }
+    prove is_searched == @covers(position, scope, strategy, query)
+    prove if span.size() > 0 { each.entries[span.start].fits(strategy, query) }
+    prove (span.size() > 0) == (is_searched and has_fit(each, strategy, query))
+    prove @is_span_right(position, span, scope, strategy, query)
+    if span.size() > 0 { is_found = true }
     spans.push(span)
   }
 
-  spans
+  if is_found { spans } else { none }
 }

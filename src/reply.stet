@@ -49,14 +49,12 @@ fn to_command(request: Command, books: Library) -> Reply {
   match request {
     :define(database, word) => {
       scope = books.scope_of(database) else return :status(:unknown_database)
-      spans = books.search(scope, :exact, word)
-      if is_empty(spans) { :status(:no_match) } else { :definitions(spans) }
+      :definitions(books.search(scope, :exact, word) else return :status(:no_match))
     }
     :match_word(database, strategy_name, word) => {
       scope = books.scope_of(database) else return :status(:unknown_database)
       strategy = strategy_of(strategy_name) else return :status(:unknown_strategy)
-      spans = books.search(scope, strategy, word)
-      if is_empty(spans) { :status(:no_match) } else { :matches(spans) }
+      :matches(books.search(scope, strategy, word) else return :status(:no_match))
     }
     :show_databases => if books.volumes.is_empty() { :status(:no_databases) } else { :databases }
     :show_strategies => :strategies
@@ -73,5 +71,3 @@ fn to_command(request: Command, books: Library) -> Reply {
 fn strategy_of(name: Str) -> Strategy? {
   if name == "." { :prefix } else { Strategy.from_name(name.lower_ascii()) }
 }
-
-fn is_empty(spans: [Span]) -> Bool { spans.all(span => span.size() == 0) }

@@ -14,6 +14,7 @@ pub type Entry {
   pub locators: List<Text> = [],
   pub cross_references: List<CrossReference> = [],
 }
+  claim @key == key_of(@heading)
 
 pub fn Entry.new(heading: Str) -> Entry { Entry { heading, key: key_of(heading) } }
 
@@ -22,9 +23,15 @@ pub type Volume {
   pub readonly title: Text,
   pub readonly entries: List<Entry>,
 }
+  claim every j in 0..@entries.size {
+    every i in 0..j { @entries[i].key <= @entries[j].key }
+  }
 
 // Entries whose headings have the same key, such as "Bath" and "bath", stay in the given order.
 pub fn Volume.new(name: Str, title: Str, take entries: List<Entry>) -> Volume {
+  // No entry is lost, repeated or changed.
+  claim is_permutation(result.entries, old entries)
+
   entries.sort_by(entry => entry.key[..])
   Volume { name, title, entries }
 }
@@ -39,8 +46,21 @@ pub table Strategy | description: Str {
   prefix           | "Match the beginnings of headings"
 }
 
+pub spec fn Span.has(self, position: Int) -> Bool { @start <= position < @end }
+
+// Says whether a search should find this entry.
+pub spec fn Entry.fits(self, strategy: Strategy, query: Str) -> Bool {
+  match strategy {
+    :exact => key_of(@heading) == query_key(strategy, query)
+    :prefix => key_of(@heading).starts_with(query_key(strategy, query))
+  }
+}
+
 // The entries are in order of their keys, so those that fit a query are next to each other.
 pub fn Volume.find(self, strategy: Strategy, query: Str) -> Span {
+  claim result.end <= @entries.size
+  claim every position, entry in @entries { result.has(position) == entry.fits(strategy, query) }
+
   key = query_key(strategy, query)
   start = @entries.partition_point(entry => entry.key < key)
   size = @entries[start..].partition_point(entry => match strategy {
