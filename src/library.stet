@@ -23,7 +23,7 @@ pub fn Library.position_of(self, name: Str) -> Int? {
 // Which volumes a search covers. `first_with_a_match` stops at the first that has any match.
 pub type Scope = all | first_with_a_match | only(volume: Int)
 
-pub spec fn Library.has_database(self, name: Str) -> Bool {
+spec fn Library.has_database(self, name: Str) -> Bool {
   name == "*" or name == "!" or any each in @volumes { each.name.equals_no_case_ascii(name) }
 }
 

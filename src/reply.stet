@@ -33,7 +33,12 @@ pub type Reply =
   | server
   | help
 
+spec fn Reply.has_code(self, code: Int) -> Bool { self is :status(status) and status.code == code }
+
 pub fn to_line(line: [u8], books: Library) -> Reply {
+  claim if command.parse failed :unknown_command { result.has_code(500) }
+  claim if command.parse failed :bad_parameters { result.has_code(501) }
+
   request = command.parse(line) catch e {
     return match e {
       :unknown_command => :status(:unknown_command)
@@ -46,6 +51,27 @@ pub fn to_line(line: [u8], books: Library) -> Reply {
 }
 
 fn to_command(request: Command, books: Library) -> Reply {
+  claim if request is :define(database, word) {
+    match books.scope_of(database) {
+      none => result.has_code(550)
+      some(scope) if not books.has_match(scope, :exact, word) => result.has_code(552)
+      some(scope) =>
+        result is :definitions(spans) and books.are_spans_right(spans, scope, :exact, word)
+    }
+  }
+
+  claim if request is :match_word(database, strategy_name, word) {
+    match (books.scope_of(database), strategy_of(strategy_name)) {
+      (none, _) => result.has_code(550)
+      (some(_), none) => result.has_code(551)
+      (some(scope), some(strategy)) => if books.has_match(scope, strategy, word) {
+        result is :matches(spans) and books.are_spans_right(spans, scope, strategy, word)
+      } else {
+        result.has_code(552)
+      }
+    }
+  }
+
   match request {
     :define(database, word) => {
       scope = books.scope_of(database) else return :status(:unknown_database)
@@ -69,5 +95,8 @@ fn to_command(request: Command, books: Library) -> Reply {
 
 // A period asks for the server's default strategy.
 fn strategy_of(name: Str) -> Strategy? {
+  claim (result == some(:exact)) == (name.lower_ascii() == "exact")
+  claim (result == some(:prefix)) == (name.lower_ascii() == "prefix" or name == ".")
+
   if name == "." { :prefix } else { Strategy.from_name(name.lower_ascii()) }
 }
