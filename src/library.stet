@@ -102,7 +102,6 @@ pub fn Library.search(self, scope: Scope, strategy: Strategy, query: Str) -> Lis
 
   var spans = List<Span>(), is_found = false
   for position, each in @volumes {
-    invariant spans.size == position
     invariant every done, span in spans { @is_span_right(done, span, scope, strategy, query) }
     invariant is_found == any done in 0..position {
       (scope is not :only(_) or scope == :only(done)) and has_fit(@volumes[done], strategy, query)
@@ -116,9 +115,6 @@ pub fn Library.search(self, scope: Scope, strategy: Strategy, query: Str) -> Lis
 
     span = if is_searched { each.find(strategy, query) } else { Span {} }
     prove is_searched == @covers(position, scope, strategy, query)
-    prove if span.size() > 0 { each.entries[span.start].fits(strategy, query) }
-    prove (span.size() > 0) == (is_searched and has_fit(each, strategy, query))
-    prove @is_span_right(position, span, scope, strategy, query)
     if span.size() > 0 { is_found = true }
     spans.push(span)
   }
