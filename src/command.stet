@@ -40,7 +40,7 @@ pub fn parse(line: [u8]) -> Command fails CommandError {
 fn parse_verb(word: [u8]) -> Verb? { Verb.from_name((try word.utf8()).lower_ascii()) }
 
 fn with_parameters(verb: Verb, rest: [u8]) -> Command? {
-  parameters = try words.split(try rest.utf8())
+  parameters = try words.split(rest)
   match (verb, parameters[..]) {
     (:define, [database, word]) => :define(database, word)
     (:match, [database, strategy, word]) => :match_word(database, strategy, word)

@@ -108,7 +108,7 @@ fn Line.checked(self, untrimmed: Str) -> Str fails Mistake {
   value = unicode.trim(untrimmed)
   if value.is_empty() { fail @mistake(:empty_value) }
   if value.char_count() > @field.max_size { fail @mistake(:long_value) }
-  if value.chars.any(c => words.is_control(c)) { fail @mistake(:control_character) }
+  if value.bytes.any(byte => words.is_control(byte)) { fail @mistake(:control_character) }
   value
 }
 

@@ -1,4 +1,4 @@
-fn splits_as(line: Str, expected: [Text]) -> Bool {
+fn splits_as(line: [u8], expected: [Text]) -> Bool {
   split(line) is some(found) and found == expected
 }
 
@@ -21,6 +21,11 @@ test "a backslash takes the next character as it is" {
   expect splits_as(`"a\"b\\" 'c\'' \n`, [`a"b\`, "c'", "n"])
 }
 
+test "each byte of a letter may be escaped, as curl does" {
+  expect splits_as(['S', '\\', 0xc3, '\\', 0xa9], ["Sé"])
+  expect split(['S', '\\', 0xc3, ' ', 0xa9]) is none
+}
+
 test "a line that breaks the grammar is refused" {
   expect split(each(`"steam`, `O'Brien`, `"a'`, `"a\"`, `a\`, "a\rb", "\"a\tb\"", "\u{7f}")) is none
 }
@@ -28,6 +33,6 @@ test "a line that breaks the grammar is refused" {
 expect quote(`the "Rocket's" \`) == `"the \"Rocket's\" \\"`
 
 test "quoted phrases are read back as they were" (phrases: List<Text>) {
-  if phrases.any(phrase => phrase.chars.any(c => is_control(c))) { return }
+  if phrases.any(phrase => phrase.bytes.any(byte => is_control(byte))) { return }
   expect splits_as(phrases.map(phrase => quote(phrase)).join(" "), phrases)
 }
