@@ -120,3 +120,23 @@ fn model_matches(
 
   lines
 }
+
+table Opening | typed: Str {
+  nothing     | ""
+  define      | "DEFINE * "
+  search      | "MATCH ! prefix "
+  show        | "SHOW "
+  client      | "CLIENT "
+}
+
+test "any line gets one whole reply" (opening: Opening, rest: List<u8>) {
+  var books = Library(), lines = List<Text>()
+  expect books.add(Volume("v", ".", [Entry("."), Entry("a")]))
+  write(reply.to_line(concat([opening.typed, rest]), books), books, line => lines.push(line))
+  expect lines.all(line => not line.has('\r') and not line.has('\n'))
+  if lines[0].starts_with("1") {
+    expect lines.find(".") == lines.size - 2 and lines[lines.size - 1] == "250 ok"
+  } else {
+    expect lines.size == 1
+  }
+}
