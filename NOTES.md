@@ -11,3 +11,19 @@
 4. Every command that I send gets one whole answer, in order, however the bytes arrive.
 5. No match is 552, an unknown database is 550, an unknown strategy is 551, and bad syntax is 500 or 501.
 6. Nothing in a volume's file can break an answer. A file with a mistake is refused, and never served in part.
+
+## Other rules
+- Case is folded by Unicode's full rules, so "STRASSE" finds "Straße". An accented letter may be typed as one character or two.
+- A space at the end of a prefix counts, so "new " finds "New York" and not "Newton". An empty prefix lists every heading.
+- Headings that differ only in case or spacing, such as "Bath" and "bath", are separate entries, and a search finds both. The very same heading twice in one file is a mistake.
+- Results come volume by volume, in the code point order of their folded headings. Ties keep the file's order.
+- A heading may have no pages or cross-references. Locators are free text, and a cross-reference needn't name a heading that's loaded.
+- A definition wraps its locators at 72 characters, and puts each cross-reference in braces, which DICT clients show as a link.
+- The names of commands, databases and strategies may be in any case, and the last two may be quoted.
+- A command's syntax is judged first, then its database, and then its strategy.
+- A blank line gets 500. So does a line of over 6144 bytes, which is dropped whole. An unclosed quote, as in `DEFINE * O'Brien`, gets 501, and so does a parameter with a control character or bad UTF-8. The connection stays open.
+- AUTH, SASLAUTH, SASLRESP and OPTION get 502. `SHOW INFO *` and `SHOW INFO !` get 550.
+- A line may end in LF alone. One that has no ending when the client closes isn't answered.
+- A client may send 16 MiB of commands before it reads any reply, or less if the server is short of memory. After that, the server reads more only as the client reads.
+- A client is dropped if it's silent for ten minutes, or reads none of a reply for one. A full server says 420, and one that's stopping says 421.
+- The server exits with 2 for a bad option, and with 1 if it can't load a file or listen.
