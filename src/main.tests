@@ -61,10 +61,31 @@ test "a line that's too long gets one answer, and the next is still read" with s
 
 test "a client may be silent for ten minutes" with scenarios {
   with_server(() => {
-    wait(9m)
+    wait(9m + 55s)
     expect ask("FETCH") == unknown_command
-    wait(11m)
+    wait(10m + 5s)
     expect write_bytes("a", "", 1s).is_closed()
+  })
+}
+
+test "a client that reads none of a reply for a minute is dropped" with scenarios {
+  // The list of these is several times what a connection holds.
+  headings = List.filled_by(1000, number => "{number.zero_pad(3)}{"x".repeat(297)}")
+  file = "volume: v\ntitle: T\nheading: {headings.join("\nheading: ")}"
+  whole = crlf("152 1000 matches found\nv \"{headings.join("\"\nv \"")}\"\n.\n250 ok")
+  with_files([("v.txt", file)], () => {
+    for name in ["slow", "stalled"] {
+      expect send(name, "").starts_with("220 ")
+      expect write_bytes(name, "MATCH v prefix ''\r\n", 0s).bytes().is_empty()
+    }
+
+    wait(55s)
+    expect ask("STATUS") == "210 running\r\n"
+    expect send("slow", "") == whole
+    wait(10s)
+    cut_off = write_bytes("stalled", "", 1s)
+    expect cut_off.is_closed()
+    expect cut_off.bytes().size < whole.size and whole.bytes.starts_with(cut_off.bytes())
   })
 }
 
@@ -122,6 +143,22 @@ test "the server doesn't start unless every file is good" with scenarios {
       expect ended.exit_code == 1 and ended.stdout == ""
       expect ended.stderr.contains(message)
     }
+  })
+}
+
+test "the server exits with 2 for a bad option, and with 1 if it can't listen" with scenarios {
+  with_server(() => {
+    for arguments in [
+      "vol1.txt",
+      "--listen",
+      "--listen nowhere",
+      "--listen 127.0.0.1:8091 --fast",
+    ] {
+      expect run_command(arguments).exit_code == 2
+    }
+
+    second = run_command("--listen 127.0.0.1:8090 vol1.txt")
+    expect second.exit_code == 1 and second.stdout == ""
   })
 }
 

@@ -11,6 +11,14 @@ test "an exact search ignores case, spacing and how an accent was typed" {
   expect found(["Séguin"], :exact, "SE\u{301}GUIN") == ["Séguin"]
 }
 
+test "case is folded by Unicode's full rules" {
+  expect found(["Strase", "Straße"], each(Strategy.all), each("STRASSE", "STRAẞE")) == ["Straße"]
+  expect found(["STRASSE"], each(Strategy.all), "Straße") == ["STRASSE"]
+
+  // Lower case alone would end this prefix in ς, which the heading doesn't have.
+  expect found(["Οδυσσέας"], :prefix, "ΟΔΥΣ") == ["Οδυσσέας"]
+}
+
 test "accents, punctuation and the gaps between words count" {
   expect found(["résumé", "resume"], :exact, "resume") == ["resume"]
   expect found(["C", "C++"], :exact, "c") == ["C"]
