@@ -1,3 +1,4 @@
+import ./model
 import ./volume_file
 
 fn lines_for(command: Str, take only: Volume) -> List<Text> {
@@ -87,7 +88,7 @@ test "MATCH agrees with a look at every heading" (
           expect lines == ["552 no match"]
         } else {
           expect lines[0] == "152 {expected.size} matches found"
-          expect lines[1..lines.size - 2].sorted() == expected.sorted()
+          expect lines[1..] == expected + [".", "250 ok"]
         }
       }
     }
@@ -108,7 +109,7 @@ fn model_matches(
       continue
     }
 
-    for heading in headings {
+    for heading in headings.sorted_by(each => copy plain(each).trim()) {
       fits = match strategy {
         :exact => plain(heading).trim() == query.trim()
         :prefix => plain(heading).trim().starts_with(query)
@@ -119,6 +120,31 @@ fn model_matches(
   }
 
   lines
+}
+
+test "each search of some files gets the model's lines, in order" (
+  work: model.Work,
+  other: model.Phrase,
+) {
+  var books = Library(), queries: List<model.Phrase> = [[], other]
+  for number in 0..work.volumes.size {
+    expect books.add(volume_file.parse(work.file(number)))
+    for item in work.items(number).first_items(3) {
+      queries.push_unique(item.heading)
+      queries.push_unique(copy item.heading[..1])
+    }
+  }
+
+  for query in queries {
+    for database in model.Database.all {
+      for kind in model.Kind.all {
+        search = model.Search { kind, database, query }
+        var lines = List<Text>()
+        write(reply.to_line(search.line(), books), books, line => lines.push(line))
+        expect lines == work.answer(search)
+      }
+    }
+  }
 }
 
 table Opening | typed: Str {

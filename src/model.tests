@@ -1,0 +1,173 @@
+// A slow, plain model of the searches, written from README.md and NOTES.md. It shares no code with
+// the server, so keep it that way.
+
+// With so few letters, headings often tie, or begin one another.
+pub table Letter | typed: Str | plain: Str {
+  a              | "a"        | "a"
+  upper_a        | "A"        | "a"
+  b              | "b"        | "b"
+  accented       | "É"        | "é"
+  decomposed     | "e\u{301}" | "é"
+  space          | " "        | " "
+  period         | "."        | "."
+  quote          | "\""       | "\""
+  backslash      | "\\"       | "\\"
+}
+
+pub type Phrase = List<Letter> where it.size <= 4
+
+pub fn typed(letters: [Letter]) -> Text { letters.map(letter => letter.typed).join("") }
+
+// Lower case, with no space at the start and none doubled.
+fn plain(letters: [Letter]) -> Text {
+  var text = ""
+  for letter in letters {
+    if letter != :space or not (text.is_empty() or text.ends_with(" ")) { text.add(letter.plain) }
+  }
+
+  text
+}
+
+fn quoted(text: Str) -> Text { "\"{text.replace(`\`, `\\`).replace(`"`, `\"`)}\"" }
+
+pub type Detail = pages(first: u8, more: List<u8>) | see(Phrase) | see_also(Phrase)
+pub data Item { heading: Phrase, details: List<Detail> }
+
+fn Item.shown(self) -> Text { typed(@heading).trim() }
+
+// A work's volumes are named v2, v1 and v0, so that the files' order isn't that of their names.
+pub data Work { volumes: [List<Item>; 3] }
+
+fn name_of(number: Int) -> Text { "v{2 - number}" }
+
+// Leaves out the blank and repeated headings, which a file may not have.
+pub fn Work.items(self, number: Int) -> List<Item> {
+  var kept = List<Item>()
+  for item in @volumes[number] {
+    if not item.shown().is_empty() and kept.all(each => each.shown() != item.shown()) {
+      kept.push(item)
+    }
+  }
+
+  kept
+}
+
+// A locator or a cross-reference names its volume and its item, so it can't pass for another's.
+fn locator(owner: Str, page: u8) -> Text { "{owner}–{page}" }
+fn target(owner: Str, phrase: Phrase) -> Text { "{typed(phrase)}{owner}".trim() }
+
+pub fn Work.file(self, number: Int) -> Text {
+  var text = "volume: {name_of(number)}\ntitle: Part {number}\n"
+  for position, item in @items(number) {
+    owner = "{number}:{position}"
+    text.add("\n# heading: a comment\nheading: {typed(item.heading)}\n")
+    for detail in item.details {
+      text.add(match detail {
+        :pages(first, more) =>
+          "  pages: {locator(owner, first)}{more.map(page => ",{locator(owner, page)}").join("")}\n"
+        :see(phrase) => "  see: {target(owner, phrase)}\n"
+        :see_also(phrase) => "see also:{target(owner, phrase)}\n"
+      })
+    }
+  }
+
+  text
+}
+
+pub table Database | typed: Str {
+  each             | "*"
+  first            | "!"
+  v0               | "v0"
+  v1               | "V1"
+  v2               | "'v2'"
+  unknown          | "v3"
+}
+
+pub table Kind     | verb: Str | strategy: Str {
+  define           | "DEFINE"  | ""
+  exact            | "match"   | "Exact"
+  prefix           | "MATCH"   | "prefix"
+  default_strategy | "MATCH"   | "."
+  unknown_strategy | "MATCH"   | "soundex"
+}
+
+pub data Search { kind: Kind, database: Database, query: Phrase }
+
+pub fn Search.line(self) -> Text {
+  "{@kind.verb} {@database.typed} {@kind.strategy} {quoted(typed(@query))}"
+}
+
+fn Search.finds(self, item: Item) -> Bool {
+  heading = plain(item.heading)
+  if @kind is :define | :exact {
+    heading.trim() == plain(@query).trim()
+  } else {
+    heading.trim().starts_with(plain(@query))
+  }
+}
+
+// Returns the lines that a client should get, in order.
+pub fn Work.answer(self, search: Search) -> List<Text> {
+  if search.database is :unknown { return ["550 invalid database, use SHOW DB for a list"] }
+  if search.kind is :unknown_strategy { return ["551 invalid strategy, use SHOW STRAT for a list"] }
+
+  var lines = List<Text>(), count = 0
+  for number in 0..@volumes.size {
+    name = name_of(number)
+    if not (search.database is :each
+        or (search.database is :first and count == 0)
+        or search.database.name == name) {
+      continue
+    }
+
+    items = @items(number)
+    var positions = List.filled_by(items.size, at => at).filter(at => search.finds(items[at]))
+    positions.sort_by(at => (copy plain(items[at].heading).trim(), at))
+    for position in positions {
+      count += 1
+      heading = quoted(items[position].shown())
+      if search.kind is :define {
+        lines.push("151 {heading} {name} \"Part {number}\"")
+        lines.append(definition(items[position], "{number}:{position}"))
+      } else {
+        lines.push("{name} {heading}")
+      }
+    }
+  }
+
+  if count == 0 { return ["552 no match"] }
+  if search.kind is :define {
+    return ["150 {count} definitions retrieved"] + lines + ["250 ok"]
+  }
+
+  ["152 {count} matches found"] + lines + [".", "250 ok"]
+}
+
+fn definition(item: Item, owner: Str) -> List<Text> {
+  var pages = List<Text>(), references = List<Text>()
+  for detail in item.details {
+    match detail {
+      :pages(first, more) => {
+        pages.push(locator(owner, first))
+        for page in more { pages.push(locator(owner, page)) }
+      }
+      :see(phrase) => references.push("  See: \{{target(owner, phrase)}}")
+      :see_also(phrase) => references.push("  See also: \{{target(owner, phrase)}}")
+    }
+  }
+
+  var lines: List<Text> = [
+    if item.shown().starts_with(".") { ".{item.shown()}" } else { item.shown() },
+  ]
+  for word in pages.join(", ").words() {
+    if lines.size == 1 {
+      lines.push("  Pages: {word}")
+    } else if "{lines[lines.size - 1]} {word}".char_count() <= 72 {
+      lines[lines.size - 1].add(" {word}")
+    } else {
+      lines.push("         {word}")
+    }
+  }
+
+  lines + references + ["."]
+}
