@@ -1,6 +1,7 @@
 // These tests run the real main on a simulated network and clock, and check what a client sees.
 import tasks
 import server/scenarios { checkpoint, close, run_command, send_sigterm, wait, write_bytes }
+import ./model
 
 const vol1: [u8] = embed "../sample/vol1.txt"
 const vol2: [u8] = embed "../sample/vol2.txt"
@@ -17,6 +18,15 @@ fn with_files(files: [(Str, [u8])], scenario: fn()) {
 
 fn with_server(scenario: fn()) {
   with_files([("vol1.txt", vol1), ("vol2.txt", vol2)], scenario)
+}
+
+// Serves one volume, v, and gives the scenario the reply that lists all of its headings. That is
+// several times what a connection holds.
+fn with_long_list(scenario: fn(Str)) {
+  headings = List.filled_by(1000, number => "{number.zero_pad(3)}{"x".repeat(297)}")
+  file = "volume: v\ntitle: T\nheading: {headings.join("\nheading: ")}"
+  whole = crlf("152 1000 matches found\nv \"{headings.join("\"\nv \"")}\"\n.\n250 ok")
+  with_files([("v.txt", file)], () => scenario(whole))
 }
 
 // Sends text on the named connection, which stays open, and returns what arrives within a second.
@@ -69,11 +79,7 @@ test "a client may be silent for ten minutes" with scenarios {
 }
 
 test "a client that reads none of a reply for a minute is dropped" with scenarios {
-  // The list of these is several times what a connection holds.
-  headings = List.filled_by(1000, number => "{number.zero_pad(3)}{"x".repeat(297)}")
-  file = "volume: v\ntitle: T\nheading: {headings.join("\nheading: ")}"
-  whole = crlf("152 1000 matches found\nv \"{headings.join("\"\nv \"")}\"\n.\n250 ok")
-  with_files([("v.txt", file)], () => {
+  with_long_list(whole => {
     for name in ["slow", "stalled"] {
       expect send(name, "").starts_with("220 ")
       expect write_bytes(name, "MATCH v prefix ''\r\n", 0s).bytes().is_empty()
@@ -96,6 +102,22 @@ test "a shutdown tells an idle client, and doesn't wait for it" with scenarios {
     expect since.exit_codes() == [0]
     expect checkpoint().at - since.at < 1000
     expect send("a", "") == "421 server shutting down at operator request\r\n"
+  })
+}
+
+test "a shutdown lets a reply finish before it says 421" with scenarios {
+  with_long_list(whole => {
+    expect write_bytes("a", "MATCH v prefix ''\r\nSTATUS\r\n", 0s).bytes().is_empty()
+    wait(1s)
+    (_, received) = tasks.all(
+      () => send_sigterm(),
+      () => {
+        _ = tasks.sleep(500ms)
+        send("a", "")
+      },
+    )
+
+    expect received == "{whole}210 running\r\n421 server shutting down at operator request\r\n"
   })
 }
 
@@ -298,6 +320,59 @@ test "a batch gets the same answers wherever its bytes are cut" with scenarios {
 
     expect bytes.flat_map(byte => write_bytes("a", [byte], 1s).bytes()) == expected.bytes
     expect send("a", "{batch.join("\n")}\n") == expected
+  })
+}
+
+data Request { search: model.Search, ends_in_crlf: Bool }
+type Requests = List<Request> where it.size <= 12
+type PieceSizes = List<u8> where it.size <= 12
+
+test "any batch, in any pieces, gets the model's answers" (
+  work: model.Work,
+  requests: Requests,
+  piece_sizes: PieceSizes,
+) with scenarios {
+  var commands = "", expected = ""
+  for Request { search, ends_in_crlf } in requests {
+    commands.add(search.line() + if ends_in_crlf { "\r\n" } else { "\n" })
+    expected.add(crlf(work.answer(search).join("\n")))
+  }
+
+  files = [work.file(0), work.file(1), work.file(2)]
+  with_files(
+    [("c.txt", files[0].bytes), ("a.txt", files[1].bytes), ("b.txt", files[2].bytes)],
+    () => {
+      var received = List<u8>(), start = 0
+      for size in piece_sizes {
+        piece = commands.bytes[start..].first_items(size)
+        received.append(write_bytes("a", piece, 1s).bytes())
+        start += piece.size
+      }
+
+      received.append(write_bytes("a", commands.bytes[start..], 1s).bytes())
+      expect received == expected.bytes
+    },
+  )
+}
+
+test "a line near the limit gets the same answer wherever its end is cut" with scenarios {
+  with_server(() => {
+    for size in 6143..=6146 {
+      answer = if size <= 6144 { "250 ok\r\n" } else { "500 syntax error, line too long\r\n" }
+      for ending in ["\r\n", "\n"] {
+        bytes = "{"CLIENT ".pad_end(size, 'x')}{ending}STATUS\r\n"
+        for cut in 6142..=size + 3 {
+          expect send("a", bytes[..cut]) + send("a", bytes[cut..]) == "{answer}210 running\r\n"
+        }
+      }
+    }
+  })
+}
+
+test "replies that are sent in several pieces stay whole and in order" with scenarios {
+  with_long_list(whole => {
+    expect ask("MATCH v prefix ''\r\nSTATUS\r\nMATCH v prefix ''\r\nQUIT")
+      == "{whole}210 running\r\n{whole}221 closing connection\r\n"
   })
 }
 

@@ -68,7 +68,7 @@ fn serve_many_clients(port: net.Port) {
 }
 
 // The client sends 16 MB, which is more than the sockets hold, and closes its sending side. Only
-// then does it read.
+// then does it read. Its last command has no line ending, so that one isn't answered.
 fn serve_a_large_batch(port: net.Port) {
   var commands = "", expected = "", count = 0
   while commands.size < 16_000_000 {
@@ -78,7 +78,7 @@ fn serve_a_large_batch(port: net.Port) {
   }
 
   client = net.connect("127.0.0.1", port)
-  client.add(commands)
+  client.add(commands + "STATUS")
   _ = Net.shutdown(client)
   expect_replies(client, expected, "a large batch")
 }
