@@ -11,6 +11,9 @@ pub fn Library.new() -> Library { Library {} }
 
 // Returns false, and adds nothing, if another volume has that name.
 pub fn Library.add(edit self, take added: Volume) -> Bool {
+  claim result == every each in old @volumes { not each.name.equals_no_case_ascii(old added.name) }
+  claim @volumes == if result { old @volumes + [old added] } else { old @volumes }
+
   if @position_of(added.name) is not none { return false }
   @volumes.push(added)
   true

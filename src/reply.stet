@@ -35,9 +35,56 @@ pub type Reply =
 
 spec fn Reply.has_code(self, code: Int) -> Bool { self is :status(status) and status.code == code }
 
+// Says that this is the right reply to a command line.
+pub spec fn Reply.answers_line(self, line: [u8], books: Library) -> Bool {
+  (if command.parse(line) returns request { @answers(request, books) })
+    and (if command.parse(line) fails :unknown_command { @has_code(500) })
+    and (if command.parse(line) fails :bad_parameters { @has_code(501) })
+    and (if command.parse(line) fails :not_implemented { @has_code(502) })
+}
+
+spec fn Reply.answers(self, request: Command, books: Library) -> Bool {
+  match request {
+    :define(database, word) => match books.scope_of(database) {
+      none => @has_code(550)
+      some(scope) if not books.has_match(scope, :exact, word) => @has_code(552)
+      some(scope) =>
+        self is :definitions(spans) and books.are_spans_right(spans, scope, :exact, word)
+    }
+    :match_word(database, strategy_name, word) => match (
+      books.scope_of(database),
+      strategy_of(strategy_name),
+    ) {
+      (none, _) => @has_code(550)
+      (some(_), none) => @has_code(551)
+      (some(scope), some(strategy)) => if books.has_match(scope, strategy, word) {
+        self is :matches(spans) and books.are_spans_right(spans, scope, strategy, word)
+      } else {
+        @has_code(552)
+      }
+    }
+    :show_databases => if books.volumes.size == 0 { @has_code(554) } else { self is :databases }
+    :show_strategies => self is :strategies
+    :show_info(name) => if any each in books.volumes { each.name.equals_no_case_ascii(name) } {
+      self is :info(position)
+        and 0 <= position < books.volumes.size
+        and books.volumes[position].name.equals_no_case_ascii(name)
+    } else {
+      @has_code(550)
+    }
+    :show_server => self is :server
+    :client => @has_code(250)
+    :status => @has_code(210)
+    :help => self is :help
+    :quit => @has_code(221)
+  }
+}
+
 pub fn to_line(line: [u8], books: Library) -> Reply {
-  claim if command.parse failed :unknown_command { result.has_code(500) }
-  claim if command.parse failed :bad_parameters { result.has_code(501) }
+  claim result.answers_line(line, books)
+
+  // Nothing but QUIT makes the server hang up, so no other command costs a batch its answers.
+  claim (result is :status(:closing)) == (command.parse(line) returns :quit)
 
   request = command.parse(line) catch e {
     return match e {
@@ -51,26 +98,7 @@ pub fn to_line(line: [u8], books: Library) -> Reply {
 }
 
 fn to_command(request: Command, books: Library) -> Reply {
-  claim if request is :define(database, word) {
-    match books.scope_of(database) {
-      none => result.has_code(550)
-      some(scope) if not books.has_match(scope, :exact, word) => result.has_code(552)
-      some(scope) =>
-        result is :definitions(spans) and books.are_spans_right(spans, scope, :exact, word)
-    }
-  }
-
-  claim if request is :match_word(database, strategy_name, word) {
-    match (books.scope_of(database), strategy_of(strategy_name)) {
-      (none, _) => result.has_code(550)
-      (some(_), none) => result.has_code(551)
-      (some(scope), some(strategy)) => if books.has_match(scope, strategy, word) {
-        result is :matches(spans) and books.are_spans_right(spans, scope, strategy, word)
-      } else {
-        result.has_code(552)
-      }
-    }
-  }
+  claim result.answers(request, books)
 
   match request {
     :define(database, word) => {

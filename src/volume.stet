@@ -31,6 +31,8 @@ pub type Volume {
 pub fn Volume.new(name: Str, title: Str, take entries: List<Entry>) -> Volume {
   // No entry is lost, repeated or changed.
   claim is_permutation(result.entries, old entries)
+  claim keeps_ties(result.entries, old entries, (a, b) => a.key < b.key)
+  claim result.name == name and result.title == title
 
   entries.sort_by(entry => entry.key[..])
   Volume { name, title, entries }
