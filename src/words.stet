@@ -1,8 +1,49 @@
 // The words of a DICT line, and their quoting (RFC 2229 section 2.2).
+part proofs/words
 
 pub const blanks = ascii_set(" \t")
 
 pub fn is_control(byte: u8) -> Bool { byte < ' ' or byte == 0x7f }
+
+pub spec fn is_blank(byte: u8) -> Bool { byte == ' ' or byte == '\t' }
+
+// Says that some text has no control characters, and so no line ending.
+pub spec fn is_printable(text: [u8]) -> Bool {
+  every byte in text { byte >= ' ' and byte != 0x7f }
+}
+
+// Says that some text is one word as it stands, with no need of quotes.
+pub spec fn is_bare_word(text: [u8]) -> Bool {
+  text.size > 0 and every byte in text { byte > ' ' and byte is not 0x7f | '"' | '\'' | '\\' }
+}
+
+// The words of a line, or none if it breaks the grammar.
+pub spec fn words_of(line: [u8]) -> [[u8]]? { read_on([], none, none, line) }
+
+// Reads `rest`, which comes after the words in `done`, and perhaps after the start of another.
+spec fn read_on(done: [[u8]], word: [u8]?, open_quote: u8?, rest: [u8]) -> [[u8]]? {
+  decreases rest.size
+
+  so_far = word else []
+  if rest.size == 0 or (open_quote is none and is_blank(rest[0])) {
+    if open_quote is not none or not is_utf8(so_far) { return none }
+    ended = if word is none { done } else { done + [so_far] }
+    return if rest.size == 0 { ended } else { read_on(ended, none, none, rest[1..]) }
+  }
+
+  byte = rest[0]
+  if byte < ' ' or byte == 0x7f {
+    none
+  } else if byte == '\\' {
+    if rest.size == 1 { none } else { read_on(done, so_far + [rest[1]], open_quote, rest[2..]) }
+  } else if open_quote == some(byte) {
+    read_on(done, so_far, none, rest[1..])
+  } else if open_quote is none and byte is '"' | '\'' {
+    read_on(done, so_far, byte, rest[1..])
+  } else {
+    read_on(done, so_far + [byte], open_quote, rest[1..])
+  }
+}
 
 // Splits a line at spaces and tabs. Single or double quotes keep a phrase together, a backslash
 // takes the next byte as it is, and pieces that touch make one word. Returns none if a quote isn't
@@ -10,11 +51,23 @@ pub fn is_control(byte: u8) -> Bool { byte < ' ' or byte == 0x7f }
 //
 // Words are decoded last, because curl puts a backslash before each byte of a letter such as é.
 pub fn split(line: [u8]) -> List<Text>? {
+  claim (result is none) == (words_of(line) is none)
+  claim if result is some(found) { words_of(line) == some(found.map(each => each.bytes)) }
+
   var words = List<Text>(), word = List<u8>()
   var is_in_word = false  // `word` can't show this, since "" is a word too.
   var open_quote: u8? = none
   var is_escaped = false
-  for byte in line {
+  for at, byte in line {
+    invariant is_in_word or (word.is_empty() and open_quote is none and not is_escaped)
+    invariant if is_escaped { at > 0 and line[at - 1] == '\\' }
+    invariant words_of(line) == read_on(
+      words.map(each => each.bytes),
+      if is_in_word { some(word[..]) } else { none },
+      open_quote,
+      line[if is_escaped { at - 1 } else { at }..],
+    )
+
     if is_escaped {
       word.push(byte)
       is_escaped = false
@@ -42,14 +95,39 @@ pub fn split(line: [u8]) -> List<Text>? {
   words
 }
 
+pub spec fn escaped(text: [u8]) -> [u8] {
+  text.flat_map(byte => if byte is '"' | '\\' { ['\\', byte] } else { [byte] })
+}
+
+pub spec fn in_quotes(text: [u8]) -> [u8] { "\"" + escaped(text) + "\"" }
+
 // Writes any text that has no control characters as one word.
 pub fn quote(text: Str) -> Text {
+  claim result == in_quotes(text)
+
   var quoted = "\""
   for c in text.chars {
+    invariant quoted + escaped(_rest) == "\"" + escaped(text)
+
     if c is '"' | '\\' { quoted.push('\\') }
     quoted.push_char(c)
   }
 
   quoted.push('"')
   quoted
+}
+
+// Any phrase in quotes is one word, which is that very phrase.
+pub proof fn quoted_phrase_is_one_word(name: [u8], phrase: [u8]) {
+  require is_bare_word(name), is_utf8(name), is_printable(phrase), is_utf8(phrase)
+
+  claim words_of(" " + name + " " + in_quotes(phrase)) == some([name, phrase])
+
+  prove words_of(" " + name + " " + in_quotes(phrase))
+    == read_on([], none, none, name + (" " + in_quotes(phrase)))
+
+  reads_bare_word([], none, name, " " + in_quotes(phrase))
+  prove read_on([], name, none, " " + in_quotes(phrase))
+    == read_on([name], none, none, in_quotes(phrase))
+  reads_quoted([name], phrase, [])
 }
