@@ -28,18 +28,99 @@ type Verb =
   | saslresp
   | option
 
+// A line from its first word on.
+spec fn unindented(line: [u8]) -> [u8] {
+  line[line.find_where(byte => not words.is_blank(byte)) else line.size..]
+}
+
+spec fn name_size(line: [u8]) -> Int {
+  unindented(line).find_where(byte => words.is_blank(byte)) else unindented(line).size
+}
+
+// The name of a line's command, in lower case.
+pub spec fn name_in(line: [u8]) -> [u8] { unindented(line)[..name_size(line)].lower_ascii() }
+
+pub spec fn parameters_in(line: [u8]) -> [[u8]]? {
+  words.words_of(unindented(line)[name_size(line)..])
+}
+
+spec fn is_served(name: [u8]) -> Bool {
+  name is "define" | "match" | "show" | "client" | "status" | "help" | "quit"
+}
+
+spec fn is_left_out(name: [u8]) -> Bool { name is "auth" | "saslauth" | "saslresp" | "option" }
+
+spec fn is_well_formed(name: [u8], parameters: [[u8]]) -> Bool {
+  match name {
+    "define" => parameters.size == 2
+    "match" => parameters.size == 3
+    "show" => parameters.size > 0 and match parameters[0].lower_ascii() {
+      "db" | "databases" | "strat" | "strategies" | "server" => parameters.size == 1
+      "info" => parameters.size == 2
+      else => false
+    }
+    "client" => parameters.size > 0
+    "status" | "help" | "quit" => parameters.size == 0
+    else => false
+  }
+}
+
+// Says that a well-formed line stands for this command.
+spec fn Command.is_written_as(self, name: [u8], parameters: [[u8]]) -> Bool {
+  topic = if name == "show" and parameters.size > 0 { parameters[0].lower_ascii() } else { [] }
+  match self {
+    :define(database, word) => name == "define" and parameters == [database.bytes, word.bytes]
+    :match_word(database, strategy, word) =>
+      name == "match" and parameters == [database.bytes, strategy.bytes, word.bytes]
+    :show_databases => topic is "db" | "databases"
+    :show_strategies => topic is "strat" | "strategies"
+    :show_info(database) => topic == "info" and parameters[1..] == [database.bytes]
+    :show_server => topic == "server"
+    :client => name == "client"
+    :status => name == "status"
+    :help => name == "help"
+    :quit => name == "quit"
+  }
+}
+
 // The first word is judged by itself, so an unknown command is reported as that, whatever follows.
 pub fn parse(line: [u8]) -> Command fails CommandError {
+  spec name = name_in(line)
+  claim succeeds == (parameters_in(line) is some(parameters) and is_well_formed(name, parameters))
+  claim if succeeds {
+    parameters_in(line) is some(parameters) and result.is_written_as(name, parameters)
+  }
+
+  claim (fails :unknown_command) == not (is_served(name) or is_left_out(name))
+  claim (fails :not_implemented) == is_left_out(name)
+
   start = line.skip(0, words.blanks)
   end = start + (line[start..].find_in(words.blanks) else line.size - start)
+  prove line[start..] == unindented(line)
+  prove end == start + name_size(line)
+  prove line[start..end].lower_ascii() == name
+  prove words.words_of(line[end..]) == parameters_in(line)
   verb = parse_verb(line[start..end]) else fail CommandError.unknown_command
   if verb is :auth | :saslauth | :saslresp | :option { fail CommandError.not_implemented }
   with_parameters(verb, line[end..]) else fail CommandError.bad_parameters
 }
 
-fn parse_verb(word: [u8]) -> Verb? { Verb.from_name((try word.utf8()).lower_ascii()) }
+fn parse_verb(word: [u8]) -> Verb? {
+  claim match result {
+    some(verb) => word.lower_ascii() == verb.name
+    none => not (is_served(word.lower_ascii()) or is_left_out(word.lower_ascii()))
+  }
+
+  Verb.from_name((try word.utf8()).lower_ascii())
+}
 
 fn with_parameters(verb: Verb, rest: [u8]) -> Command? {
+  claim (result is not none)
+    == (words.words_of(rest) is some(found) and is_well_formed(verb.name, found))
+  claim if result is some(request) {
+    words.words_of(rest) is some(found) and request.is_written_as(verb.name, found)
+  }
+
   parameters = try words.split(rest)
   match (verb, parameters[..]) {
     (:define, [database, word]) => :define(database, word)
