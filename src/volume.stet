@@ -1,26 +1,35 @@
 // One volume's index.
 import unicode
+import ./words
+
+// Text that can't end a line of a reply. All that a volume holds is either this or a Name.
+pub type Printable = Text where not it.bytes.any(byte => words.is_control(byte))
+
+// A volume's name, which a reply gives without quotes. It can't be "*" or "!".
+pub type Name = Text
+  where not it.is_empty()
+    and it.bytes.all(b => b.is_letter() or b.is_digit() or b is '-' | '_' | '.')
 
 pub table Relation | label: Str {
   see              | "See"
   see_also         | "See also"
 }
 
-pub data CrossReference { relation: Relation, heading: Text }
+pub data CrossReference { relation: Relation, heading: Printable }
 
 pub type Entry {
-  pub readonly heading: Text,
+  pub readonly heading: Printable,
   key: Text,
-  pub locators: List<Text> = [],
+  pub locators: List<Printable> = [],
   pub cross_references: List<CrossReference> = [],
 }
   claim @key == key_of(@heading)
 
-pub fn Entry.new(heading: Str) -> Entry { Entry { heading, key: key_of(heading) } }
+pub fn Entry.new(take heading: Printable) -> Entry { Entry { key: key_of(heading), heading } }
 
 pub type Volume {
-  pub readonly name: Text,
-  pub readonly title: Text,
+  pub readonly name: Name,
+  pub readonly title: Printable,
   pub readonly entries: List<Entry>,
 }
   claim every j in 0..@entries.size {
@@ -28,7 +37,7 @@ pub type Volume {
   }
 
 // Entries whose headings have the same key, such as "Bath" and "bath", stay in the given order.
-pub fn Volume.new(name: Str, title: Str, take entries: List<Entry>) -> Volume {
+pub fn Volume.new(name: Name, title: Printable, take entries: List<Entry>) -> Volume {
   // No entry is lost, repeated or changed.
   claim is_permutation(result.entries, old entries)
   claim keeps_ties(result.entries, old entries, (a, b) => a.key < b.key)

@@ -1,7 +1,8 @@
 // Reads a volume's file, whose format is in README.md.
+must only panic explicitly
+
 import unicode
-import ./volume { CrossReference, Entry, Volume }
-import ./words
+import ./volume { CrossReference, Entry, Name, Printable, Volume }
 
 // The sizes are in characters. They keep each line of a reply within RFC 2229's 1024, even a line
 // with a heading, a name and a title, in which every character has to be escaped.
@@ -35,11 +36,7 @@ type Line { number: Int, field: Field, value: Str }
 
 pub fn parse(contents: [u8]) -> Volume fails Mistake {
   lines = parse_lines(contents.strip_prefix("\u{feff}") else contents)
-  name = header(lines, 0, :volume, :no_name)
-  if not name.bytes.all(b => b.is_letter() or b.is_digit() or b is '-' | '_' | '.') {
-    fail lines[0].mistake(:bad_name)
-  }
-
+  name = Name.of(header(lines, 0, :volume, :no_name)) else fail lines[0].mistake(:bad_name)
   title = header(lines, 1, :title, :no_title)
   Volume(name, title, parse_entries(lines[2..]))
 }
@@ -64,7 +61,8 @@ fn parse_line(number: Int, text: Str) -> Line? {
 }
 
 // Returns the value of the line at `position`, which has to be `field`.
-fn header(lines: [Line], position: Size, field: Field, problem: Problem) -> Str fails Mistake {
+fn header(lines: [Line], position: Size, field: Field, problem: Problem) -> Printable
+    fails Mistake {
   line = lines.get(position) else fail Mistake { line_number: lines.last()?.number else 1, problem }
   if line.field != field { fail line.mistake(problem) }
   line.checked(line.value)
@@ -102,14 +100,11 @@ fn add_detail(edit entry: Entry, line: Line) fails Mistake {
 }
 
 // Trims one of the line's values, and makes sure that it can be sent to a client.
-fn Line.checked(self, untrimmed: Str) -> Str fails Mistake {
-  from untrimmed
-
+fn Line.checked(self, untrimmed: Str) -> Printable fails Mistake {
   value = unicode.trim(untrimmed)
   if value.is_empty() { fail @mistake(:empty_value) }
   if value.char_count() > @field.max_size { fail @mistake(:long_value) }
-  if value.bytes.any(byte => words.is_control(byte)) { fail @mistake(:control_character) }
-  value
+  Printable.of(value) else fail @mistake(:control_character)
 }
 
 fn Line.mistake(self, problem: Problem) -> Mistake { Mistake { line_number: @number, problem } }
