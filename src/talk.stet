@@ -9,9 +9,6 @@ import ./wire
 // RFC 2229 section 2.3 has a server accept lines of this many bytes.
 const max_line_size = 6144
 
-// A large reply is sent in pieces of about this many bytes.
-const write_size = 16 << 10
-
 // A client may send this many bytes of commands before it reads any reply.
 const max_backlog = 16 << 20
 
@@ -41,18 +38,7 @@ pub fn handle_connection(edit connection: listener.Connection, books: Library) {
 }
 
 fn send_reply(edit connection: listener.Connection, answer: Reply, books: Library) {
-  var unsent = ""
-  wire.write(answer, books, line => {
-    if unsent.size >= write_size {
-      send(edit connection, unsent)
-      unsent.clear()
-    }
-
-    unsent.add(line)
-    unsent.add("\r\n")
-  })
-
-  send(edit connection, unsent)
+  _ = wire.write(answer, books, piece => send(edit connection, piece))
 }
 
 // A plain `send` stops reading while it waits, so the server and a client that's still writing a

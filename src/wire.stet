@@ -1,5 +1,6 @@
 // Writes a reply as the lines that RFC 2229 gives for it.
 import ./library { Library }
+import ./output { Output }
 import ./reply { Reply, Status }
 import ./volume { Entry, Span, Strategy, Volume }
 import ./words { quote }
@@ -23,56 +24,88 @@ const help_text = """
   As a strategy, . is prefix. Quote a phrase, as in DEFINE * "steam engine".
   """
 
-// Passes each line to `send`, without its line ending, so that a large reply is never held whole.
-pub fn write<E>(answer: Reply, books: Library, send: fn(Str) fails E) fails E {
+// Passes the reply to `send`, in pieces. For proofs, it returns all the bytes that were sent.
+pub fn write<E>(answer: Reply, books: Library, send: fn(Str) fails E) -> ProofOnly<List<u8>>
+    fails E {
+  var out = Output()
+  add_reply(edit out, answer, books, send)
+  out.finish(send)
+}
+
+fn add_reply<E>(edit out: Output, answer: Reply, books: Library, send: fn(Str) fails E) fails E {
   match answer {
-    :status(status) => return send(status.line())
+    :status(status) => return out.add(status.line(), send)
     :definitions(spans) => {
-      send("150 {spans.sum(span => span.size())} definitions retrieved")
-      for_each_found(books, spans, (source, entry) => {
-        send("151 {quote(entry.heading)} {source.name} {quote(source.title)}")
-        send_text(definition(entry), send)
-      })
+      out.add("150 {spans.sum(span => span.size())} definitions retrieved", send)
+      add_found(edit out, books, spans, :definition, send)
     }
     :matches(spans) => {
-      send("152 {spans.sum(span => span.size())} matches found")
-      for_each_found(books, spans, (source, entry) => {
-        send(text_line("{source.name} {quote(entry.heading)}"))
-      })
-
-      send(".")
+      out.add("152 {spans.sum(span => span.size())} matches found", send)
+      add_found(edit out, books, spans, :heading, send)
+      out.add(".", send)
     }
     :databases => {
-      send("110 {books.volumes.size} databases present")
-      send_text(books.volumes.map(each => "{each.name} {quote(each.title)}"), send)
+      out.add("110 {books.volumes.size} databases present", send)
+      add_text(edit out, books.volumes.map(each => "{each.name} {quote(each.title)}"), send)
     }
     :strategies => {
-      send("111 {Strategy.all.size} strategies available")
-      send_text(Strategy.all.map(each => "{each.name} {quote(each.description)}"), send)
+      out.add("111 {Strategy.all.size} strategies available", send)
+      add_text(edit out, Strategy.all.map(each => "{each.name} {quote(each.description)}"), send)
     }
     :info(position) => {
       shown = books.volumes[position]
-      send("112 database information follows")
-      send_text([copy shown.title, shown.entries.size.with_noun("heading", "headings")], send)
+      out.add("112 database information follows", send)
+      add_text(
+        edit out,
+        [copy shown.title, shown.entries.size.with_noun("heading", "headings")],
+        send,
+      )
     }
     :server => {
       volumes = books.volumes.size.with_noun("volume", "volumes")
-      send("114 server information follows")
-      send_text(["Index heading lookup server, with {volumes}"], send)
+      out.add("114 server information follows", send)
+      add_text(edit out, ["Index heading lookup server, with {volumes}"], send)
     }
     :help => {
-      send("113 help text follows")
-      send_text(help_text.lines().map(line => copy line), send)
+      out.add("113 help text follows", send)
+      add_text(edit out, help_text.lines().map(line => copy line), send)
     }
   }
 
-  send(Status.ok.line())
+  out.add(Status.ok.line(), send)
 }
 
-fn for_each_found<E>(books: Library, spans: [Span], visit: fn(Volume, Entry) fails E) fails E {
+// How much a reply shows of each entry that was found.
+type Detail = definition | heading
+
+fn add_found<E>(
+  edit out: Output,
+  books: Library,
+  spans: [Span],
+  detail: Detail,
+  send: fn(Str) fails E,
+) fails E {
   for position, span in spans {
     source = books.volumes[position]
-    for entry in source.entries[span.start..span.end] { visit(source, entry) }
+    for entry in source.entries[span.start..span.end] {
+      add_entry(edit out, source, entry, detail, send)
+    }
+  }
+}
+
+fn add_entry<E>(
+  edit out: Output,
+  source: Volume,
+  entry: Entry,
+  detail: Detail,
+  send: fn(Str) fails E,
+) fails E {
+  match detail {
+    :definition => {
+      out.add("151 {quote(entry.heading)} {source.name} {quote(source.title)}", send)
+      add_text(edit out, definition(entry), send)
+    }
+    :heading => out.add(text_line("{source.name} {quote(entry.heading)}"), send)
   }
 }
 
@@ -102,9 +135,9 @@ fn locator_lines(locators: [Text]) -> List<Text> {
   lines
 }
 
-fn send_text<E>(lines: [Text], send: fn(Str) fails E) fails E {
-  for line in lines { send(text_line(line)) }
-  send(".")
+fn add_text<E>(edit out: Output, lines: [Text], send: fn(Str) fails E) fails E {
+  for line in lines { out.add(text_line(line), send) }
+  out.add(".", send)
 }
 
 // A text ends at a line with just a period, so a period that begins one of its lines is doubled.

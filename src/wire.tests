@@ -1,11 +1,18 @@
 import ./model
 import ./volume_file
 
+// Returns the lines that are sent in reply to a command, each of which has to end in CR LF.
+fn reply_lines(command: [u8], books: Library) -> List<Text> {
+  var sent = ""
+  _ = write(reply.to_line(command, books), books, piece => sent.add(piece))
+  expect sent.ends_with("\r\n")
+  sent.trim_suffix("\r\n").split_text("\r\n").map(line => copy line)
+}
+
 fn lines_for(command: Str, take only: Volume) -> List<Text> {
-  var books = Library(), lines = List<Text>()
+  var books = Library()
   expect books.add(only)
-  write(reply.to_line(command, books), books, line => lines.push(line))
-  lines
+  reply_lines(command, books)
 }
 
 test "a heading can't end its definition early" {
@@ -73,7 +80,6 @@ test "MATCH agrees with a look at every heading" (
   for database in Database.all {
     for strategy in Strategy.all {
       for size in 0..=min(query.size, 3) {
-        var lines = List<Text>()
         name = match database {
           :each => "*"
           :first => "!"
@@ -81,7 +87,7 @@ test "MATCH agrees with a look at every heading" (
         }
 
         command = "MATCH {name} {strategy.name} '{typed(query[..size])}'"
-        write(reply.to_line(command, books), books, line => lines.push(line))
+        lines = reply_lines(command, books)
 
         expected = model_matches(volumes, database, strategy, plain(query[..size]))
         if expected.is_empty() {
@@ -139,9 +145,7 @@ test "each search of some files gets the model's lines, in order" (
     for database in model.Database.all {
       for kind in model.Kind.all {
         search = model.Search { kind, database, query }
-        var lines = List<Text>()
-        write(reply.to_line(search.line(), books), books, line => lines.push(line))
-        expect lines == work.answer(search)
+        expect reply_lines(search.line(), books) == work.answer(search)
       }
     }
   }
@@ -156,9 +160,9 @@ table Opening | typed: Str {
 }
 
 test "any line gets one whole reply" (opening: Opening, rest: List<u8>) {
-  var books = Library(), lines = List<Text>()
+  var books = Library()
   expect books.add(Volume("v", ".", [Entry("."), Entry("a")]))
-  write(reply.to_line(concat([opening.typed, rest]), books), books, line => lines.push(line))
+  lines = reply_lines(concat([opening.typed, rest]), books)
   expect lines.all(line => not line.has('\r') and not line.has('\n'))
   if lines[0].starts_with("1") {
     expect lines.find(".") == lines.size - 2 and lines[lines.size - 1] == "250 ok"
