@@ -77,6 +77,12 @@ spec fn Library.is_span_right(
     }
 }
 
+// Says that each span is inside its volume.
+pub spec fn Library.has_spans(self, spans: [Span]) -> Bool {
+  spans.size <= @volumes.size
+    and every position, span in spans { span.end <= @volumes[position].entries.size }
+}
+
 pub spec fn Library.are_spans_right(
   self,
   spans: [Span],

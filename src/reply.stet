@@ -35,6 +35,15 @@ pub type Reply =
 
 spec fn Reply.has_code(self, code: Int) -> Bool { self is :status(status) and status.code == code }
 
+// Says that a reply names no volume or entry that the library lacks.
+pub spec fn Reply.is_within(self, books: Library) -> Bool {
+  match self {
+    :definitions(spans) | :matches(spans) => books.has_spans(spans)
+    :info(position) => 0 <= position < books.volumes.size
+    :status(_) | :databases | :strategies | :server | :help => true
+  }
+}
+
 // Says that this is the right reply to a command line.
 pub spec fn Reply.answers_line(self, line: [u8], books: Library) -> Bool {
   (if command.parse(line) returns request { @answers(request, books) })
@@ -81,7 +90,7 @@ spec fn Reply.answers(self, request: Command, books: Library) -> Bool {
 }
 
 pub fn to_line(line: [u8], books: Library) -> Reply {
-  claim result.answers_line(line, books)
+  claim result.answers_line(line, books) and result.is_within(books)
 
   // Nothing but QUIT makes the server hang up, so no other command costs a batch its answers.
   claim (result is :status(:closing)) == (command.parse(line) returns :quit)

@@ -38,6 +38,8 @@ pub fn handle_connection(edit connection: listener.Connection, books: Library) {
 }
 
 fn send_reply(edit connection: listener.Connection, answer: Reply, books: Library) {
+  proved require answer.is_within(books)
+
   _ = wire.write(answer, books, piece => send(edit connection, piece))
 }
 

@@ -1,14 +1,15 @@
 // Writes a reply as the lines that RFC 2229 gives for it.
+import ./layout
 import ./library { Library }
 import ./output { Output }
 import ./reply { Reply, Status }
-import ./volume { Entry, Span, Strategy, Volume }
+import ./volume { Entry, Span, Printable, Strategy, Volume }
 import ./words { quote }
 
 // Locators are wrapped to lines of this many characters, unless one alone is longer.
 const text_width = 72
 
-const help_text = """
+pub const help_lines: List<Text> = """
   DEFINE database heading        show a heading's pages and cross-references
   MATCH database strategy text   list the headings that fit
   SHOW DB                        list the databases, one for each volume
@@ -22,35 +23,55 @@ const help_text = """
 
   As a database, * is every volume, and ! is the first that has a match.
   As a strategy, . is prefix. Quote a phrase, as in DEFINE * "steam engine".
-  """
+  """.lines()
+  .map(line => copy line)
 
 // Passes the reply to `send`, in pieces. For proofs, it returns all the bytes that were sent.
 pub fn write<E>(answer: Reply, books: Library, send: fn(Str) fails E) -> ProofOnly<List<u8>>
     fails E {
+  proved require answer.is_within(books)
+
+  claim if succeeds { result == output.on_wire(layout.lines_of(answer, books)) }
+
   var out = Output()
   add_reply(edit out, answer, books, send)
   out.finish(send)
 }
 
 fn add_reply<E>(edit out: Output, answer: Reply, books: Library, send: fn(Str) fails E) fails E {
+  proved require answer.is_within(books)
+
+  claim if succeeds { out.lines == old out.lines + layout.lines_of(answer, books) }
+
   match answer {
     :status(status) => return out.add(status.line(), send)
     :definitions(spans) => {
       out.add("150 {spans.sum(span => span.size())} definitions retrieved", send)
       add_found(edit out, books, spans, :definition, send)
+      prove found_lines(layout.found(books, spans), :definition)
+        == layout.found(books, spans)
+          .flat_map(each => layout.definition_lines(each.source, each.entry))
+      prove out.lines + ["250 ok".bytes] == old out.lines + layout.lines_of(answer, books)
     }
     :matches(spans) => {
       out.add("152 {spans.sum(span => span.size())} matches found", send)
       add_found(edit out, books, spans, :heading, send)
+      prove found_lines(layout.found(books, spans), :heading)
+        == layout.found(books, spans)
+          .map(each => layout.listed(each.source, each.entry))
+          .map(line => layout.stuffed(line))
       out.add(".", send)
+      prove out.lines + ["250 ok".bytes] == old out.lines + layout.lines_of(answer, books)
     }
     :databases => {
       out.add("110 {books.volumes.size} databases present", send)
       add_text(edit out, books.volumes.map(each => "{each.name} {quote(each.title)}"), send)
+      prove out.lines + ["250 ok".bytes] == old out.lines + layout.lines_of(answer, books)
     }
     :strategies => {
       out.add("111 {Strategy.all.size} strategies available", send)
       add_text(edit out, Strategy.all.map(each => "{each.name} {quote(each.description)}"), send)
+      prove out.lines + ["250 ok".bytes] == old out.lines + layout.lines_of(answer, books)
     }
     :info(position) => {
       shown = books.volumes[position]
@@ -60,23 +81,39 @@ fn add_reply<E>(edit out: Output, answer: Reply, books: Library, send: fn(Str) f
         [copy shown.title, shown.entries.size.with_noun("heading", "headings")],
         send,
       )
+      prove out.lines + ["250 ok".bytes] == old out.lines + layout.lines_of(answer, books)
     }
     :server => {
       volumes = books.volumes.size.with_noun("volume", "volumes")
       out.add("114 server information follows", send)
       add_text(edit out, ["Index heading lookup server, with {volumes}"], send)
+      prove out.lines + ["250 ok".bytes] == old out.lines + layout.lines_of(answer, books)
     }
     :help => {
       out.add("113 help text follows", send)
-      add_text(edit out, help_text.lines().map(line => copy line), send)
+      add_text(edit out, help_lines, send)
+      prove out.lines + ["250 ok".bytes] == old out.lines + layout.lines_of(answer, books)
     }
   }
 
+  prove out.lines + ["250 ok".bytes] == old out.lines + layout.lines_of(answer, books)
+  prove Status.ok.line() == "250 ok"
   out.add(Status.ok.line(), send)
 }
 
 // How much a reply shows of each entry that was found.
 type Detail = definition | heading
+
+spec fn entry_lines(source: Volume, entry: Entry, detail: Detail) -> [[u8]] {
+  match detail {
+    :definition => layout.definition_lines(source, entry)
+    :heading => [layout.stuffed(layout.listed(source, entry))]
+  }
+}
+
+spec fn found_lines(found: [layout.Found], detail: Detail) -> [[u8]] {
+  found.flat_map(each => entry_lines(each.source, each.entry, detail))
+}
 
 fn add_found<E>(
   edit out: Output,
@@ -85,9 +122,30 @@ fn add_found<E>(
   detail: Detail,
   send: fn(Str) fails E,
 ) fails E {
+  proved require books.has_spans(spans)
+
+  claim if succeeds {
+    out.lines == old out.lines + found_lines(layout.found(books, spans), detail)
+  }
+
+  claim layout.found(books, spans).size == spans.sum(span => span.size())
+
   for position, span in spans {
+    invariant out.lines
+      == old out.lines + found_lines(layout.found(books, spans[..position]), detail)
+
     source = books.volumes[position]
-    for entry in source.entries[span.start..span.end] {
+    spec before = out.lines
+    for at, entry in source.entries[span.start..span.end] {
+      invariant out.lines
+        == before + found_lines(
+          source.entries[span.start..span.end][..at].map(each => layout.Found {
+            source,
+            entry: each,
+          }),
+          detail,
+        )
+
       add_entry(edit out, source, entry, detail, send)
     }
   }
@@ -100,6 +158,10 @@ fn add_entry<E>(
   detail: Detail,
   send: fn(Str) fails E,
 ) fails E {
+  claim if succeeds {
+    out.lines == old out.lines + entry_lines(source, entry, detail)
+  }
+
   match detail {
     :definition => {
       out.add("151 {quote(entry.heading)} {source.name} {quote(source.title)}", send)
@@ -111,19 +173,36 @@ fn add_entry<E>(
 
 // DICT clients show a word in braces as a link to its definition.
 fn definition(entry: Entry) -> List<Text> {
+  claim result.map(line => line.bytes) == layout.definition_text(entry)
+
   var lines: List<Text> = [copy entry.heading]
   lines.append(locator_lines(entry.locators))
-  for reference in entry.cross_references {
+  spec start = lines.map(line => line.bytes)
+  for at, reference in entry.cross_references {
+    invariant lines.map(line => line.bytes)
+      == start + entry.cross_references[..at].map(each => layout.reference_line(each))
+
     lines.push("  {reference.relation.label}: \{{reference.heading}}")
   }
 
   lines
 }
 
-fn locator_lines(locators: [Text]) -> List<Text> {
+fn locator_lines(locators: [Printable]) -> List<Text> {
+  spec items = layout.page_items(locators)
+  claim result.map(each => each.bytes) == layout.wrapped(items)
+
   var lines = List<Text>(), line = "  Pages:"
   for position, locator in locators {
+    invariant if position == 0 {
+      lines.is_empty() and line == "  Pages:"
+    } else {
+      lines.map(each => each.bytes) + [line.bytes] == layout.wrapped(items[..position])
+    }
+
     item = if position + 1 < locators.size { " {locator}," } else { " {locator}" }
+    prove item == items[position]
+    prove items[..position + 1][..position] == items[..position]
     if position > 0 and line.char_count() + item.char_count() > text_width {
       lines.push(replace(edit line, "        "))
     }
@@ -136,11 +215,22 @@ fn locator_lines(locators: [Text]) -> List<Text> {
 }
 
 fn add_text<E>(edit out: Output, lines: [Text], send: fn(Str) fails E) fails E {
-  for line in lines { out.add(text_line(line), send) }
+  claim if succeeds {
+    out.lines == old out.lines + layout.text_block(lines.map(line => line.bytes))
+  }
+
+  for at, line in lines {
+    invariant out.lines == old out.lines + lines[..at].map(each => layout.stuffed(each))
+
+    out.add(text_line(line), send)
+  }
+
   out.add(".", send)
 }
 
 // A text ends at a line with just a period, so a period that begins one of its lines is doubled.
 fn text_line(line: Str) -> Text {
+  claim result == layout.stuffed(line)
+
   if line.starts_with(".") { ".{line}" } else { line }
 }

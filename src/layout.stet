@@ -1,0 +1,109 @@
+// What each reply has to look like, as the claims in wire.stet state it. Nothing here is built. It
+// shares no code with the writer on purpose, so that one slip can't change both.
+import ./library { Library }
+import ./reply { Reply }
+import ./volume { CrossReference, Entry, Span, Strategy, Volume }
+import ./wire
+import ./words { in_quotes }
+
+// The lines of a reply, without their endings.
+pub spec fn lines_of(answer: Reply, books: Library) -> [[u8]] {
+  match answer {
+    :status(status) => ["{status.code} {status.message}".bytes]
+    :definitions(spans) => ["150 {found(books, spans).size} definitions retrieved".bytes]
+      + found(books, spans).flat_map(each => definition_lines(each.source, each.entry))
+      + ["250 ok".bytes]
+    :matches(spans) => with_text(
+      "152 {found(books, spans).size} matches found",
+      found(books, spans).map(each => listed(each.source, each.entry)),
+    )
+    :databases => with_text(
+      "110 {books.volumes.size} databases present",
+      books.volumes.map(each => named(each.name, each.title)),
+    )
+    :strategies => with_text(
+      "111 {Strategy.all.size} strategies available",
+      Strategy.all.map(each => named(each.name, each.description)),
+    )
+    :info(position) => with_text(
+      "112 database information follows",
+      match books.volumes.get(position) {
+        some(shown) => [shown.title.bytes, counted(shown.entries.size, "heading")]
+        none => []
+      },
+    )
+    :server => with_text("114 server information follows", [
+      "Index heading lookup server, with " + counted(books.volumes.size, "volume"),
+    ])
+    :help => with_text("113 help text follows", wire.help_lines.map(line => line.bytes))
+  }
+}
+
+pub spec data Found { source: Volume, entry: Entry }
+
+// The entries that some spans select, volume by volume.
+pub spec fn found(books: Library, spans: [Span]) -> [Found] {
+  decreases spans.size
+  claim if books.has_spans(spans) { result.size == spans.sum(span => span.size()) }
+
+  span = spans.last() else return []
+  source = books.volumes.get(spans.size - 1) else return []
+  if span.end > source.entries.size { return [] }
+  found(books, spans[..spans.size - 1])
+    + source.entries[span.start..span.end].map(entry => Found { source, entry })
+}
+
+pub spec fn listed(source: Volume, entry: Entry) -> [u8] { named(source.name, entry.heading) }
+
+pub spec fn named(name: [u8], phrase: [u8]) -> [u8] { name + " " + in_quotes(phrase) }
+
+pub spec fn counted(count: Int, noun: [u8]) -> [u8] {
+  decimal_with_commas(count) + " " + noun + if count == 1 { "" } else { "s" }
+}
+
+pub spec fn definition_lines(source: Volume, entry: Entry) -> [[u8]] {
+  ["151 " + in_quotes(entry.heading) + " " + named(source.name, source.title)]
+    + text_block(definition_text(entry))
+}
+
+pub spec fn definition_text(entry: Entry) -> [[u8]] {
+  [entry.heading.bytes]
+    + wrapped(page_items(entry.locators))
+    + entry.cross_references.map(reference => reference_line(reference))
+}
+
+pub spec fn reference_line(reference: CrossReference) -> [u8] {
+  (if reference.relation is :see { "  See: \{" } else { "  See also: \{" })
+    + reference.heading
+    + "}"
+}
+
+// Each locator has a space before it, and each but the last has a comma after it.
+pub spec fn page_items(locators: [volume.Printable]) -> [[u8]] {
+  range_list(0, locators.size)
+    .map(at => " " + locators[at].bytes + if at + 1 < locators.size { "," } else { "" })
+}
+
+pub spec fn wrapped(items: [[u8]]) -> [[u8]] {
+  decreases items.size
+  claim (result.size == 0) == (items.size == 0)
+
+  item = items.last() else return []
+  before = wrapped(items[..items.size - 1])
+  line = before.last() else return ["  Pages:" + item]
+  if line.char_count() + item.char_count() > 72 {
+    before + ["        " + item]
+  } else {
+    before[..before.size - 1] + [line + item]
+  }
+}
+
+pub spec fn with_text(first: [u8], text: [[u8]]) -> [[u8]] {
+  [first] + text_block(text) + ["250 ok".bytes]
+}
+
+pub spec fn text_block(text: [[u8]]) -> [[u8]] { text.map(line => stuffed(line)) + [".".bytes] }
+
+pub spec fn stuffed(line: [u8]) -> [u8] {
+  if line.starts_with(".") { "." + line } else { line }
+}
