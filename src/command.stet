@@ -98,8 +98,6 @@ pub fn parse(line: [u8]) -> Command fails CommandError {
   end = start + (line[start..].find_in(words.blanks) else line.size - start)
   prove line[start..] == unindented(line)
   prove end == start + name_size(line)
-  prove line[start..end].lower_ascii() == name
-  prove words.words_of(line[end..]) == parameters_in(line)
   verb = parse_verb(line[start..end]) else fail CommandError.unknown_command
   if verb is :auth | :saslauth | :saslresp | :option { fail CommandError.not_implemented }
   with_parameters(verb, line[end..]) else fail CommandError.bad_parameters

@@ -48,9 +48,12 @@ pub spec fn found(books: Library, spans: [Span]) -> [Found] {
 
   span = spans.last() else return []
   source = books.volumes.get(spans.size - 1) else return []
+  found(books, spans[..spans.size - 1]) + found_in(source, span)
+}
+
+pub spec fn found_in(source: Volume, span: Span) -> [Found] {
   if span.end > source.entries.size { return [] }
-  found(books, spans[..spans.size - 1])
-    + source.entries[span.start..span.end].map(entry => Found { source, entry })
+  source.entries[span.start..span.end].map(entry => Found { source, entry })
 }
 
 pub spec fn listed(source: Volume, entry: Entry) -> [u8] { named(source.name, entry.heading) }

@@ -123,7 +123,6 @@ pub fn Library.search(self, scope: Scope, strategy: Strategy, query: Str) -> Lis
     }
 
     span = if is_searched { each.find(strategy, query) } else { Span {} }
-    prove is_searched == @covers(position, scope, strategy, query)
     if span.size() > 0 { is_found = true }
     spans.push(span)
   }

@@ -48,30 +48,20 @@ fn add_reply<E>(edit out: Output, answer: Reply, books: Library, send: fn(Str) f
     :definitions(spans) => {
       out.add("150 {spans.sum(span => span.size())} definitions retrieved", send)
       add_found(edit out, books, spans, :definition, send)
-      prove found_lines(layout.found(books, spans), :definition)
-        == layout.found(books, spans)
-          .flat_map(each => layout.definition_lines(each.source, each.entry))
-      prove out.lines + ["250 ok".bytes] == old out.lines + layout.lines_of(answer, books)
     }
     :matches(spans) => {
       out.add("152 {spans.sum(span => span.size())} matches found", send)
       add_found(edit out, books, spans, :heading, send)
-      prove found_lines(layout.found(books, spans), :heading)
-        == layout.found(books, spans)
-          .map(each => layout.listed(each.source, each.entry))
-          .map(line => layout.stuffed(line))
       out.add(".", send)
       prove out.lines + ["250 ok".bytes] == old out.lines + layout.lines_of(answer, books)
     }
     :databases => {
       out.add("110 {books.volumes.size} databases present", send)
       add_text(edit out, books.volumes.map(each => "{each.name} {quote(each.title)}"), send)
-      prove out.lines + ["250 ok".bytes] == old out.lines + layout.lines_of(answer, books)
     }
     :strategies => {
       out.add("111 {Strategy.all.size} strategies available", send)
       add_text(edit out, Strategy.all.map(each => "{each.name} {quote(each.description)}"), send)
-      prove out.lines + ["250 ok".bytes] == old out.lines + layout.lines_of(answer, books)
     }
     :info(position) => {
       shown = books.volumes[position]
@@ -81,7 +71,6 @@ fn add_reply<E>(edit out: Output, answer: Reply, books: Library, send: fn(Str) f
         [copy shown.title, shown.entries.size.with_noun("heading", "headings")],
         send,
       )
-      prove out.lines + ["250 ok".bytes] == old out.lines + layout.lines_of(answer, books)
     }
     :server => {
       volumes = books.volumes.size.with_noun("volume", "volumes")
@@ -92,11 +81,9 @@ fn add_reply<E>(edit out: Output, answer: Reply, books: Library, send: fn(Str) f
     :help => {
       out.add("113 help text follows", send)
       add_text(edit out, help_lines, send)
-      prove out.lines + ["250 ok".bytes] == old out.lines + layout.lines_of(answer, books)
     }
   }
 
-  prove out.lines + ["250 ok".bytes] == old out.lines + layout.lines_of(answer, books)
   prove Status.ok.line() == "250 ok"
   out.add(Status.ok.line(), send)
 }
@@ -128,23 +115,15 @@ fn add_found<E>(
     out.lines == old out.lines + found_lines(layout.found(books, spans), detail)
   }
 
-  claim layout.found(books, spans).size == spans.sum(span => span.size())
-
   for position, span in spans {
     invariant out.lines
       == old out.lines + found_lines(layout.found(books, spans[..position]), detail)
 
     source = books.volumes[position]
     spec before = out.lines
+    spec here = layout.found_in(source, span)
     for at, entry in source.entries[span.start..span.end] {
-      invariant out.lines
-        == before + found_lines(
-          source.entries[span.start..span.end][..at].map(each => layout.Found {
-            source,
-            entry: each,
-          }),
-          detail,
-        )
+      invariant out.lines == before + found_lines(here[..at], detail)
 
       add_entry(edit out, source, entry, detail, send)
     }
@@ -201,8 +180,6 @@ fn locator_lines(locators: [Printable]) -> List<Text> {
     }
 
     item = if position + 1 < locators.size { " {locator}," } else { " {locator}" }
-    prove item == items[position]
-    prove items[..position + 1][..position] == items[..position]
     if position > 0 and line.char_count() + item.char_count() > text_width {
       lines.push(replace(edit line, "        "))
     }

@@ -123,11 +123,6 @@ pub proof fn quoted_phrase_is_one_word(name: [u8], phrase: [u8]) {
 
   claim words_of(" " + name + " " + in_quotes(phrase)) == some([name, phrase])
 
-  prove words_of(" " + name + " " + in_quotes(phrase))
-    == read_on([], none, none, name + (" " + in_quotes(phrase)))
-
   reads_bare_word([], none, name, " " + in_quotes(phrase))
-  prove read_on([], name, none, " " + in_quotes(phrase))
-    == read_on([name], none, none, in_quotes(phrase))
   reads_quoted([name], phrase, [])
 }

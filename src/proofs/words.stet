@@ -6,8 +6,6 @@ proof fn reads_bare_word(done: [[u8]], word: [u8]?, text: [u8], rest: [u8]) {
 
   claim read_on(done, word, none, text + rest) == read_on(done, (word else []) + text, none, rest)
 
-  prove (text + rest)[1..] == text[1..] + rest
-
   if text.size > 1 {
     reads_bare_word(done, (word else []) + [text[0]], text[1..], rest)
   }
@@ -21,7 +19,6 @@ proof fn reads_escaped(done: [[u8]], word: [u8], text: [u8], rest: [u8]) {
 
   if text.last() is some(last) {
     before = text[..text.size - 1]
-    prove escaped(text) + rest == escaped(before) + (escaped([last]) + rest)
     reads_escaped(done, word, before, escaped([last]) + rest)
     prove read_on(done, word + before, '"', escaped([last]) + rest)
       == read_on(done, word + before + [last], '"', rest)
@@ -32,8 +29,6 @@ proof fn reads_quoted(done: [[u8]], phrase: [u8], rest: [u8]) {
   require is_printable(phrase)
 
   claim read_on(done, none, none, in_quotes(phrase) + rest) == read_on(done, phrase, none, rest)
-
-  prove (in_quotes(phrase) + rest)[1..] == escaped(phrase) + ("\"" + rest)
 
   reads_escaped(done, [], phrase, "\"" + rest)
 }
