@@ -1,0 +1,147 @@
+// Nothing in a volume can break a reply. These claims read the lines as a client would.
+import ./layout { Found, lines_of }
+import ./library { Library }
+import ./reply { Reply }
+import ./volume { Entry, Printable, Strategy, Volume }
+import ./wire
+import ./words { in_quotes, is_printable }
+
+spec fn are_printable(lines: [[u8]]) -> Bool {
+  every line in lines { is_printable(line) }
+}
+
+// No line of any reply has a line ending inside it.
+pub proof fn no_line_is_cut_short(answer: Reply, books: Library) {
+  claim every line in lines_of(answer, books) { not line.has('\r') and not line.has('\n') }
+
+  reply_is_printable(answer, books)
+}
+
+// A line of a text is never taken for its end, and a client that undoes the doubled period gets
+// that line back.
+pub proof fn text_is_read_back(text: [[u8]]) {
+  spec block = layout.text_block(text)
+  claim block.find_where(line => line == ".") == some(block.size - 1)
+  claim block[..block.size - 1].map(line => if line.starts_with("..") { line[1..] } else { line })
+    == text
+}
+
+// Wrapping loses, repeats and moves no locator. Each line has a margin of eight bytes.
+pub proof fn wrapping_keeps_locators(items: [[u8]]) {
+  claim every line in layout.wrapped(items) { line.size >= 8 }
+  claim layout.wrapped(items).flat_map(line => line[min(8, line.size)..])
+    == items.flat_map(item => item)
+
+  if items.size > 0 { wrapping_keeps_locators(items[..items.size - 1]) }
+}
+
+proof fn quoting_is_printable(text: [u8]) {
+  claim if is_printable(text) { is_printable(in_quotes(text)) }
+}
+
+proof fn wrapping_is_printable(items: [[u8]]) {
+  require are_printable(items)
+  claim are_printable(layout.wrapped(items))
+
+  if items.size > 0 { wrapping_is_printable(items[..items.size - 1]) }
+}
+
+proof fn text_is_printable(text: [[u8]]) {
+  require are_printable(text)
+  claim are_printable(layout.text_block(text))
+}
+
+proof fn definition_is_printable(source: Volume, entry: Entry) {
+  claim are_printable(layout.definition_lines(source, entry))
+
+  quoting_is_printable(entry.heading)
+  quoting_is_printable(source.title)
+  wrapping_is_printable(layout.page_items(entry.locators))
+  prove are_printable(entry.cross_references.map(reference => layout.reference_line(reference)))
+  text_is_printable(layout.definition_text(entry))
+}
+
+proof fn named_is_printable(name: [u8], phrase: [u8]) {
+  require is_printable(name), is_printable(phrase)
+  claim is_printable(layout.named(name, phrase))
+
+  quoting_is_printable(phrase)
+}
+
+proof fn with_text_is_printable(first: [u8], text: [[u8]]) {
+  require is_printable(first), are_printable(text)
+  claim are_printable(layout.with_text(first, text))
+
+  text_is_printable(text)
+}
+
+proof fn counted_is_printable(count: Int, noun: [u8]) {
+  require is_printable(noun), count >= 0
+  claim is_printable(layout.counted(count, noun))
+}
+
+proof fn reply_is_printable(answer: Reply, books: Library) {
+  claim are_printable(lines_of(answer, books))
+
+  match answer {
+    :status(status) => prove is_printable(status.message) by { cases status }
+    :definitions(spans) => {
+      found = layout.found(books, spans)
+      prove every each in found {
+        are_printable(layout.definition_lines(each.source, each.entry))
+      } by {
+        definition_is_printable(each.source, each.entry)
+      }
+
+      prove are_printable(found.flat_map(each => layout.definition_lines(each.source, each.entry)))
+    }
+    :matches(spans) => {
+      found = layout.found(books, spans)
+      prove every each in found { is_printable(layout.listed(each.source, each.entry)) } by {
+        named_is_printable(each.source.name, each.entry.heading)
+      }
+
+      with_text_is_printable(
+        "152 {found.size} matches found",
+        found.map(each => layout.listed(each.source, each.entry)),
+      )
+    }
+    :databases => {
+      prove every each in books.volumes { is_printable(layout.named(each.name, each.title)) } by {
+        named_is_printable(each.name, each.title)
+      }
+
+      with_text_is_printable(
+        "110 {books.volumes.size} databases present",
+        books.volumes.map(each => layout.named(each.name, each.title)),
+      )
+    }
+    :strategies => {
+      prove every each in Strategy.all {
+        is_printable(layout.named(each.name, each.description))
+      } by {
+        named_is_printable(each.name, each.description)
+      }
+
+      with_text_is_printable(
+        "111 {Strategy.all.size} strategies available",
+        Strategy.all.map(each => layout.named(each.name, each.description)),
+      )
+    }
+    :info(position) => if books.volumes.get(position) is some(shown) {
+      counted_is_printable(shown.entries.size, "heading")
+      with_text_is_printable("112 database information follows", [
+        shown.title.bytes,
+        layout.counted(shown.entries.size, "heading"),
+      ])
+    }
+    :server => {
+      counted_is_printable(books.volumes.size, "volume")
+      with_text_is_printable("114 server information follows", [
+        "Index heading lookup server, with " + layout.counted(books.volumes.size, "volume"),
+      ])
+    }
+    :help =>
+      with_text_is_printable("113 help text follows", wire.help_lines.map(line => line.bytes))
+  }
+}
