@@ -51,7 +51,13 @@ spec fn has_fit(searched: Volume, strategy: Strategy, query: Str) -> Bool {
   any entry in searched.entries { entry.fits(strategy, query) }
 }
 
-spec fn Library.covers(self, position: Int, scope: Scope, strategy: Strategy, query: Str) -> Bool {
+pub spec fn Library.covers(
+  self,
+  position: Int,
+  scope: Scope,
+  strategy: Strategy,
+  query: Str,
+) -> Bool {
   match scope {
     :all => true
     :first_with_a_match => every earlier, each in @volumes {

@@ -62,7 +62,7 @@ pub spec fn Span.has(self, position: Int) -> Bool { @start <= position < @end }
 // Says whether a search should find this entry.
 pub spec fn Entry.fits(self, strategy: Strategy, query: Str) -> Bool {
   match strategy {
-    :exact => key_of(@heading) == query_key(strategy, query)
+    :exact => key_of(@heading) == key_of(query)
     :prefix => key_of(@heading).starts_with(query_key(strategy, query))
   }
 }
@@ -84,6 +84,8 @@ pub fn Volume.find(self, strategy: Strategy, query: Str) -> Span {
 
 // A space at the end of a prefix counts, so "new " finds "New York" and not "Newton".
 fn query_key(strategy: Strategy, query: Str) -> Text {
+  claim result == key_of(query) or (strategy is :prefix and result == key_of(query).bytes + " ")
+
   key = key_of(query)
   ends_a_word = not key.is_empty() and query.chars.last() is some(c) and c.is_space()
   if strategy is :prefix and ends_a_word { "{key} " } else { key }
