@@ -2,6 +2,7 @@
 import codec
 import net
 import server/listener
+import ./command
 import ./library { Library }
 import ./reply { Reply, Status }
 import ./wire
@@ -24,7 +25,32 @@ pub const options: listener.Options = listener.Options {
 }
 
 pub fn handle_connection(edit connection: listener.Connection, books: Library) {
-  send(edit connection, "{banner()}\r\n")
+  // Each line gets one reply, before the next is read.
+  claim before read_line(_) { send_reply.calls.size == read_line.calls.size }
+  claim before send_reply(_, _, _) { send_reply.calls.size + 1 == read_line.calls.size }
+
+  // That reply is the right one for that line.
+  claim before send_reply(_, sent, source) {
+    identical(source, books) and last read_line(_) returned received and match received {
+      some(line) => sent.answers_line(line, books)
+      none => sent is :status(:line_too_long)
+    }
+  }
+
+  // Unless the connection fails, it ends only once a QUIT has been answered.
+  claim if succeeds {
+    send_reply.calls.size == read_line.calls.size and send_reply never failed
+  }
+
+  claim if succeeds {
+    last read_line(_) returned some(line) and command.parse(line) returns :quit
+  }
+
+  // Nothing else is sent, apart from the banner.
+  claim never uses network.io except [greet, read_line, send_reply]
+  claim before greet(_) { greet never called and read_line never called }
+
+  greet(edit connection)
   loop {
     connection.mark_idle()  // A shutdown doesn't wait for a connection that is between commands.
     answer: Reply = match read_line(edit connection) {
@@ -36,6 +62,8 @@ pub fn handle_connection(edit connection: listener.Connection, books: Library) {
     if answer is :status(:closing) { return }
   }
 }
+
+fn greet(edit connection: listener.Connection) { send(edit connection, "{banner()}\r\n") }
 
 fn send_reply(edit connection: listener.Connection, answer: Reply, books: Library) {
   proved require answer.is_within(books)
