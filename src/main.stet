@@ -33,6 +33,11 @@ fn main() {
 }
 
 fn load(files: [cli.File]) -> Library {
+  // The server starts only if every file is good.
+  claim if succeeds {
+    result.volumes.size == files.size and volume_file.parse never failed
+  }
+
   var books = Library()
   for file in files {
     loaded = volume_file.parse(io.read(file.path())) catch volume_file.Mistake(mistake) {

@@ -35,15 +35,42 @@ pub data Mistake { line_number: Int, problem: Problem }
 type Line { number: Int, field: Field, value: Str }
 
 pub fn parse(contents: [u8]) -> Volume fails Mistake {
+  // A volume has all that its file does, so a file is never served in part.
+  claim if succeeds {
+    parse_lines(contents.strip_prefix("\u{feff}") else contents) returns all
+      and all.size >= 2
+      and result.name == unicode.trim(all[0].value)
+      and result.title == unicode.trim(all[1].value)
+      and parse_entries(all[2..]) returns entries
+      and is_permutation(result.entries, entries)
+  }
+
   lines = parse_lines(contents.strip_prefix("\u{feff}") else contents)
   name = Name.of(header(lines, 0, :volume, :no_name)) else fail lines[0].mistake(:bad_name)
   title = header(lines, 1, :title, :no_title)
   Volume(name, title, parse_entries(lines[2..]))
 }
 
+// The label and the value of a line of the file, unless it's blank or a comment.
+spec fn fields_in(line: [u8]) -> [([u8], [u8])] {
+  text = line.trim()
+  if text.size == 0 or text[0] == '#' { return [] }
+  (label, value) = text.cut(':')
+  [(label.trim().lower_ascii(), value else [])]
+}
+
+spec fn fields_of(lines: [Line]) -> [([u8], [u8])] {
+  lines.map(line => (line.field.label.bytes, line.value.bytes))
+}
+
 fn parse_lines(contents: [u8]) -> List<Line> fails Mistake {
+  spec all = contents.parts('\n').flat_map(line => fields_in(line))
+  claim if succeeds { fields_of(result) == all }
+
   var lines = List<Line>(), number = 0
   for bytes in contents.split('\n') {
+    invariant fields_of(lines) + _rest.remaining().flat_map(line => fields_in(line)) == all
+
     number += 1
     text = bytes.trim().utf8() else fail Mistake { line_number: number, problem: :not_utf8 }
     if text.is_empty() or text.starts_with("#") { continue }
@@ -55,6 +82,11 @@ fn parse_lines(contents: [u8]) -> List<Line> fails Mistake {
 }
 
 fn parse_line(number: Int, text: Str) -> Line? {
+  claim if result is some(line) {
+    text.bytes.cut(':').0.trim().lower_ascii() == line.field.label
+      and text.bytes.cut(':').1 == some(line.value.bytes)
+  }
+
   (label, value) = text.cut(':')
   field = try Field.all.first_where(each => label.trim().equals_no_case_ascii(each.label))
   Line { number, field, value: try value }
@@ -68,9 +100,59 @@ fn header(lines: [Line], position: Size, field: Field, problem: Problem) -> Prin
   line.checked(line.value)
 }
 
+// Cuts some lines into blocks, each of which begins with a heading and runs up to the next.
+spec fn blocks(lines: [Line]) -> [[Line]] {
+  decreases lines.size
+
+  line = lines.last() else return []
+  before = blocks(lines[..lines.size - 1])
+  if line.field is :heading or before.size == 0 { return before + [[line]] }
+  before[..before.size - 1] + [before[before.size - 1] + [line]]
+}
+
+spec fn trimmed(text: [u8]) -> [u8] {
+  if is_utf8(text) { unicode.trim(text).bytes } else { text }
+}
+
+spec fn locators_in(line: Line) -> [[u8]] {
+  if line.field is :pages { line.value.parts(',').map(part => trimmed(part)) } else { [] }
+}
+
+spec fn references_in(line: Line) -> [(Bool, [u8])] {
+  if line.field is :see | :see_also {
+    [(line.field is :see, unicode.trim(line.value).bytes)]
+  } else {
+    []
+  }
+}
+
+spec fn locators_of(entry: Entry) -> [[u8]] { entry.locators.map(each => each.bytes) }
+
+spec fn references_of(entry: Entry) -> [(Bool, [u8])] {
+  entry.cross_references.map(each => (each.relation is :see, each.heading.bytes))
+}
+
+spec fn is_read_from(entry: Entry, block: [Line]) -> Bool {
+  block.size > 0
+    and block[0].field is :heading
+    and entry.heading == unicode.trim(block[0].value)
+    and locators_of(entry) == block.flat_map(line => locators_in(line))
+    and references_of(entry) == block.flat_map(line => references_in(line))
+}
+
+spec fn are_read_from(entries: [Entry], lines: [Line]) -> Bool {
+  entries.size == blocks(lines).size
+    and every at, entry in entries { is_read_from(entry, blocks(lines)[at]) }
+}
+
 fn parse_entries(lines: [Line]) -> List<Entry> fails Mistake {
+  // Each heading has the pages and cross-references that are written under it, and no others.
+  claim if succeeds { are_read_from(result, lines) }
+
   var entries = List<Entry>(), headings = Set<Text>()
-  for line in lines {
+  for at, line in lines {
+    invariant are_read_from(entries, lines[..at])
+
     match line.field {
       :volume | :title => fail line.mistake(:second_header)
       :heading => {
@@ -89,6 +171,17 @@ fn parse_entries(lines: [Line]) -> List<Entry> fails Mistake {
 }
 
 fn add_detail(edit entry: Entry, line: Line) fails Mistake {
+  proved require line.field is :pages | :see | :see_also
+
+  claim entry.heading == old entry.heading
+  claim if succeeds {
+    locators_of(entry) == locators_of(old entry) + locators_in(line)
+  }
+
+  claim if succeeds {
+    references_of(entry) == references_of(old entry) + references_in(line)
+  }
+
   if line.field is :pages {
     for locator in line.value.split(',') { entry.locators.push(line.checked(locator)) }
   } else {
@@ -101,6 +194,8 @@ fn add_detail(edit entry: Entry, line: Line) fails Mistake {
 
 // Trims one of the line's values, and makes sure that it can be sent to a client.
 fn Line.checked(self, untrimmed: Str) -> Printable fails Mistake {
+  claim if succeeds { result == unicode.trim(untrimmed) }
+
   value = unicode.trim(untrimmed)
   if value.is_empty() { fail @mistake(:empty_value) }
   if value.char_count() > @field.max_size { fail @mistake(:long_value) }
