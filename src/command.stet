@@ -142,12 +142,9 @@ fn parse_show(topic: Str, parameters: [Text]) -> Command? {
   }
 }
 
+// Whatever follows "DEFINE " is read as that command's parameters.
 pub proof fn define_is_read(line: [u8], rest: [u8]) {
   require line == "DEFINE" + rest, rest.starts_with(" ")
 
   claim name_in(line) == "define" and parameters_in(line) == words.words_of(rest)
-
-  prove unindented(line) == line
-  prove words.is_blank(line[6])
-  prove name_size(line) == 6
 }

@@ -35,6 +35,8 @@ pub proof fn wrapping_keeps_locators(items: [[u8]]) {
   if items.size > 0 { wrapping_keeps_locators(items[..items.size - 1]) }
 }
 
+// The rest are steps toward `no_line_is_cut_short`.
+
 proof fn quoting_is_printable(text: [u8]) {
   claim if is_printable(text) { is_printable(in_quotes(text)) }
 }
@@ -64,15 +66,11 @@ proof fn definition_is_printable(source: Volume, entry: Entry) {
 proof fn named_is_printable(name: [u8], phrase: [u8]) {
   require is_printable(name), is_printable(phrase)
   claim is_printable(layout.named(name, phrase))
-
-  quoting_is_printable(phrase)
 }
 
 proof fn with_text_is_printable(first: [u8], text: [[u8]]) {
   require is_printable(first), are_printable(text)
   claim are_printable(layout.with_text(first, text))
-
-  text_is_printable(text)
 }
 
 proof fn counted_is_printable(count: Int, noun: [u8]) {
@@ -107,25 +105,9 @@ proof fn reply_is_printable(answer: Reply, books: Library) {
       )
     }
     :databases => {
-      prove every each in books.volumes { is_printable(layout.named(each.name, each.title)) } by {
-        named_is_printable(each.name, each.title)
-      }
-
       with_text_is_printable(
         "110 {books.volumes.size} databases present",
         books.volumes.map(each => layout.named(each.name, each.title)),
-      )
-    }
-    :strategies => {
-      prove every each in Strategy.all {
-        is_printable(layout.named(each.name, each.description))
-      } by {
-        named_is_printable(each.name, each.description)
-      }
-
-      with_text_is_printable(
-        "111 {Strategy.all.size} strategies available",
-        Strategy.all.map(each => layout.named(each.name, each.description)),
       )
     }
     :info(position) => if books.volumes.get(position) is some(shown) {
@@ -135,12 +117,7 @@ proof fn reply_is_printable(answer: Reply, books: Library) {
         layout.counted(shown.entries.size, "heading"),
       ])
     }
-    :server => {
-      counted_is_printable(books.volumes.size, "volume")
-      with_text_is_printable("114 server information follows", [
-        "Index heading lookup server, with " + layout.counted(books.volumes.size, "volume"),
-      ])
-    }
+    :strategies | :server => {}
     :help =>
       with_text_is_printable("113 help text follows", wire.help_lines.map(line => line.bytes))
   }

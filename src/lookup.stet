@@ -55,10 +55,6 @@ pub proof fn listed_heading_is_found(books: Library, position: Size, index: Size
   rest = " " + source.name + " " + words.in_quotes(heading)
   words.quoted_phrase_is_one_word(source.name, heading)
   command.define_is_read(line, rest)
-  prove command.parameters_in(line) == some([source.name.bytes, heading.bytes])
-  prove books.scope_of(source.name) == some(:only(position))
-  prove source.entries[index].fits(:exact, heading)
-  prove books.has_match(:only(position), :exact, heading)
   prove if command.parse(line) returns request {
     request is :define(d, w) and d == source.name and w == heading
   }

@@ -117,7 +117,7 @@ pub fn quote(text: Str) -> Text {
   quoted
 }
 
-// Any phrase in quotes is one word, which is that very phrase.
+// After a database's name, any phrase in quotes is one word, which is that very phrase.
 pub proof fn quoted_phrase_is_one_word(name: [u8], phrase: [u8]) {
   require is_bare_word(name), is_utf8(name), is_printable(phrase), is_utf8(phrase)
 
