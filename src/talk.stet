@@ -68,6 +68,12 @@ fn greet(edit connection: listener.Connection) { send(edit connection, "{banner(
 fn send_reply(edit connection: listener.Connection, answer: Reply, books: Library) {
   proved require answer.is_within(books)
 
+  claim before wire.write(written, source, _) {
+    identical(written, answer) and identical(source, books)
+  }
+
+  claim if succeeds { wire.write.calls.size == 1 and wire.write never failed }
+
   _ = wire.write(answer, books, piece => send(edit connection, piece))
 }
 

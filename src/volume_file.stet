@@ -43,6 +43,7 @@ pub fn parse(contents: [u8]) -> Volume fails Mistake {
       and result.title == unicode.trim(all[1].value)
       and parse_entries(all[2..]) returns entries
       and is_permutation(result.entries, entries)
+      and result.entries == Volume(result.name, result.title, entries).entries
   }
 
   lines = parse_lines(contents.strip_prefix("\u{feff}") else contents)
