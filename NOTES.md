@@ -3,6 +3,7 @@
 ## Open questions
 - SPEC.md doesn't say how close an "exact" match has to be. Case and spacing are ignored, but accents and punctuation count, since an index tells "resume" from "résumé" and "C" from "C++". RFC 2229 also allows ignoring punctuation.
 - SPEC.md doesn't mention subheadings, so there are none. Write one as a heading of its own, such as "steam engine: patents".
+- Should a control character that's escaped with a backslash be bad syntax? It's accepted, since RFC 2229 lets a backslash quote any character. It's only ever compared, and never sent back.
 
 ## Rules that must always hold
 1. A search gives me every heading that fits my strategy, and no other.
@@ -21,7 +22,7 @@
 - A definition wraps its locators at 72 characters, and puts each cross-reference in braces, which DICT clients show as a link.
 - The names of commands, databases and strategies may be in any case, and the last two may be quoted.
 - A command's syntax is judged first, then its database, and then its strategy.
-- A blank line gets 500. So does a line of over 6144 bytes, which is dropped whole. An unclosed quote, as in `DEFINE * O'Brien`, gets 501, and so does a parameter with a control character or bad UTF-8. The connection stays open.
+- A blank line gets 500. So does a line of over 6144 bytes, which is dropped whole. An unclosed quote, as in `DEFINE * O'Brien`, gets 501, and so does a parameter with bad UTF-8, or with a control character that has no backslash before it. The connection stays open.
 - AUTH, SASLAUTH, SASLRESP and OPTION get 502. `SHOW INFO *` and `SHOW INFO !` get 550.
 - A line may end in LF alone. One that has no ending when the client closes isn't answered.
 - A client may send 16 MiB of commands before it reads any reply, or less if the server is short of memory. After that, the server reads more only as the client reads.

@@ -130,6 +130,14 @@ test "each kind of bad line has its code, and leaves the connection open" with s
   })
 }
 
+test "a control character is bad syntax, unless it has a backslash before it" with scenarios {
+  with_server(() => {
+    expect ask("DEFINE * \"steam\tengine\"") == "501 syntax error, illegal parameters\r\n"
+    expect ask("DEFINE * \"steam\\\tengine\"") == ask(`DEFINE * "steam engine"`)
+    expect ask("DEFINE * coal\\\r.") == no_match
+  })
+}
+
 test "SHOW DB lists a database for each file" with scenarios {
   with_server(() => {
     expect ask("SHOW DB") == crlf("""
