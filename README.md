@@ -41,13 +41,28 @@ A volume's name has up to 64 ASCII letters, digits, `-`, `_` and `.`. A title ha
 The files are read once, at the start. If one has a mistake, the server names the line and doesn't start.
 
 ## What's proved, and what's tested
-Proved, for any volumes and any query:
-- A search selects every heading that fits the strategy in the chosen volumes, and no other. That's given the forms in which headings and queries are compared. Making those forms, by folding case and spaces, is only tested.
-- Sorting a volume loses and repeats no heading, and no two volumes share a name.
-- Once a DEFINE or MATCH has been parsed, the code chosen for it is 550 just when the database is unknown, else 551 just when the strategy is, and else 552 just when nothing fits.
-- A line that the parser refuses as an unknown command is given 500, and one that it refuses for its parameters 501.
+The proofs cover any files and any command lines, for calls that return. So they don't rule out a panic, which would end one connection, or keep the server from starting.
 
-Only tested:
-- Parsing commands and quoted phrases, and reading the files.
-- Writing out what a search selected. MATCH is also compared with a plain model, on generated volumes.
-- That commands sent together are answered whole and in order. The tests cut a batch at every byte, and send 16 MB at once to the built server, with 500,000 headings loaded.
+### Proved
+- **Loading** (volume_file.stet). If a file is accepted, its volume has every heading in it, each with just the pages and cross-references that are written under it, in order. No two volumes share a name. Headings are in order of their folded forms, and ties keep the file's order.
+- **Syntax** (words.stet, command.stet). A line is split by the grammar in `words_of`. It gets 500 if its first word isn't a command, 502 if that command is left out, and 501 if its parameters don't fit. Any other line is read as the command that it spells.
+- **Codes** (reply.stet). A search gets 550 just when the database is unknown, else 551 just when the strategy is, and else 552 just when nothing fits. Each other command gets its own kind of reply.
+- **Searching** (lookup.stet). A reply shows each heading that fits in the chosen volumes, once and in order, and no other. `DEFINE` with a volume and a quoted heading, as MATCH lists them, finds that very entry.
+- **Writing** (wire.stet). The bytes written for a reply are just those that layout.stet describes, with the right count, and with each heading's own pages and cross-references.
+- **Framing** (framing.stet). Nothing in a volume can put a line ending inside a line, or end a text early. Wrapping loses no locator.
+- **Order** (talk.stet). A connection writes the right reply to each line that it reads, once, before it reads the next. Unless it's closed, breaks, times out or is stopped, it ends only after QUIT.
+
+### Where the proofs stop
+- Whether a heading fits is judged on the folded forms of headings and queries. Folding case and spaces, and when a space at the end of a prefix counts, are only tested.
+- They begin at a line that the listener has read. Cutting the bytes that arrive into lines, and the limit of 6144 bytes, are only tested.
+- They end at `Output.flush`, which records each piece as it hands it on. That those pieces reach the socket is only tested.
+- They say what an accepted file gives. That a good file is accepted, which mistake is reported, and that volumes are searched in the order of the files are only tested.
+
+### Tested
+- DEFINE and MATCH are compared, line by line, with a plain model (src/model.tests) on generated files. So is the whole server, with generated batches that arrive in generated pieces.
+- A batch is cut at every byte. The built server gets 16 MB of commands at once, with 500,000 headings loaded, and serves a hundred clients together.
+- The longest values that a file may have fit RFC 2229's lines.
+- The time limits, a full server's 420, a stopping server's 421, and the exit codes.
+
+### Checked at run time
+A volume's types refuse control characters and a bad name, whatever code builds one. The framing proofs rely on that.
