@@ -7,15 +7,28 @@ import settings
 import tasks
 
 const memory_limit = "32M"
-const heading_count = 2000
+const min_clients = 30  // A server can't pass by turning nearly everyone away.
 
-// This many replies are more than the sockets hold.
-const repeat_count = 12
+// Each kind of reply that grows with the files, and one that doesn't. There are enough copies of
+// each to fill the sockets.
+table Request | line: Str             | copies: Int {
+  matches     | "MATCH v prefix ''"   | 10
+  definition  | "DEFINE v everything" | 6
+  databases   | "SHOW DB"             | 4
+  help        | "HELP"                | 8000
+}
+
+// What follows those requests, and so waits in the server's memory.
+table Backlog | line_size: Int | line_count: Int {
+  nothing     | 0              | 0
+  commands    | 6000           | 500
+  long_line   | 3_000_000      | 1
+}
 
 fn main() {
   program = Env.get("PROGRAM") else panic("PROGRAM isn't set")
   port = settings.port("PORT") else panic("PORT isn't set")
-  command = exec.any_program(program, ["--listen", "127.0.0.1:{port}", save_volume()])
+  command = exec.any_program(program, ["--listen", "127.0.0.1:{port}"] + save_volumes())
   start = exec.Start {
     output: :pipe,
     error: :inherit,
@@ -25,36 +38,63 @@ fn main() {
   :started(server) = exec.start(command, start) else panic("the server didn't start")
   if Exec.stream(server, :output)?.next() is none { panic("the server didn't start") }
 
-  tasks.limit_waits(50s, () => {
-    commands = "MATCH v prefix ''\r\n".repeat(repeat_count) + backlog() + "QUIT\r\n"
-    expected = replies_when_alone(port, commands)
-    _ = tasks.map(fill(port), client => {
-      if not is_served_after_stalling(client, commands, expected) {
-        panic("a client lost some of its replies")
+  var lost = List<(Request, Backlog)>()
+  for request in Request.all {
+    for backlog in Backlog.all {
+      if not tasks.limit_waits(50s, () => is_crowd_served(port, batch(request, backlog))) {
+        lost.push((request, backlog))
       }
-    })
-  })
+    }
+  }
 
+  if not lost.is_empty() { panic("clients lost some of their replies to {lost}") }
   if exec.stop(server, :term, 10s) is not :exited(0) { panic("the server didn't stop cleanly") }
 }
 
-// Returns the file's name.
-fn save_volume() -> Text {
-  var text = "volume: v\ntitle: T\n"
-  for number in 0..heading_count { text.add("heading: {number.zero_pad(300)}\n") }
+// Returns the files' names. The first volume has many headings, one of which has many pages and
+// cross-references. The others only lengthen the list of databases.
+fn save_volumes() -> List<Text> {
+  var text = "volume: v\ntitle: T\nheading: everything\n"
+  for number in 0..2000 {
+    text.add("pages: {number.zero_pad(300)}\nsee: {number.zero_pad(300)}\n")
+  }
+
+  for number in 0..2000 { text.add("heading: {number.zero_pad(300)}\n") }
   io.save("v.txt", text, durable: false)
-  "v.txt"
+
+  var names: List<Text> = ["v.txt"]
+  for number in 0..2000 {
+    io.save("v{number}.txt", "volume: {number}\ntitle: {"𝄞".repeat(150)}\n", durable: false)
+    names.push("v{number}.txt")
+  }
+
+  names
 }
 
-// About 3 MB of commands, whose replies are short.
-fn backlog() -> Text { "CLIENT {"x".repeat(6000)}\r\n".repeat(500) }
+fn batch(request: Request, backlog: Backlog) -> Text {
+  "{request.line}\r\n".repeat(request.copies)
+    + "CLIENT {"x".repeat(backlog.line_size)}\r\n".repeat(backlog.line_count)
+    + "QUIT\r\n"
+}
+
+// Fills the server, and says whether each client got all that it would have got alone.
+fn is_crowd_served(port: net.Port, commands: Str) -> Bool {
+  expected = replies_when_alone(port, commands)
+  not tasks
+    .map(fill(port), client => is_served_after_stalling(client, commands, expected))
+    .has(false)
+}
 
 // Connects clients until one is refused, and returns the others.
 fn fill(port: net.Port) -> List<net.Conn> {
   var clients = List<net.Conn>()
   loop {
     client = net.connect("127.0.0.1", port)
-    if next_line(client).starts_with("420 ") { return clients }
+    if next_line(client).starts_with("420 ") {
+      if clients.size < min_clients { panic("the server was full with {clients.size} clients") }
+      return clients
+    }
+
     client.add("STATUS\r\n")
     if next_line(client) != "210 running\r\n" { panic("a client with a place wasn't answered") }
     clients.push(client)
@@ -78,12 +118,12 @@ fn replies_when_alone(port: net.Port, commands: Str) -> List<u8> {
   received
 }
 
-// Sends the commands, but reads nothing for the first two seconds.
+// Sends the commands, but reads nothing for the first second.
 fn is_served_after_stalling(client: net.Conn, commands: Str, expected: [u8]) -> Bool {
   (_, is_served) = tasks.all(
     () => client.add(commands),
     () => {
-      _ = tasks.sleep(2s)
+      _ = tasks.sleep(1s)
       receives(client, expected)
     },
   ) catch _ {
