@@ -17,7 +17,10 @@ pub const options: listener.Options = listener.Options {
   idle_timeout: 10m,  // People type at this protocol, and stop to think.
   shutdown_timeout: 4s,
   files_per_connection: 0,
-  memory_per_connection: 64 << 10,
+
+  // This decides how many clients are let in. The listener reads less of a backlog when memory is
+  // short, but a stalled client still holds over 100 KB, and the volumes need their share too.
+  memory_per_connection: 512 << 10,
 
   // Without this, a client that begins with `DEFINE * HTTP/1.1` is taken for a browser and cut off.
   // A web page gains nothing here, since no command changes anything, and no reply is HTTP.
