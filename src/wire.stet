@@ -1,4 +1,5 @@
-// Writes a reply as the lines that RFC 2229 gives for it.
+// Writes a reply as the lines that RFC 2229 gives for it. Whatever grows with the files is added a
+// line at a time, since a client that stalls keeps all that was built for it in memory.
 import ./layout
 import ./library { Library }
 import ./output { Output }
@@ -57,7 +58,7 @@ fn add_reply<E>(edit out: Output, answer: Reply, books: Library, send: fn(Str) f
     }
     :databases => {
       out.add("110 {books.volumes.size} databases present", send)
-      add_text(edit out, books.volumes.map(each => "{each.name} {quote(each.title)}"), send)
+      add_databases(edit out, books.volumes, send)
     }
     :strategies => {
       out.add("111 {Strategy.all.size} strategies available", send)
@@ -86,6 +87,21 @@ fn add_reply<E>(edit out: Output, answer: Reply, books: Library, send: fn(Str) f
 
   prove Status.ok.line() == "250 ok"
   out.add(Status.ok.line(), send)
+}
+
+spec fn stuffed_lines(text: [[u8]]) -> [[u8]] { text.map(line => layout.stuffed(line)) }
+
+fn add_databases<E>(edit out: Output, volumes: [Volume], send: fn(Str) fails E) fails E {
+  spec text = volumes.map(each => layout.named(each.name, each.title))
+  claim if succeeds { out.lines == old out.lines + layout.text_block(text) }
+
+  for at, each in volumes {
+    invariant out.lines == old out.lines + stuffed_lines(text[..at])
+
+    out.add(text_line("{each.name} {quote(each.title)}"), send)
+  }
+
+  out.add(".", send)
 }
 
 // How much a reply shows of each entry that was found.
@@ -144,51 +160,57 @@ fn add_entry<E>(
   match detail {
     :definition => {
       out.add("151 {quote(entry.heading)} {source.name} {quote(source.title)}", send)
-      add_text(edit out, definition(entry), send)
+      add_definition(edit out, entry, send)
     }
     :heading => out.add(text_line("{source.name} {quote(entry.heading)}"), send)
   }
 }
 
 // DICT clients show a word in braces as a link to its definition.
-fn definition(entry: Entry) -> List<Text> {
-  claim result.map(line => line.bytes) == layout.definition_text(entry)
-
-  var lines: List<Text> = [copy entry.heading]
-  lines.append(locator_lines(entry.locators))
-  spec start = lines.map(line => line.bytes)
-  for at, reference in entry.cross_references {
-    invariant lines.map(line => line.bytes)
-      == start + entry.cross_references[..at].map(each => layout.reference_line(each))
-
-    lines.push("  {reference.relation.label}: \{{reference.heading}}")
+fn add_definition<E>(edit out: Output, entry: Entry, send: fn(Str) fails E) fails E {
+  claim if succeeds {
+    out.lines == old out.lines + layout.text_block(layout.definition_text(entry))
   }
 
-  lines
+  out.add(text_line(entry.heading), send)
+  add_locators(edit out, entry.locators, send)
+  spec before = out.lines
+  spec references = entry.cross_references.map(each => layout.reference_line(each))
+  for at, reference in entry.cross_references {
+    invariant out.lines == before + stuffed_lines(references[..at])
+
+    out.add(text_line("  {reference.relation.label}: \{{reference.heading}}"), send)
+  }
+
+  out.add(".", send)
 }
 
-fn locator_lines(locators: [Printable]) -> List<Text> {
+fn add_locators<E>(edit out: Output, locators: [Printable], send: fn(Str) fails E) fails E {
   spec items = layout.page_items(locators)
-  claim result.map(each => each.bytes) == layout.wrapped(items)
+  claim if succeeds {
+    out.lines == old out.lines + stuffed_lines(layout.wrapped(items))
+  }
 
-  var lines = List<Text>(), line = "  Pages:"
+  var line = "  Pages:"
   for position, locator in locators {
     invariant if position == 0 {
-      lines.is_empty() and line == "  Pages:"
+      out.lines == old out.lines and line == "  Pages:"
     } else {
-      lines.map(each => each.bytes) + [line.bytes] == layout.wrapped(items[..position])
+      so_far = layout.wrapped(items[..position])
+      so_far.last() == some(line.bytes)
+        and out.lines == old out.lines + stuffed_lines(so_far[..so_far.size - 1])
     }
 
     item = if position + 1 < locators.size { " {locator}," } else { " {locator}" }
     if position > 0 and line.char_count() + item.char_count() > text_width {
-      lines.push(replace(edit line, "        "))
+      out.add(text_line(line), send)
+      line = "        "
     }
 
     line.add(item)
   }
 
-  if not locators.is_empty() { lines.push(line) }
-  lines
+  if not locators.is_empty() { out.add(text_line(line), send) }
 }
 
 fn add_text<E>(edit out: Output, lines: [Text], send: fn(Str) fails E) fails E {

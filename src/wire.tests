@@ -21,7 +21,10 @@ test "a heading can't end its definition early" {
 }
 
 test "wrapping keeps every locator, in order" (pages: List<u32>) {
-  lines = locator_lines(pages.map(page => "{page}"))
+  var entry = Entry("coal")
+  for page in pages { entry.locators.push("{page}") }
+  whole = lines_for("DEFINE v coal", Volume("v", "T", [entry]))
+  lines = whole[3..whole.size - 2]
   expect lines.all(line => line.size <= 72)
   expect lines.map(line => line.trim_prefix("  Pages:").trim()).join(" ")
     == pages.map(page => "{page}").join(", ")
