@@ -55,3 +55,12 @@ test "sizes are counted in characters, and for each locator" {
   expect mistake_in("{top}heading: {"é".repeat(301)}") == (3, :long_value)
   expect mistake_in("{top}heading: coal\npages: 1{", 2".repeat(1000)}") is none
 }
+
+test "a value can't have a control character or a line separator from outside ASCII" {
+  // Windows-1252's dash, if it's converted as Latin-1. A terminal shows this range as page 2540.
+  expect mistake_in("{top}heading: coal\npages: 25\u{96}40") == (4, :control_character)
+
+  // Some clients end a line at each of these.
+  ending = each("\u{85}", "\u{2028}", "\u{2029}")
+  expect mistake_in("{top}heading: coal{ending}.{ending}250 ok") == (3, :control_character)
+}
