@@ -64,3 +64,25 @@ test "a value can't have a control character or a line separator from outside AS
   ending = each("\u{85}", "\u{2028}", "\u{2029}")
   expect mistake_in("{top}heading: coal{ending}.{ending}250 ok") == (3, :control_character)
 }
+
+// Puts a character inside each kind of value, and judges the outcome by Unicode's own tables.
+fn expect_refused_just_if_unprintable(c: Char) {
+  is_unprintable = unicode.category(c) is :control | :line_separator | :paragraph_separator
+  for start in [
+    "title:",
+    "title: T\nheading:",
+    "title: T\nheading: coal\npages:",
+    "title: T\nheading: coal\nsee:",
+    "title: T\nheading: coal\nsee also:",
+  ] {
+    expect (mistake_in("volume: v\n{start} a{c}b") is not none) == is_unprintable
+  }
+}
+
+test "a value may have any character but a control or a line separator" (c: Char) {
+  expect_refused_just_if_unprintable(c)
+}
+
+test "that holds for each character up to the end of Unicode's general punctuation" {
+  for code in 0..=u32(0x206f) { expect_refused_just_if_unprintable(try Char.of(code)) }
+}
