@@ -22,7 +22,7 @@
 - A definition wraps its locators at 72 characters, and puts each cross-reference in braces, which DICT clients show as a link.
 - The names of commands, databases and strategies may be in any case, and the last two may be quoted.
 - A command's syntax is judged first, then its database, and then its strategy.
-- A blank line gets 500. So does a line of over 6144 bytes, which is dropped whole. An unclosed quote, as in `DEFINE * O'Brien`, gets 501, and so does a parameter with bad UTF-8, or with a control character that has no backslash before it. The connection stays open.
+- A blank line gets 500. So does a line of over 6144 bytes, which is dropped whole. An unclosed quote, as in `DEFINE * O'Brien`, gets 501, and so does a parameter with bad UTF-8, or with an ASCII control character that has no backslash before it. The connection stays open.
 - AUTH, SASLAUTH, SASLRESP and OPTION get 502. `SHOW INFO *` and `SHOW INFO !` get 550.
 - A line may end in LF alone. One that has no ending when the client closes isn't answered.
 - A client may send 16 MiB of commands before it reads any reply, or less if the server is short of memory. After that, the server reads more only as the client reads.

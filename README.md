@@ -36,7 +36,7 @@ In a search, the database `*` is every volume, and `!` is the first that has a m
 
 The file is UTF-8, and begins with `volume:` and `title:`. Headings may come in any order, each with any number of `pages:`, `see:` and `see also:` lines. Commas separate the locators in `pages:`, and each cross-reference has a line of its own. Indenting is optional.
 
-A volume's name has up to 64 ASCII letters, digits, `-`, `_` and `.`. A title has up to 150 characters, and a heading, locator or cross-reference up to 300, so that replies fit the protocol's lines.
+A volume's name has up to 64 ASCII letters, digits, `-`, `_` and `.`. A title has up to 150 characters, and a heading, locator or cross-reference up to 300, so that replies fit the protocol's lines. None of them may have a tab, any other of Unicode's control characters, or a line or paragraph separator.
 
 The files are read once, at the start. If one has a mistake, the server names the line and doesn't start.
 
@@ -49,7 +49,7 @@ The proofs cover any files and any command lines, for calls that return. So they
 - **Codes** (reply.stet). A search gets 550 just when the database is unknown, else 551 just when the strategy is, and else 552 just when nothing fits. Each other command gets its own kind of reply.
 - **Searching** (lookup.stet). A reply shows each heading that fits in the chosen volumes, once and in order, and no other. `DEFINE` with a volume and a quoted heading, as MATCH lists them, finds that very entry.
 - **Writing** (wire.stet). The bytes written for a reply are just those that layout.stet describes, with the right count, and with each heading's own pages and cross-references.
-- **Framing** (framing.stet). Nothing in a volume can put a line ending inside a line, or end a text early. Wrapping loses no locator.
+- **Framing** (framing.stet). Nothing in a volume can put a CR or an LF inside a line, or end a text early. Wrapping loses no locator.
 - **Order** (talk.stet). A connection writes the right reply to each line that it reads, once, before it reads the next. Unless it's closed, breaks, times out or is stopped, it ends only after QUIT.
 
 ### Where the proofs stop
@@ -65,4 +65,4 @@ The proofs cover any files and any command lines, for calls that return. So they
 - The time limits, a full server's 420, a stopping server's 421, and the exit codes.
 
 ### Checked at run time
-A volume's types refuse control characters and a bad name, whatever code builds one. The framing proofs rely on that.
+A volume's types refuse control characters, line and paragraph separators, and a bad name, whatever code builds one. The framing proofs rely on that.

@@ -2,8 +2,11 @@
 import unicode
 import ./words
 
-// Text that can't end a line of a reply. All that a volume holds is either this or a Name.
-pub type Printable = Text where not it.bytes.any(byte => words.is_control(byte))
+// Text that can't end a line of a reply, even for a client that goes by Unicode's line endings.
+// All that a volume holds is either this or a Name.
+pub type Printable = Text
+  where not it.bytes.any(byte => words.is_control(byte))
+    and not it.chars.any(c => c is '\u{80}'..='\u{9f}' | '\u{2028}' | '\u{2029}')
 
 // A volume's name, which a reply gives without quotes. It can't be "*" or "!".
 pub type Name = Text
