@@ -86,3 +86,7 @@ test "a value may have any character but a control or a line separator" (c: Char
 test "that holds for each character up to the end of Unicode's general punctuation" {
   for code in 0..=u32(0x206f) { expect_refused_just_if_unprintable(try Char.of(code)) }
 }
+
+test "a comment that ends in CR alone can't hide the heading after it" {
+  expect mistake_in("{top}heading: coal\n# metals\rheading: iron\npages: 7")?.0 == 4
+}
