@@ -90,3 +90,35 @@ test "that holds for each character up to the end of Unicode's general punctuati
 test "a comment that ends in CR alone can't hide the heading after it" {
   expect mistake_in("{top}heading: coal\n# metals\rheading: iron\npages: 7")?.0 == 4
 }
+
+// The characters besides LF at which Unicode has to end a line.
+const other_endings: List<Text> = ["\r", "\u{b}", "\u{c}", "\u{85}", "\u{2028}", "\u{2029}"]
+
+table SampleLine | text: Str {
+  blank          | ""
+  comment        | "\t# a\tcomment"
+  heading        | "heading: subject"
+  pages          | "pages: page"
+  see            | "see: other"
+}
+
+type SampleLines = List<SampleLine> where it.size <= 8
+
+test "a file with any other line ending is refused, or read as an editor shows it" (
+  kinds: SampleLines,
+) {
+  lines = ["{top}heading: first"] + List.filled_by(kinds.size, at => {
+    if kinds[at] is :blank { "" } else { "{kinds[at].text} {at}" }
+  })
+
+  shown = parse(lines.join("\n"))
+  for cut in 1..lines.size {
+    for ending in other_endings {
+      loaded = parse(lines[..cut].join("\n") + ending + lines[cut..].join("\n")) catch _ {
+        continue
+      }
+
+      expect loaded.entries == shown.entries
+    }
+  }
+}
