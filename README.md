@@ -34,7 +34,7 @@ In a search, the database `*` is every volume, and `!` is the first that has a m
     heading: engines
       see: steam engine
 
-The file is UTF-8, and begins with `volume:` and `title:`. Headings may come in any order, each with any number of `pages:`, `see:` and `see also:` lines. Commas separate the locators in `pages:`, and each cross-reference has a line of its own. Indenting is optional.
+The file is UTF-8, and begins with `volume:` and `title:`. Headings may come in any order, each with any number of `pages:`, `see:` and `see also:` lines. Commas separate the locators in `pages:`, and each cross-reference has a line of its own. Indenting is optional. Lines end in LF or CR LF, and a comment can't have any other line ending in it.
 
 A volume's name has up to 64 ASCII letters, digits, `-`, `_` and `.`. A title has up to 150 characters, and a heading, locator or cross-reference up to 300, so that replies fit the protocol's lines. None of them may have a tab, any other of Unicode's control characters, or a line or paragraph separator.
 

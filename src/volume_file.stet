@@ -21,6 +21,7 @@ pub table Problem   | message: Literal {
   empty_value       | "a value is missing"
   long_value        | "a value is too long"
   control_character | "a value has a tab or another control character in it"
+  line_in_comment   | "a comment has a line ending in it that isn't LF or CR LF"
   no_name           | "the file has to begin with volume:"
   no_title          | "title: has to come after volume:"
   bad_name          | "a volume's name may have only ASCII letters, digits, '-', '_' and '.'"
@@ -74,12 +75,21 @@ fn parse_lines(contents: [u8]) -> List<Line> fails Mistake {
 
     number += 1
     text = bytes.trim().utf8() else fail Mistake { line_number: number, problem: :not_utf8 }
+    if text.starts_with("#") and has_line_ending(text) {
+      fail Mistake { line_number: number, problem: :line_in_comment }
+    }
+
     if text.is_empty() or text.starts_with("#") { continue }
     lines.push(parse_line(number, text)
       else fail Mistake { line_number: number, problem: :unknown_field })
   }
 
   lines
+}
+
+// An editor may start a new line at any of these, so what follows wouldn't look like a comment.
+fn has_line_ending(comment: Str) -> Bool {
+  comment.chars.any(c => c is '\n'..='\r' | '\u{85}' | '\u{2028}' | '\u{2029}')
 }
 
 fn parse_line(number: Int, text: Str) -> Line? {

@@ -25,6 +25,7 @@ test "a file gives a name, a title, and entries in order of their headings" {
 
 test "a file from Windows may have a byte-order mark and CR LF" {
   expect parse("\u{feff}volume: v\r\ntitle: T\r\nheading: coal\r\n").entries[0].heading == "coal"
+  expect parse("\u{feff}# Mines\r\nvolume: v\r\ntitle: T\r\n").name == "v"
 }
 
 test "a volume may have no headings yet" { expect parse(top).entries.is_empty() }
@@ -88,7 +89,8 @@ test "that holds for each character up to the end of Unicode's general punctuati
 }
 
 test "a comment that ends in CR alone can't hide the heading after it" {
-  expect mistake_in("{top}heading: coal\n# metals\rheading: iron\npages: 7")?.0 == 4
+  expect mistake_in("{top}heading: coal\n# metals\rheading: iron\npages: 7")
+    == (4, :line_in_comment)
 }
 
 // The characters besides LF at which Unicode has to end a line.
