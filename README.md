@@ -44,7 +44,7 @@ The files are read once, at the start. If one has a mistake, the server names th
 The proofs cover any files and any command lines, for calls that return. So they don't rule out a panic, which would end one connection, or keep the server from starting.
 
 ### Proved
-- **Loading** (volume_file.stet). If a file is accepted, its volume has every heading in it, each with just the pages and cross-references that are written under it, in order. No two volumes share a name. Headings are in order of their folded forms, and ties keep the file's order.
+- **Loading** (volume_file.stet, main.stet). If a file is accepted, it has just one `volume:` and one `title:`, at its top. Its volume has every heading in it, each with just the pages and cross-references that are written under it, in order. No two volumes share a name. Headings are in order of their folded forms, and ties keep the file's order.
 - **Syntax** (words.stet, command.stet). A line is split by the grammar in `words_of`. It gets 500 if its first word isn't a command, 502 if that command is left out, and 501 if its parameters don't fit. Any other line is read as the command that it spells.
 - **Codes** (reply.stet). A search gets 550 just when the database is unknown, else 551 just when the strategy is, and else 552 just when nothing fits. Each other command gets its own kind of reply.
 - **Searching** (lookup.stet). A reply shows each heading that fits in the chosen volumes, once and in order, and no other. `DEFINE` with a volume and a quoted heading, as MATCH lists them, finds that very entry.
@@ -56,7 +56,7 @@ The proofs cover any files and any command lines, for calls that return. So they
 - Whether a heading fits is judged on the folded forms of headings and queries. Folding case and spaces, and when a space at the end of a prefix counts, are only tested.
 - They begin at a line that the listener has read. Cutting the bytes that arrive into lines, and the limit of 6144 bytes, are only tested.
 - They end at `Output.flush`, which records each piece as it hands it on. That those pieces reach the socket is only tested.
-- They say what an accepted file gives. That a good file is accepted, which mistake is reported, and that volumes are searched in the order of the files are only tested.
+- They say what an accepted file gives. That a good file is accepted, that other mistakes are refused, which one is reported, and that volumes are searched in the order of the files are only tested.
 
 ### Tested
 - DEFINE and MATCH are compared, line by line, with a plain model (src/model.tests) on generated files. So is the whole server, with generated batches that arrive in generated pieces.

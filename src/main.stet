@@ -38,6 +38,12 @@ fn load(files: [cli.File]) -> Library {
     result.volumes.size == files.size and volume_file.parse never failed
   }
 
+  // What's parsed is all that was read, and what's served is what was parsed.
+  claim before volume_file.parse(contents) { last io.read(_) returned bytes and bytes == contents }
+  claim before Library.add(_, added) {
+    last volume_file.parse(_) returned parsed and identical(added, parsed)
+  }
+
   var books = Library()
   for file in files {
     loaded = volume_file.parse(io.read(file.path())) catch volume_file.Mistake(mistake) {

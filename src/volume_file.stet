@@ -40,6 +40,8 @@ pub fn parse(contents: [u8]) -> Volume fails Mistake {
   claim if succeeds {
     parse_lines(contents.strip_prefix("\u{feff}") else contents) returns all
       and all.size >= 2
+      and all[0].field is :volume
+      and all[1].field is :title
       and result.name == unicode.trim(all[0].value)
       and result.title == unicode.trim(all[1].value)
       and parse_entries(all[2..]) returns entries
@@ -159,6 +161,11 @@ spec fn are_read_from(entries: [Entry], lines: [Line]) -> Bool {
 fn parse_entries(lines: [Line]) -> List<Entry> fails Mistake {
   // Each heading has the pages and cross-references that are written under it, and no others.
   claim if succeeds { are_read_from(result, lines) }
+
+  // A second volume's headings are never served as the first's.
+  claim if succeeds {
+    every line in lines { line.field is not :volume | :title }
+  }
 
   var entries = List<Entry>(), headings = Set<Text>()
   for at, line in lines {
