@@ -50,11 +50,11 @@ The proofs cover any files and any command lines, for calls that return. So they
 - **Searching** (lookup.stet). A reply shows each heading that fits in the chosen volumes, once and in order, and no other. `DEFINE` with a volume and a quoted heading, as MATCH lists them, finds that very entry.
 - **Writing** (wire.stet). The bytes written for a reply are just those that layout.stet describes, with the right count, and with each heading's own pages and cross-references.
 - **Framing** (framing.stet). Nothing in a volume can put a CR or an LF inside a line, or end a text early. Wrapping loses no locator.
-- **Order** (talk.stet). A connection writes the right reply to each line that it reads, once, before it reads the next. Unless it's closed, breaks, times out or is stopped, it ends only after QUIT.
+- **Order** (talk.stet). A connection writes the right reply to each line that it reads, once, before it reads the next. A line that's too long gets 500. Unless the listener fails a read or a write, a connection ends only after QUIT.
 
 ### Where the proofs stop
 - Whether a heading fits is judged on the folded forms of headings and queries. Folding case and spaces, and when a space at the end of a prefix counts, are only tested.
-- They begin at a line that the listener has read. Cutting the bytes that arrive into lines, and the limit of 6144 bytes, are only tested.
+- They begin at the listener. Each line that's answered is just the bytes that were taken from it, but which bytes are dropped with a line that's too long, and the limit of 6144 bytes, are only tested.
 - They end at `Output.flush`, which records each piece as it hands it on. That those pieces reach the socket is only tested.
 - They say what an accepted file gives. That a good file is accepted, that other mistakes are refused, which one is reported, and that volumes are searched in the order of the files are only tested.
 

@@ -96,6 +96,8 @@ pub spec fn Library.are_spans_right(
   strategy: Strategy,
   query: Str,
 ) -> Bool {
+  opaque  // Most proofs only pass this on, and are slow if they look inside.
+
   spans.size == @volumes.size
     and every position, span in spans { @is_span_right(position, span, scope, strategy, query) }
 }

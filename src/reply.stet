@@ -20,6 +20,9 @@ pub table Status   | code: Int | message: Str {
   no_databases     | 554       | "no databases present"
 }
 
+// `answers_line` gives the codes for the lines that are read, and this is for the rest.
+claim Status.line_too_long.code == 500
+
 pub fn Status.line(self) -> Text { "{@code} {@message}" }
 
 // A search's reply has a span for each of the library's volumes.

@@ -49,6 +49,9 @@ pub fn handle_connection(edit connection: listener.Connection, books: Library) {
     last read_line(_) returned some(line) and command.parse(line) returns :quit
   }
 
+  // It fails only if a read or a write has, so no command can make the server hang up that way.
+  claim if fails { read_line failed or send failed }
+
   // Nothing else is sent, apart from the banner.
   claim never uses network.io except [greet, read_line, send_reply]
   claim before greet(_) { greet never called and read_line never called }
@@ -83,6 +86,8 @@ fn send_reply(edit connection: listener.Connection, answer: Reply, books: Librar
 // A plain `send` stops reading while it waits, so the server and a client that's still writing a
 // large batch would each wait for the other.
 fn send(edit connection: listener.Connection, text: Str) {
+  claim if fails { listener.Connection.send_while_reading failed }
+
   connection.send_while_reading(text, max_backlog)
 }
 
@@ -94,6 +99,23 @@ fn banner() -> Text {
 // Returns none for a line that's too long. All of it is dropped, so its tail isn't taken for a
 // command.
 fn read_line(edit connection: listener.Connection) -> List<u8>? {
+  // It takes one line from the connection and no more, and returns that line as it came.
+  claim listener.Connection.read_line.calls.size == 1
+  claim if succeeds and result is some(line) {
+    connection.consumed
+      == old connection.consumed + line + listener.line_ending(connection.had_crlf)
+  }
+
+  claim if succeeds and result is none {
+    listener.Connection.read_line failed :too_long and listener.Connection.skip_line.calls.size == 1
+  }
+
+  // A line that's too long doesn't end the connection.
+  claim if fails {
+    listener.Connection.skip_line failed
+      or any listener.Connection.read_line(_, _) failed reason { reason is not :too_long }
+  }
+
   connection.read_line(max_line_size) catch :too_long {
     connection.skip_line()
     return none
