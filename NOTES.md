@@ -29,5 +29,5 @@
 - A client is dropped if it's silent for ten minutes, or reads none of a reply for one. A full server says 420, and one that's stopping says 421.
 - The server lets in one client for each MiB of its memory limit, which is `STET_MEMORY`, or else the container's or the machine's.
 - When the server is full, a client that has sent nothing in its first five seconds is told 420 and gives way to a new one. In a flood, that can happen sooner.
-- A server that's stopping first answers the commands that have arrived. A client that hasn't read those replies in two seconds is cut off.
+- A server that's stopping first answers the commands that have arrived. A client that hasn't read those replies in about 3.4 seconds is cut off, so that the server is gone in four.
 - The server exits with 2 for a bad option, and with 1 if it can't load a file or listen.

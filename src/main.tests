@@ -121,6 +121,32 @@ test "a shutdown lets a reply finish before it says 421" with scenarios {
   })
 }
 
+test "a shutdown waits three seconds for a client to read, and is over in four" with scenarios {
+  with_long_list(whole => {
+    for name in ["slow", "stalled"] {
+      expect send(name, "").starts_with("220 ")
+      expect write_bytes(name, "MATCH v prefix ''\r\n", 0s).bytes().is_empty()
+    }
+
+    wait(1s)
+    since = checkpoint()
+    (_, received) = tasks.all(
+      () => send_sigterm(),
+      () => {
+        _ = tasks.sleep(3s)
+        send("slow", "")
+      },
+    )
+
+    expect received == "{whole}421 server shutting down at operator request\r\n"
+    expect since.exit_codes() == [0]
+    expect checkpoint().at - since.at <= 4000
+    cut_off = write_bytes("stalled", "", 1s)
+    expect cut_off.is_closed()
+    expect cut_off.bytes().size < whole.size and whole.bytes.starts_with(cut_off.bytes())
+  })
+}
+
 test "each kind of bad line has its code, and leaves the connection open" with scenarios {
   with_server(() => {
     expect ask("") == unknown_command
