@@ -4,6 +4,10 @@
 - SPEC.md doesn't say how close an "exact" match has to be. Case and spacing are ignored, but accents and punctuation count, since an index tells "resume" from "résumé" and "C" from "C++". RFC 2229 also allows ignoring punctuation.
 - SPEC.md doesn't mention subheadings, so there are none. Write one as a heading of its own, such as "steam engine: patents".
 - Should a control character that's escaped with a backslash be bad syntax? It's accepted, since RFC 2229 lets a backslash quote any character. It's only ever compared, and never sent back.
+- How long may a client leave a large reply unread? It's dropped after a minute, even if it's still sending its batch, or is reading very slowly. SPEC.md's "however the bytes arrive" could ask for more. Ten minutes would match the limit on silence, but a stalled client would keep its place and its memory for that long.
+- Should a prefix stop short of an accent? "e" doesn't find "école", but "q" finds "q̃", and "i" finds "İzmir", which "izmir" doesn't. It depends on whether the folded letter is one character or two. Matching only whole letters would be more even, but "क" would no longer find "कि".
+- Should a cross-reference be allowed to have braces? They're sent as they are, so `see: x} and {y` shows as two links. DICT has no way to escape one, so the alternatives are to refuse the file, or to show no link.
+- Should the server hang up on a web browser? It answers each line of an HTTP request, commands included, since every bad line has to get its code. No command changes anything, but a browser that accepts a reply with no HTTP header could show the volumes to a hostile page.
 
 ## Rules that must always hold
 1. A search gives me every heading that fits my strategy, and no other.
@@ -26,7 +30,7 @@
 - AUTH, SASLAUTH, SASLRESP and OPTION get 502. `SHOW INFO *` and `SHOW INFO !` get 550.
 - A line may end in LF alone. One that has no ending when the client closes isn't answered.
 - A client may send 16 MiB of commands before it reads any reply, or less if the server is short of memory. After that, the server reads more only as the client reads.
-- A client is dropped if it's silent for ten minutes, or reads none of a reply for one. A full server says 420, and one that's stopping says 421.
+- A client is dropped if it's silent for ten minutes, or leaves a large reply unread for one. Reading is seen only in steps of up to 360 KB, so a client that reads less than that in a minute may be dropped too. A full server says 420, and one that's stopping says 421.
 - The server lets in one client for each MiB of its memory limit, which is `STET_MEMORY`, or else the container's or the machine's.
 - When the server is full, a client that has sent nothing in its first five seconds is told 420 and gives way to a new one. In a flood, that can happen sooner.
 - A server that's stopping first answers the commands that have arrived. A client that hasn't read those replies in about 3.4 seconds is cut off, so that the server is gone in four.

@@ -61,7 +61,9 @@ The proofs cover any files and any command lines, for calls that return. So they
 ### Tested
 - DEFINE and MATCH are compared, line by line, with a plain model (src/model.tests) on generated files. So is the whole server, with generated batches that arrive in generated pieces.
 - A batch is cut at every byte. The built server gets 16 MB of commands at once, with 500,000 headings loaded, and serves a hundred clients together.
+- The built server, with 32 MB of memory, is filled with clients that all stall on each kind of large reply, and each of them then gets every answer.
 - The longest values that a file may have fit RFC 2229's lines.
+- A value may have any character but a control or a line or paragraph separator, and no other line ending can hide a line of a file.
 - The time limits, a full server's 420, a stopping server's 421, and the exit codes.
 
 ### Checked at run time

@@ -23,7 +23,7 @@ pub const options: listener.Options = listener.Options {
   memory_per_connection: 512 << 10,
 
   // Without this, a client that begins with `DEFINE * HTTP/1.1` is taken for a browser and cut off.
-  // A web page gains nothing here, since no command changes anything, and no reply is HTTP.
+  // A web page can then send commands too, but none changes anything, and no reply is HTTP.
   http: true,
 }
 
