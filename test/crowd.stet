@@ -12,16 +12,16 @@ const min_clients = 30  // A server can't pass by turning nearly everyone away.
 // Each kind of reply that grows with the files, and one that doesn't. There are enough copies of
 // each to fill the sockets.
 table Request | line: Str             | copies: Int {
-  matches     | "MATCH v prefix ''"   | 10
-  definition  | "DEFINE v everything" | 6
+  matches     | "MATCH v prefix ''"   | 4
+  definition  | "DEFINE v everything" | 2
   databases   | "SHOW DB"             | 4
-  help        | "HELP"                | 8000
+  help        | "HELP"                | 3000
 }
 
 // What follows those requests, and so waits in the server's memory.
 table Backlog | line_size: Int | line_count: Int {
   nothing     | 0              | 0
-  commands    | 6000           | 500
+  commands    | 6000           | 2500
   long_line   | 3_000_000      | 1
 }
 
@@ -111,11 +111,17 @@ fn next_line(client: net.Conn) -> Text {
 fn replies_when_alone(port: net.Port, commands: Str) -> List<u8> {
   client = net.connect("127.0.0.1", port)
   _ = next_line(client)
-  client.add(commands)
-  var received = List<u8>()
-  while client.next() is some(bytes) { received.extend(bytes) }
-  if not received.ends_with("221 closing connection\r\n") { panic("a lone client wasn't served") }
-  received
+  (_, replies) = tasks.all(
+    () => client.add(commands),
+    () => {
+      var received = List<u8>()
+      while client.next() is some(bytes) { received.extend(bytes) }
+      received
+    },
+  )
+
+  if not replies.ends_with("221 closing connection\r\n") { panic("a lone client wasn't served") }
+  replies
 }
 
 // Sends the commands, but reads nothing for the first second.
