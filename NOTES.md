@@ -29,7 +29,7 @@
 - A blank line gets 500. So does a line of over 6144 bytes, which is dropped whole. An unclosed quote, as in `DEFINE * O'Brien`, gets 501, and so does a parameter with bad UTF-8, or with an ASCII control character that has no backslash before it. The connection stays open.
 - AUTH, SASLAUTH, SASLRESP and OPTION get 502. `SHOW INFO *` and `SHOW INFO !` get 550.
 - A line may end in LF alone. One that has no ending when the client closes isn't answered.
-- A client may send 16 MiB of commands before it reads any reply, or less if the server is short of memory. After that, the server reads more only as the client reads.
+- A client may send 16 MiB of commands before it reads any reply. That's a 256th of the memory limit if the limit is under 4 GiB, and less if the server is short of memory. After that, the server reads more only as the client reads.
 - A client is dropped if it's silent for ten minutes, or leaves a large reply unread for one. Reading is seen only in steps of up to 360 KB, so a client that reads less than that in a minute may be dropped too. A full server says 420, and one that's stopping says 421.
 - The server lets in one client for each MiB of its memory limit, which is `STET_MEMORY`, or else the container's or the machine's.
 - When the server is full, a client that has sent nothing in its first five seconds is told 420 and gives way to a new one. In a flood, that can happen sooner.

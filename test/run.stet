@@ -9,6 +9,8 @@ import tasks
 const volume_count = 5
 const heading_count = 100_000  // in each volume
 
+const memory_limit = "4G"  // the least that allows the largest backlog
+
 const goodbye = "221 closing connection\r\n"
 
 fn main() {
@@ -16,8 +18,13 @@ fn main() {
   port = settings.port("PORT") else panic("PORT isn't set")
   files = List.filled_by(volume_count, number => save_volume(number))
   command = exec.any_program(program, ["--listen", "127.0.0.1:{port}"] + files)
-  :started(server) = exec.start(command, exec.Start { output: :pipe, error: :inherit })
-    else panic("the server didn't start")
+  start = exec.Start {
+    output: :pipe,
+    error: :inherit,
+    settings: [exec.EnvVar { name: "STET_MEMORY", value: memory_limit }],
+  }
+
+  :started(server) = exec.start(command, start) else panic("the server didn't start")
   if Exec.stream(server, :output)?.next() is none { panic("the server didn't start") }
 
   tasks.limit_waits(50s, () => {
