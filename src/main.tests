@@ -249,6 +249,44 @@ test "DEFINE gives a heading's pages and cross-references from the chosen volume
   })
 }
 
+test "a cross-reference that has a brace is shown as it's written, with no link" with scenarios {
+  file = [
+    "volume: v",
+    "title: T",
+    "heading: brackets",
+    "pages: 4",
+    `see: x} and {y`,
+    `see also: closing brace (})`,
+    "see also: commas",
+    "heading: sets",
+    `see: {a, b} notation`,
+    `heading: closing brace (})`,
+    "pages: 9",
+  ].join("\n")
+  with_files([("v.txt", file)], () => {
+    expect ask("DEFINE v brackets") == definition_in_v("brackets", [
+      "  Pages: 4",
+      `  See: x} and {y`,
+      `  See also: closing brace (})`,
+      `  See also: {commas}`,
+    ])
+    expect ask("DEFINE v sets") == definition_in_v("sets", [`  See: {a, b} notation`])
+    expect ask(`DEFINE v "closing brace (})"`)
+      == definition_in_v(`closing brace (})`, ["  Pages: 9"])
+  })
+}
+
+fn definition_in_v(heading: Str, details: [Str]) -> Text {
+  crlf("""
+    150 1 definitions retrieved
+    151 "{heading}" v "T"
+    {heading}
+    {details.join("\n")}
+    .
+    250 ok
+    """)
+}
+
 test "DEFINE tells no match from an unknown database and from bad syntax" with scenarios {
   with_server(() => {
     for rest in ["vol2 coal", "* stea", "! canals", `* ""`] {
