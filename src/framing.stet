@@ -2,7 +2,7 @@
 import ./layout { Found, lines_of }
 import ./library { Library }
 import ./reply { Reply }
-import ./volume { Entry, Printable, Strategy, Volume }
+import ./volume { CrossReference, Entry, Printable, Strategy, Volume }
 import ./wire
 import ./words { in_quotes, is_printable }
 
@@ -34,6 +34,20 @@ pub proof fn wrapping_keeps_locators(items: [[u8]]) {
 
   if items.size > 0 { wrapping_keeps_locators(items[..items.size - 1]) }
 }
+
+// A client takes what's between two braces for a link. A cross-reference's line is its label and
+// the heading just as it was written, or else its only braces are a pair around that whole heading.
+pub proof fn no_link_is_false(reference: CrossReference) {
+  spec line = layout.reference_line(reference)
+  spec label = "  " + reference.relation.label.bytes + ": "
+  claim line == label + reference.heading
+    or (line == label + "\{" + reference.heading + "}" and brace_count(line) == 2)
+
+  // It doesn't get there by leaving out the links.
+  claim brace_count(line) > 0
+}
+
+spec fn brace_count(text: [u8]) -> Int { text.count(byte => byte is '{' | '}') }
 
 // The rest are steps toward `no_line_is_cut_short`.
 

@@ -12,6 +12,8 @@ pub table Letter | typed: Str | plain: Str {
   period         | "."        | "."
   quote          | "\""       | "\""
   backslash      | "\\"       | "\\"
+  opening_brace  | "\{"       | "\{"
+  closing_brace  | "}"        | "}"
 }
 
 pub type Phrase = List<Letter> where it.size <= 4
@@ -151,8 +153,8 @@ fn definition(item: Item, owner: Str) -> List<Text> {
         pages.push(locator(owner, first))
         for page in more { pages.push(locator(owner, page)) }
       }
-      :see(phrase) => references.push("  See: \{{target(owner, phrase)}}")
-      :see_also(phrase) => references.push("  See also: \{{target(owner, phrase)}}")
+      :see(phrase) => references.push("  See: {shown_target(owner, phrase)}")
+      :see_also(phrase) => references.push("  See also: {shown_target(owner, phrase)}")
     }
   }
 
@@ -170,4 +172,9 @@ fn definition(item: Item, owner: Str) -> List<Text> {
   }
 
   lines + references + ["."]
+}
+
+fn shown_target(owner: Str, phrase: Phrase) -> Text {
+  written = target(owner, phrase)
+  if phrase.has(:opening_brace) or phrase.has(:closing_brace) { written } else { "\{{written}}" }
 }
