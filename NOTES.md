@@ -6,7 +6,6 @@
 - Should a control character that's escaped with a backslash be bad syntax? It's accepted, since RFC 2229 lets a backslash quote any character. It's only ever compared, and never sent back.
 - How long may a client leave a large reply unread? It's dropped after a minute, even if it's still sending its batch, or is reading very slowly. SPEC.md's "however the bytes arrive" could ask for more. Ten minutes would match the limit on silence, but a stalled client would keep its place and its memory for that long.
 - Should a prefix stop short of an accent? "e" doesn't find "école", but "q" finds "q̃", and "i" finds "İzmir", which "izmir" doesn't. It depends on whether the folded letter is one character or two. Matching only whole letters would be more even, but "क" would no longer find "कि".
-- Should a cross-reference be allowed to have braces? They're sent as they are, so `see: x} and {y` shows as two links. DICT has no way to escape one, so the alternatives are to refuse the file, or to show no link.
 - Should the server hang up on a web browser? It answers each line of an HTTP request, commands included, since every bad line has to get its code. No command changes anything, but a browser that accepts a reply with no HTTP header could show the volumes to a hostile page.
 
 ## Rules that must always hold
@@ -16,6 +15,7 @@
 4. Every command that I send gets one whole answer, in order, however the bytes arrive.
 5. No match is 552, an unknown database is 550, an unknown strategy is 551, and bad syntax is 500 or 501.
 6. Nothing in a volume's file can break an answer. A file with a mistake is refused, and never served in part.
+7. Where the server adds braces, they hold one whole cross-reference, just as I wrote it.
 
 ## Other rules
 - Case is folded by Unicode's full rules, so "STRASSE" finds "Straße". An accented letter may be typed as one character or two.
@@ -23,7 +23,7 @@
 - Headings that differ only in case or spacing, such as "Bath" and "bath", are separate entries, and a search finds both. The very same heading twice in one file is a mistake.
 - Results come volume by volume, in the code point order of their folded headings. Ties keep the file's order.
 - A heading may have no pages or cross-references. Locators are free text, and a cross-reference needn't name a heading that's loaded.
-- A definition wraps its locators at 72 characters, and puts each cross-reference in braces, which DICT clients show as a link.
+- A definition wraps its locators at 72 characters.
 - The names of commands, databases and strategies may be in any case, and the last two may be quoted.
 - A command's syntax is judged first, then its database, and then its strategy.
 - A blank line gets 500. So does a line of over 6144 bytes, which is dropped whole. An unclosed quote, as in `DEFINE * O'Brien`, gets 501, and so does a parameter with bad UTF-8, or with an ASCII control character that has no backslash before it. The connection stays open.

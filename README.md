@@ -38,6 +38,8 @@ The file is UTF-8, and begins with `volume:` and `title:`. Headings may come in 
 
 A volume's name has up to 64 ASCII letters, digits, `-`, `_` and `.`. A title has up to 150 characters, and a heading, locator or cross-reference up to 300, so that replies fit the protocol's lines. None of them may have a tab, any other of Unicode's control characters, or a line or paragraph separator.
 
+A definition puts each cross-reference in braces, which DICT clients show as a link. One that has `{` or `}` in it is shown just as it's written, with no braces added. DICT has no way to escape a brace, so a client may still take a value's own pair of braces for a link.
+
 The files are read once, at the start. If one has a mistake, the server names the line and doesn't start.
 
 ## What's proved, and what's tested
@@ -50,6 +52,7 @@ The proofs cover any files and any command lines, for calls that return. So they
 - **Searching** (lookup.stet). A reply shows each heading that fits in the chosen volumes, once and in order, and no other. `DEFINE` with a volume and a quoted heading, as MATCH lists them, finds that very entry.
 - **Writing** (wire.stet). The bytes written for a reply are just those that layout.stet describes, with the right count, and with each heading's own pages and cross-references.
 - **Framing** (framing.stet). Nothing in a volume can put a CR or an LF inside a line, or end a text early. Wrapping loses no locator.
+- **Links** (framing.stet). Braces that the server adds to a cross-reference hold all of it, just as it was written, and are the only braces on their line. A cross-reference that has no brace of its own always gets them.
 - **Order** (talk.stet). A connection writes the right reply to each line that it reads, once, before it reads the next. A line that's too long gets 500. Unless the listener fails a read or a write, a connection ends only after QUIT.
 
 ### Where the proofs stop

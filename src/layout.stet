@@ -76,9 +76,9 @@ pub spec fn definition_text(entry: Entry) -> [[u8]] {
 }
 
 pub spec fn reference_line(reference: CrossReference) -> [u8] {
-  (if reference.relation is :see { "  See: \{" } else { "  See also: \{" })
-    + reference.heading
-    + "}"
+  label = if reference.relation is :see { "  See: " } else { "  See also: " }
+  heading = reference.heading.bytes
+  if heading.has('{') or heading.has('}') { label + heading } else { label + "\{" + heading + "}" }
 }
 
 // Each locator has a space before it, and each but the last has a comma after it.

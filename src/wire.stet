@@ -166,7 +166,6 @@ fn add_entry<E>(
   }
 }
 
-// DICT clients show a word in braces as a link to its definition.
 fn add_definition<E>(edit out: Output, entry: Entry, send: fn(Str) fails E) fails E {
   claim if succeeds {
     out.lines == old out.lines + layout.text_block(layout.definition_text(entry))
@@ -179,10 +178,16 @@ fn add_definition<E>(edit out: Output, entry: Entry, send: fn(Str) fails E) fail
   for at, reference in entry.cross_references {
     invariant out.lines == before + stuffed_lines(references[..at])
 
-    out.add(text_line("  {reference.relation.label}: \{{reference.heading}}"), send)
+    out.add(text_line("  {reference.relation.label}: {linked(reference.heading)}"), send)
   }
 
   out.add(".", send)
+}
+
+// DICT clients show a phrase in braces as a link to its definition. A brace can't be escaped, so a
+// heading that has one gets no link.
+fn linked(heading: Str) -> Text {
+  if heading.has('{') or heading.has('}') { heading } else { "\{{heading}}" }
 }
 
 fn add_locators<E>(edit out: Output, locators: [Printable], send: fn(Str) fails E) fails E {
