@@ -1,12 +1,7 @@
 # Notes
 
 ## Open questions
-- SPEC.md doesn't say how close an "exact" match has to be. Case and spacing are ignored, but accents and punctuation count, since an index tells "resume" from "résumé" and "C" from "C++". RFC 2229 also allows ignoring punctuation.
-- SPEC.md doesn't mention subheadings, so there are none. Write one as a heading of its own, such as "steam engine: patents".
-- Should a control character that's escaped with a backslash be bad syntax? It's accepted, since RFC 2229 lets a backslash quote any character. It's only ever compared, and never sent back.
 - How long may a client leave a large reply unread? It's dropped after a minute, even if it's still sending its batch, or is reading very slowly. SPEC.md's "however the bytes arrive" could ask for more. Ten minutes would match the limit on silence, but a stalled client would keep its place and its memory for that long.
-- Should a prefix stop short of an accent? "e" doesn't find "école", but "q" finds "q̃", and "i" finds "İzmir", which "izmir" doesn't. It depends on whether the folded letter is one character or two. Matching only whole letters would be more even, but "क" would no longer find "कि".
-- Should the server hang up on a web browser? It answers each line of an HTTP request, commands included, since every bad line has to get its code. No command changes anything, but a browser that accepts a reply with no HTTP header could show the volumes to a hostile page.
 
 ## Rules that must always hold
 1. A search gives me every heading that fits my strategy, and no other.
@@ -19,14 +14,19 @@
 
 ## Other rules
 - Case is folded by Unicode's full rules, so "STRASSE" finds "Straße". An accented letter may be typed as one character or two.
+- Accents and punctuation count in `exact` and `prefix`, so "resume" doesn't find "résumé".
+- A prefix is compared by the characters of its folded form, so "e" doesn't find "école", and "i" finds "İzmir".
 - A space at the end of a prefix counts, so "new " finds "New York" and not "Newton". An empty prefix lists every heading.
 - Headings that differ only in case or spacing, such as "Bath" and "bath", are separate entries, and a search finds both. The very same heading twice in one file is a mistake.
 - Results come volume by volume, in the code point order of their folded headings. Ties keep the file's order.
+- There are no subheadings. Each is written as a heading of its own, such as "steam engine: patents".
 - A heading may have no pages or cross-references. Locators are free text, and a cross-reference needn't name a heading that's loaded.
 - A definition wraps its locators at 72 characters.
 - The names of commands, databases and strategies may be in any case, and the last two may be quoted.
 - A command's syntax is judged first, then its database, and then its strategy.
 - A blank line gets 500. So does a line of over 6144 bytes, which is dropped whole. An unclosed quote, as in `DEFINE * O'Brien`, gets 501, and so does a parameter with bad UTF-8, or with an ASCII control character that has no backslash before it. The connection stays open.
+- A control character after a backslash is accepted, and is never sent back.
+- The server doesn't hang up on a web browser. Each line of an HTTP request gets its code.
 - AUTH, SASLAUTH, SASLRESP and OPTION get 502. `SHOW INFO *` and `SHOW INFO !` get 550.
 - A line may end in LF alone. One that has no ending when the client closes isn't answered.
 - A client may send 16 MiB of commands before it reads any reply. That's a 256th of the memory limit if the limit is under 4 GiB, and less if the server is short of memory. After that, the server reads more only as the client reads.
