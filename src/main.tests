@@ -1,4 +1,5 @@
 // These tests run the real main on a simulated network and clock, and check what a client sees.
+import net
 import tasks
 import server/scenarios { checkpoint, close, run_command, send_sigterm, wait, write_bytes }
 import ./model
@@ -78,20 +79,87 @@ test "a client may be silent for ten minutes" with scenarios {
   })
 }
 
-test "a client that reads none of a reply for a minute is dropped" with scenarios {
-  with_long_list(whole => {
-    for name in ["slow", "stalled"] {
-      expect send(name, "").starts_with("220 ")
-      expect write_bytes(name, "MATCH v prefix ''\r\n", 0s).bytes().is_empty()
+// Serves a volume of 20,000 headings, and gives the scenario the reply to `list_subjects`.
+fn with_subjects(scenario: fn(Str)) {
+  headings = List.filled_by(20_000, number => "subject {number.zero_pad(5)}, a note on it")
+  file = "volume: vol1\ntitle: T\nheading: {headings.join("\nheading: ")}"
+  whole = crlf("152 20000 matches found\nvol1 \"{headings.join("\"\nvol1 \"")}\"\n.\n250 ok")
+  with_files([("vol1.txt", file)], () => scenario(whole))
+}
+
+const list_subjects = "MATCH vol1 prefix s\r\n"
+const running = "210 running\r\n"
+const goodbye = "221 closing connection\r\n"
+
+// A client that reads only as much as it's told to.
+type Reader { socket: net.Conn, received: List<u8> = [] }
+
+// Connects, reads the banner, and sends these commands.
+fn Reader.new(commands: Str) -> Reader {
+  socket = net.connect("127.0.0.1", scenarios.port)
+  expect socket.next() is some(banner) and banner.ends_with("\r\n")
+  socket.add(commands)
+  Reader { socket }
+}
+
+// Returns false if the connection ends before it has given this many bytes.
+fn Reader.read(edit self, size: Int) -> Bool {
+  end = @received.size + size
+  while @received.size < end {
+    wanted = end - @received.size
+    if tasks.limit_waits(1s, () => Net.read(@socket, edit @received, wanted)) is not :ok(_) {
+      return false
+    }
+  }
+
+  true
+}
+
+// Reads on for as long as anything arrives, and returns all that has.
+fn Reader.read_rest(edit self) -> Text {
+  while @read(1 << 20) {}
+  @received.utf8_lossy()
+}
+
+test "a client may leave a reply unread for ten minutes, and holds up nobody" with scenarios {
+  with_subjects(whole => {
+    var reader = Reader(list_subjects)
+    wait(5m)
+    expect ask("STATUS") == running
+    wait(4m + 55s)
+    expect reader.read_rest() == whole
+  })
+}
+
+test "a client may go on sending while it leaves a reply unread" with scenarios {
+  with_subjects(whole => {
+    var reader = Reader(list_subjects)
+    for _ in 0..90 {
+      wait(1s)
+      reader.socket.add("STATUS\r\n")
     }
 
-    wait(55s)
-    expect ask("STATUS") == "210 running\r\n"
-    expect send("slow", "") == whole
-    wait(10s)
-    cut_off = write_bytes("stalled", "", 1s)
-    expect cut_off.is_closed()
-    expect cut_off.bytes().size < whole.size and whole.bytes.starts_with(cut_off.bytes())
+    reader.socket.add("QUIT\r\n")
+    expect reader.read_rest() == whole + running.repeat(90) + goodbye
+  })
+}
+
+test "a client that reads 1 KB a second gets the whole list, and can ask again" with scenarios {
+  with_subjects(whole => {
+    var reader = Reader(list_subjects)
+    while reader.read(1000) { wait(1s) }
+    reader.socket.add("STATUS\r\n")
+    expect reader.read_rest() == whole + running
+  })
+}
+
+test "a client that leaves a reply unread for over ten minutes is dropped" with scenarios {
+  with_subjects(whole => {
+    var reader = Reader(list_subjects)
+    wait(10m + 5s)
+    cut_off = reader.read_rest()
+    expect cut_off.size < whole.size and whole.starts_with(cut_off)
+    expect Net.peek(reader.socket) is :broken
   })
 }
 

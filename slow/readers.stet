@@ -1,0 +1,147 @@
+// Checks the time limits on real sockets, where the server sees reading only in large steps, and
+// the system soon discards what a closed socket still holds. It takes about thirteen minutes. Run
+// it in an empty folder, with the built server's path in PROGRAM and a free port in PORT.
+import exec
+import io
+import net
+import settings
+import tasks
+
+// The server is still writing the long list when its client stalls. It has finished writing the
+// short one, of which the client's system has taken only a part.
+table Listing | prefix: Str | count: Int {
+  long        | "s"         | 20_000
+  short       | "subject 0" | 10_000
+}
+
+type Habit =
+  | pauses
+  | quits
+  | half_closes
+  | keeps_sending
+  | reads_slowly
+  | thinks_afterwards
+  | stalls
+  | quits_and_stalls
+  | stalls_and_keeps_sending
+
+const running = "210 running\r\n"
+const goodbye = "221 closing connection\r\n"
+
+fn main() {
+  program = Env.get("PROGRAM") else panic("PROGRAM isn't set")
+  port = settings.port("PORT") else panic("PORT isn't set")
+  text = List.filled_by(Listing.long.count, number => "heading: {heading(number)}\n").join("")
+  io.save("vol1.txt", "volume: vol1\ntitle: T\n{text}", durable: false)
+  command = exec.any_program(program, ["--listen", "127.0.0.1:{port}", "vol1.txt"])
+  :started(server) = exec.start(command, exec.Start { output: :pipe, error: :inherit })
+    else panic("the server didn't start")
+  if Exec.stream(server, :output)?.next() is none { panic("the server didn't start") }
+
+  clients = Listing.all.flat_map(listing => Habit.all.map(habit => (listing, habit)))
+  wrong = tasks
+    .map(clients, ((listing, habit)) => {
+      is_right = tasks.limit_waits(20m, () => is_treated_right(port, listing, habit)) catch _ {
+        false  // The connection was reset too soon.
+      }
+
+      if is_right { "" } else { " {habit} ({listing})" }
+    })
+    .join("")
+
+  if not wrong.is_empty() { panic("these clients were treated wrongly:{wrong}") }
+  if exec.stop(server, :term, 10s) is not :exited(0) { panic("the server didn't stop cleanly") }
+}
+
+fn heading(number: Int) -> Text { "subject {number.zero_pad(5)}, a note on it" }
+
+fn Listing.reply(self) -> Text {
+  lines = List.filled_by(@count, number => "vol1 \"{heading(number)}\"\r\n")
+  "152 {@count} matches found\r\n{lines.join("")}.\r\n250 ok\r\n"
+}
+
+fn is_treated_right(port: net.Port, listing: Listing, habit: Habit) -> Bool {
+  client = net.connect("127.0.0.1", port)
+  _ = client.next()  // This is the banner.
+  client.add("MATCH vol1 prefix '{listing.prefix}'\r\n")
+  whole = listing.reply()
+  match habit {
+    :pauses => {
+      _ = tasks.sleep(9m + 55s)
+      receives(client, whole) and is_answered(client)
+    }
+    :quits => {
+      client.add("QUIT\r\n")
+      _ = tasks.sleep(9m + 55s)
+      receives(client, whole + goodbye) and client.next() is none
+    }
+    :half_closes => {
+      Net.shutdown(client)
+      _ = tasks.sleep(9m + 55s)
+      receives(client, whole) and client.next() is none
+    }
+    :keeps_sending => {
+      send_each_second(client, 90)
+      client.add("QUIT\r\n")
+      receives(client, whole + running.repeat(90) + goodbye)
+    }
+    :reads_slowly => {
+      for piece in whole.bytes.chunks(1000) {
+        if not receives(client, piece) { return false }
+        _ = tasks.sleep(1s)
+      }
+
+      is_answered(client)
+    }
+    :thinks_afterwards => {
+      _ = tasks.sleep(3m)
+      if not receives(client, whole) { return false }
+      _ = tasks.sleep(9m + 55s)
+      is_answered(client)
+    }
+    :stalls => {
+      _ = tasks.sleep(10m + 5s)
+      is_cut_off(client, whole)
+    }
+    :quits_and_stalls => {
+      client.add("QUIT\r\n")
+      _ = tasks.sleep(10m + 5s)
+      is_cut_off(client, whole)
+    }
+    :stalls_and_keeps_sending => {
+      send_each_second(client, 590)
+      _ = tasks.sleep(15s)
+      is_cut_off(client, whole)
+    }
+  }
+}
+
+fn send_each_second(client: net.Conn, count: Int) {
+  for _ in 0..count {
+    _ = tasks.sleep(1s)
+    client.add("STATUS\r\n")
+  }
+}
+
+// Reads no more than what's expected.
+fn receives(client: net.Conn, expected: [u8]) -> Bool {
+  var received = List<u8>()
+  while received.size < expected.size {
+    wanted = expected.size - received.size
+    if Net.read(client, edit received, wanted) is not :ok(_) { return false }
+  }
+
+  received == expected
+}
+
+fn is_answered(client: net.Conn) -> Bool {
+  client.add("STATUS\r\n")
+  receives(client, running)
+}
+
+// Says whether the connection ends after only the start of the reply.
+fn is_cut_off(client: net.Conn, whole: Str) -> Bool {
+  var received = List<u8>()
+  while received.size < whole.size and Net.read(client, edit received, 1 << 16) is :ok(_) {}
+  received.size < whole.size and whole.bytes.starts_with(received)
+}
