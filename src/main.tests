@@ -163,6 +163,142 @@ test "a client that leaves a reply unread for over ten minutes is dropped" with 
   })
 }
 
+// The simulated client's system takes this much without being asked, and the server's holds as much
+// again. Once the client's has all of a reply, the server can't see whether it's being read.
+const buffer_size = 32 << 10
+
+// What a client sends after its requests, and before it reads anything.
+type Sequel = nothing | part_of_a_command | quit | half_close
+
+table Pause | seconds: Int {
+  brief     | 1
+  medium    | 200
+  longest   | 595
+}
+
+// A client pauses, perhaps sending a command each minute, and then reads a little at 1 KB a second.
+data Turn { pause: Pause, keeps_sending: Bool, kilobytes: Kilobytes }
+type Turns = List<Turn> where it.size <= 4
+
+// The listener doesn't count a read of a KB or two, which no real socket would show it.
+type Kilobytes = Int where 10 <= it <= 20
+
+// With this many requests, the replies may all have been written before the client reads, or not.
+type RequestCount = Int where 11 <= it <= 50
+
+data Habits { request_count: RequestCount, sequel: Sequel, turns: Turns }
+
+// A client with those habits, and the replies that it's owed so far.
+type Visit { reader: Reader, sequel: Sequel, short_list: Text, owed: Text }
+
+// Its reply has 3 KB.
+const list_ten = "MATCH v prefix 00\r\n"
+
+// Has a client take its turns, which leave more unread than its system holds.
+fn Visit.new(habits: Habits) -> Visit {
+  short_list = send("a", list_ten)
+  var visit = Visit {
+    reader: Reader(list_ten.repeat(habits.request_count)),
+    sequel: habits.sequel,
+    short_list,
+    owed: short_list.repeat(habits.request_count),
+  }
+
+  match habits.sequel {
+    :nothing => {}
+    :part_of_a_command => visit.reader.socket.add("STA")
+    :quit => {
+      visit.reader.socket.add("QUIT\r\n")
+      visit.owed.add(goodbye)
+    }
+    :half_close => Net.shutdown(visit.reader.socket)
+  }
+
+  for turn in habits.turns {
+    if visit.unread_size() - turn.kilobytes * 1000 <= buffer_size { break }
+    visit.pause(turn.pause.seconds, turn.keeps_sending)
+    for _ in 0..turn.kilobytes {
+      wait(1s)
+      expect visit.reader.read(1000)
+    }
+  }
+
+  visit
+}
+
+fn Visit.unread_size(self) -> Int { @owed.size - @reader.received.size }
+
+fn Visit.pause(edit self, seconds: Int, keeps_sending: Bool) {
+  for _ in 0..seconds / 60 {
+    wait(1m)
+    if keeps_sending { @send_command() }
+  }
+
+  wait(Duration.from_seconds(seconds % 60))
+}
+
+fn Visit.send_command(edit self) {
+  match @sequel {
+    :nothing => {
+      @reader.socket.add(list_ten)
+      @owed.add(@short_list)
+    }
+    :part_of_a_command => {
+      @reader.socket.add("TUS\r\nSTA")
+      @owed.add(running)
+    }
+    :quit => @reader.socket.add("STATUS\r\n")
+    :half_close => {}
+  }
+}
+
+test "a client that never stops for ten minutes gets every answer" (
+  habits: Habits,
+  keeps_sending: Bool,
+) with scenarios {
+  with_long_list(_ => {
+    var visit = Visit(habits)
+    visit.pause(595, keeps_sending)
+    expect visit.reader.read_rest() == visit.owed
+    if habits.sequel is :nothing | :part_of_a_command {
+      visit.pause(595, false)
+      visit.send_command()
+      expect visit.reader.read_rest() == visit.owed
+    }
+  })
+}
+
+test "a client that stops reading for ten minutes is dropped, whatever it did before" (
+  habits: Habits,
+  keeps_sending: Bool,
+) with scenarios {
+  with_long_list(_ => {
+    var visit = Visit(habits)
+    had_room = visit.unread_size() <= 2 * buffer_size
+    visit.pause(595, keeps_sending)
+    wait(10s)
+
+    // A write that finds the server's system full has ten minutes of its own.
+    if had_room and visit.unread_size() > 2 * buffer_size { wait(9m) }
+    expect Net.peek(visit.reader.socket) is :broken
+    cut_off = visit.reader.read_rest()
+    expect cut_off.size < visit.owed.size and visit.owed.starts_with(cut_off)
+  })
+}
+
+test "sending doesn't keep a client's place while it leaves a short reply unread" with scenarios {
+  with_long_list(_ => {
+    reader = Reader(list_ten.repeat(12))
+    for _ in 0..595 {
+      wait(1s)
+      reader.socket.add("STATUS\r\n")
+    }
+
+    wait(10s)
+    expect Net.peek(reader.socket) is :broken
+  })
+}
+
 test "a shutdown tells an idle client, and doesn't wait for it" with scenarios {
   with_server(() => {
     since = checkpoint()
