@@ -1,7 +1,8 @@
 # Notes
 
 ## Open questions
-- How long may a client leave a large reply unread? It's dropped after a minute, even if it's still sending its batch, or is reading very slowly. SPEC.md's "however the bytes arrive" could ask for more. Ten minutes would match the limit on silence, but a stalled client would keep its place and its memory for that long.
+- Should a client get more than ten minutes, to allow for reading that the server can't see? TCP shows reading only in steps, which I measured at 100 to 400 KB. So a client that pauses for 9 minutes 55 seconds and then reads 1 KB a second looks, at 10 minutes 5 seconds, just like one that has read nothing. Rule 7 would keep the first, the ten-minute limit drops the second, and today both are dropped. A limit of about 17 minutes would keep both.
+- Should silence be allowed for longer after a large reply? A client's system can take 2 MB or more at once, and the server can't tell reading that from silence. A client that takes over ten minutes on it gets all of it, but then finds the connection closed. Allowing for that would also keep a client that read quickly and went quiet, for a second for each KB.
 
 ## Rules that must always hold
 1. A search gives me every heading that fits my strategy, and no other.
@@ -10,7 +11,8 @@
 4. Every command that I send gets one whole answer, in order, however the bytes arrive.
 5. No match is 552, an unknown database is 550, an unknown strategy is 551, and bad syntax is 500 or 501.
 6. Nothing in a volume's file can break an answer. A file with a mistake is refused, and never served in part.
-7. Where the server adds braces, they hold one whole cross-reference, just as I wrote it.
+7. If I never keep the server waiting for ten minutes, and I read at 1 KB a second or more when I do read, I get every answer whole and in order.
+8. Where the server adds braces, they hold one whole cross-reference, just as I wrote it.
 
 ## Other rules
 - Case is folded by Unicode's full rules, so "STRASSE" finds "Straße". An accented letter may be typed as one character or two.
@@ -30,7 +32,9 @@
 - AUTH, SASLAUTH, SASLRESP and OPTION get 502. `SHOW INFO *` and `SHOW INFO !` get 550.
 - A line may end in LF alone. One that has no ending when the client closes isn't answered.
 - A client may send 16 MiB of commands before it reads any reply. That's a 256th of the memory limit if the limit is under 4 GiB, and less if the server is short of memory. After that, the server reads more only as the client reads.
-- A client is dropped if it's silent for ten minutes, or leaves a large reply unread for one. Reading is seen only in steps of up to 360 KB, so a client that reads less than that in a minute may be dropped too. A full server says 420, and one that's stopping says 421.
+- A client that has quit, or closed its sending side, keeps its place until it has its replies, with the same ten minutes to read on. Whatever it sends after QUIT is ignored.
+- If a stalled client asks for more, and those replies fill the server's socket, its ten minutes start again from then. That happens only once until it reads on.
+- A client that's dropped with a reply unread gets a reset, and no message. A full server says 420, and one that's stopping says 421.
 - The server lets in one client for each MiB of its memory limit, which is `STET_MEMORY`, or else the container's or the machine's.
 - When the server is full, a client that has sent nothing in its first five seconds is told 420 and gives way to a new one. In a flood, that can happen sooner.
 - A server that's stopping first answers the commands that have arrived. A client that hasn't read those replies in about 3.4 seconds is cut off, so that the server is gone in four.

@@ -22,6 +22,13 @@ Anyone who can reach that address can read every volume. Ask it with any DICT cl
 
 In a search, the database `*` is every volume, and `!` is the first that has a match, in the order of the files. Searches ignore case and extra spaces, but not accents or punctuation. There's no authentication and no MIME option.
 
+## Time limits
+A client may be silent for ten minutes between commands. It may leave a reply unread for ten minutes too, whether or not it's still sending, and the ten minutes start again when it reads on. After that it's dropped. A client that keeps reading at 1 KB a second or more is never dropped, as long as the server can see it read. A stopping server is gone in four seconds, whatever its clients do.
+
+The server sees only what the client's system takes from it, which has two effects:
+- Reading shows in steps, usually of 100 to 400 KB. A client has to read a step in each ten minutes, so after a long pause, 1 KB a second may be too slow. A client that sets itself a receive buffer of many MB can have steps too large for that speed.
+- Once that system has taken the last of a reply, the time that the client spends reading it counts as silence. It gets all of that reply, but may find the connection closed afterwards.
+
 ## A volume's file
     # A comment.
     volume: vol1
@@ -53,12 +60,14 @@ The proofs cover any files and any command lines, for calls that return. So they
 - **Writing** (wire.stet). The bytes written for a reply are just those that layout.stet describes, with the right count, and with each heading's own pages and cross-references.
 - **Framing** (framing.stet). Nothing in a volume can put a CR or an LF inside a line, or end a text early. Wrapping loses no locator.
 - **Links** (framing.stet). Braces that the server adds to a cross-reference hold all of it, just as it was written, and are the only braces on their line. A cross-reference that has no brace of its own always gets them.
-- **Order** (talk.stet). A connection writes the right reply to each line that it reads, once, before it reads the next. A line that's too long gets 500. Unless the listener fails a read or a write, a connection ends only after QUIT.
+- **Order** (talk.stet). A connection writes the right reply to each line that it reads, once, before it reads the next. A line that's too long gets 500. Unless the listener fails a read, a write or a wait, or the client stalls, a connection ends only after QUIT.
+- **Waiting** (talk.stet, delivery.stet). Waiting for a client to read takes none of its commands and sends nothing.
 
 ### Where the proofs stop
 - Whether a heading fits is judged on the folded forms of headings and queries. Folding case and spaces, and when a space at the end of a prefix counts, are only tested.
 - They begin at the listener. Each line that's answered is just the bytes that were taken from it, but which bytes are dropped with a line that's too long, and the limit of 6144 bytes, are only tested.
 - They end at `Output.flush`, which records each piece as it hands it on. That those pieces reach the socket is only tested.
+- They don't cover the time limits. That a slow reader gets every answer, and that a stalled one is dropped, are only tested.
 - They say what an accepted file gives. That a good file is accepted, that other mistakes are refused, which one is reported, and that volumes are searched in the order of the files are only tested.
 
 ### Tested
@@ -67,7 +76,8 @@ The proofs cover any files and any command lines, for calls that return. So they
 - The built server, with 32 MB of memory, is filled with clients that all stall on each kind of large reply, and each of them then gets every answer.
 - The longest values that a file may have fit RFC 2229's lines.
 - A value may have any character but a control or a line or paragraph separator, and no other line ending can hide a line of a file.
-- The time limits, a full server's 420, a stopping server's 421, and the exit codes.
+- The time limits, with generated clients that pause, send, read slowly, quit and close their sending side. slow/readers.stet checks them on real sockets. It takes thirteen minutes, so it's run by hand.
+- A full server's 420, a stopping server's 421, and the exit codes.
 
 ### Checked at run time
 A volume's types refuse control characters, line and paragraph separators, and a bad name, whatever code builds one. The framing proofs rely on that.

@@ -299,6 +299,20 @@ test "sending doesn't keep a client's place while it leaves a short reply unread
   })
 }
 
+test "a client that never ends a long line is still given time to read" with scenarios {
+  with_long_list(_ => {
+    owed = send("a", list_ten).repeat(20)
+    var reader = Reader(list_ten.repeat(20) + "x".repeat(7000))
+    wait(9m)
+    expect reader.read(10_000)
+    wait(9m)
+    reader.socket.add("x")  // A socket that had been closed would answer with a reset.
+    wait(1s)
+    expect Net.peek(reader.socket) is not :broken
+    expect reader.read_rest() == owed
+  })
+}
+
 test "a shutdown tells an idle client, and doesn't wait for it" with scenarios {
   with_server(() => {
     since = checkpoint()
@@ -348,6 +362,20 @@ test "a shutdown waits three seconds for a client to read, and is over in four" 
     cut_off = write_bytes("stalled", "", 1s)
     expect cut_off.is_closed()
     expect cut_off.bytes().size < whole.size and whole.bytes.starts_with(cut_off.bytes())
+  })
+}
+
+test "a shutdown is over in four seconds, however a stalled client left off" with scenarios {
+  with_long_list(_ => {
+    var visit = Visit(Habits { request_count: 15, sequel: each(Sequel.all), turns: [] })
+    wait(5m)
+    since = checkpoint()
+    send_sigterm()
+    expect since.exit_codes() == [0]
+    expect checkpoint().at - since.at <= 4000
+    expect "{visit.owed}421 server shutting down at operator request\r\n".starts_with(
+      visit.reader.read_rest()
+    )
   })
 }
 

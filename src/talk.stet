@@ -4,6 +4,7 @@ import net
 import runtime
 import server/listener
 import ./command
+import ./delivery { Delivery, patience }
 import ./library { Library }
 import ./reply { Reply, Status }
 import ./wire
@@ -15,7 +16,8 @@ const max_line_size = 6144
 const max_backlog = 16 << 20
 
 pub const options: listener.Options = listener.Options {
-  idle_timeout: 10m,  // People type at this protocol, and stop to think.
+  idle_timeout: patience,
+  write_timeout: patience,
   shutdown_timeout: 4s,
   files_per_connection: 0,
 
@@ -29,6 +31,26 @@ pub const options: listener.Options = listener.Options {
 }
 
 pub fn handle_connection(edit connection: listener.Connection, books: Library) {
+  // A client that has quit, or has no more to send, is still given time to read.
+  claim if succeeds or fails :closed or fails :idle { Delivery.finish returned _ }
+
+  // Otherwise it ends as its conversation does, and nothing more is sent.
+  claim converse.calls.size == 1
+  claim before converse(_, _, source) { identical(source, books) and Delivery.finish never called }
+  claim if succeeds { converse never failed }
+  claim if fails { converse failed or Delivery.finish failed }
+  claim never uses network.io except [converse, Delivery.finish]
+
+  var replies = Delivery()
+  converse(edit connection, edit replies, books) catch reason {
+    if reason is :closed | :idle { replies.finish(connection.socket) }
+    fail reason
+  }
+
+  replies.finish(connection.socket)
+}
+
+fn converse(edit connection: listener.Connection, edit replies: Delivery, books: Library) {
   // Each line gets one reply, before the next is read.
   claim before read_line(_) { send_reply.calls.size == read_line.calls.size }
   claim before send_reply(_, _, _) { send_reply.calls.size + 1 == read_line.calls.size }
@@ -50,16 +72,18 @@ pub fn handle_connection(edit connection: listener.Connection, books: Library) {
     last read_line(_) returned some(line) and command.parse(line) returns :quit
   }
 
-  // It fails only if a read or a write has, so no command can make the server hang up that way.
-  claim if fails { read_line failed or send failed }
+  // It fails only if a read, a write or a wait has, so no command can make it hang up that way.
+  claim if fails {
+    read_line failed or send failed or Delivery.wait_for_line failed
+  }
 
   // Nothing else is sent, apart from the banner.
-  claim never uses network.io except [greet, read_line, send_reply]
+  claim never uses network.io except [greet, read_line, send_reply, Delivery.wait_for_line]
   claim before greet(_) { greet never called and read_line never called }
 
   greet(edit connection)
+  connection.mark_idle()  // A shutdown doesn't wait for a connection that is between commands.
   loop {
-    connection.mark_idle()  // A shutdown doesn't wait for a connection that is between commands.
     answer: Reply = match read_line(edit connection) {
       some(line) => reply.to_line(line, books)
       none => :status(:line_too_long)
@@ -67,6 +91,8 @@ pub fn handle_connection(edit connection: listener.Connection, books: Library) {
 
     send_reply(edit connection, answer, books)
     if answer is :status(:closing) { return }
+    connection.mark_idle()
+    replies.wait_for_line(edit connection, max_line_size)
   }
 }
 

@@ -31,6 +31,17 @@ fn main() {
 
     // Those that have sent a command keep their places.
     for client in clients { expect_service(client) }
+
+    // So does one that has quit with 200 KB of replies unread, until it goes away.
+    newcomer.add("HELP\r\n".repeat(250) + "QUIT\r\n")
+    _ = tasks.sleep(3s)
+    if next_line(net.connect("127.0.0.1", port)) != unavailable {
+      panic("a client lost its place before it had read its replies")
+    }
+
+    Net.close(newcomer)
+    _ = tasks.sleep(2s)
+    expect_greeting(net.connect("127.0.0.1", port))
   })
 
   if exec.stop(server, :term, 10s) is not :exited(0) { panic("the server didn't stop cleanly") }
