@@ -1,29 +1,34 @@
 # Notes
 
 ## Open questions
-- Should a client get more than ten minutes, to allow for reading that the server can't see? TCP shows reading only in steps, which I measured at 100 to 400 KB. So a client that pauses for 9 minutes 55 seconds and then reads 1 KB a second looks, at 10 minutes 5 seconds, just like one that has read nothing. Rule 7 would keep the first, the ten-minute limit drops the second, and today both are dropped. A limit of about 17 minutes would keep both.
-- Should silence be allowed for longer after a large reply? A client's system can take 2 MB or more at once, and the server can't tell reading that from silence. A client that takes over ten minutes on it gets all of it, but then finds the connection closed. Allowing for that would also keep a client that read quickly and went quiet, for a second for each KB.
+- In `words`, should a letter stay in pieces once its accents are dropped? Today it's put back together, so, as in `prefix`, "か" doesn't find "がく" and "하" doesn't find "한국". Left in pieces, both would.
+- In `words`, is Greek's iota subscript (U+0345) an accent? It's in the range, but folding case comes first and makes it the letter ι, as in `exact`. So today "ωιδη" finds "ᾠδή", and "ωδη" doesn't.
 
 ## Rules that must always hold
-1. A search gives me every heading that fits my strategy, and no other.
+1. In the volumes searched, whatever fits my search is either listed, or is under exactly one thing that's listed. Nothing is listed that doesn't fit.
 2. I get headings only from the volumes that I chose, each with its own pages and cross-references.
-3. A phrase that I quote is one query, and I can look up any heading just as the server listed it.
+3. A phrase that I quote is one query, and I can look up any full name just as the server listed it.
 4. Every command that I send gets one whole answer, in order, however the bytes arrive.
 5. No match is 552, an unknown database is 550, an unknown strategy is 551, and bad syntax is 500 or 501.
 6. Nothing in a volume's file can break an answer. A file with a mistake is refused, and never served in part.
-7. If I never keep the server waiting for ten minutes, and I read at 1 KB a second or more when I do read, I get every answer whole and in order.
+7. If I never keep the server waiting for ten minutes, and I read at 1 KB a second or more when I do read, I get every answer whole and in order. This counts only reading that the server can see.
 8. Where the server adds braces, they hold one whole cross-reference, just as I wrote it.
+9. Each page, cross-reference and subheading is shown once in a definition, under just what I wrote it under, in my order.
 
 ## Other rules
 - Case is folded by Unicode's full rules, so "STRASSE" finds "Straße". An accented letter may be typed as one character or two.
 - Accents and punctuation count in `exact` and `prefix`, so "resume" doesn't find "résumé".
 - A prefix is compared by the characters of its folded form, so "e" doesn't find "école", and "i" finds "İzmir".
-- A space at the end of a prefix counts, so "new " finds "New York" and not "Newton". An empty prefix lists every heading.
-- Headings that differ only in case or spacing, such as "Bath" and "bath", are separate entries, and a search finds both. The very same heading twice in one file is a mistake.
-- Results come volume by volume, in the code point order of their folded headings. Ties keep the file's order.
-- There are no subheadings. Each is written as a heading of its own, such as "steam engine: patents".
-- A heading may have no pages or cross-references. Locators are free text, and a cross-reference needn't name a heading that's loaded.
-- A definition wraps its locators at 72 characters.
+- A space at the end of a prefix counts, so "new " finds "New York" and not "Newton". An empty prefix lists every heading, and so no subheading.
+- Full names that differ only in case or spacing, such as "Bath" and "bath", are separate entries, each with its own subheadings, and a search finds both. The very same full name twice in one file is a mistake.
+- Results come volume by volume, in the code point order of their folded full names. Ties keep the file's order.
+- A `subheading:` belongs to the latest heading, and a `subsubheading:` to that heading's latest `subheading:`. One with nothing to belong to is a mistake. Pages and cross-references belong to the nearest of the three above them.
+- A subheading's full name is its parent's, a colon, a space and its own text, and has 300 characters at most. A heading with a colon in it, such as "steam engine: patents", is under nothing.
+- DEFINE and MATCH go by full names. A definition ends with its subheadings, and MATCH leaves out a subheading if something that it's under fits too.
+- In `words`, each word of the query has to begin some word of the full name, in any order, and two may begin the same one. A word is a run of letters, marks and numbers, once case is folded and the marks U+0300 to U+036F are dropped. A query with no word finds nothing.
+- SHOW INFO counts headings, and then subheadings of both kinds together, if there are any.
+- A heading or subheading may have no pages or cross-references. Locators are free text, and a cross-reference needn't name a heading that's loaded.
+- A definition wraps its locators at 72 characters, margin included, and they go on under the first locator.
 - The names of commands, databases and strategies may be in any case, and the last two may be quoted.
 - A command's syntax is judged first, then its database, and then its strategy.
 - A blank line gets 500. So does a line of over 6144 bytes, which is dropped whole. An unclosed quote, as in `DEFINE * O'Brien`, gets 501, and so does a parameter with bad UTF-8, or with an ASCII control character that has no backslash before it. The connection stays open.
