@@ -70,7 +70,7 @@ proof fn text_is_printable(text: [[u8]]) {
 proof fn definition_is_printable(source: Volume, entry: Entry) {
   claim are_printable(layout.definition_lines(source, entry))
 
-  quoting_is_printable(entry.heading)
+  quoting_is_printable(entry.full_name)
   quoting_is_printable(source.title)
   wrapping_is_printable(layout.page_items(entry.locators))
   prove are_printable(entry.cross_references.map(reference => layout.reference_line(reference)))
@@ -110,7 +110,7 @@ proof fn reply_is_printable(answer: Reply, books: Library) {
     :matches(spans) => {
       found = layout.found(books, spans)
       prove every each in found { is_printable(layout.listed(each.source, each.entry)) } by {
-        named_is_printable(each.source.name, each.entry.heading)
+        named_is_printable(each.source.name, each.entry.full_name)
       }
 
       with_text_is_printable(

@@ -52,11 +52,11 @@ pub spec fn found(books: Library, spans: [Span]) -> [Found] {
 }
 
 pub spec fn found_in(source: Volume, span: Span) -> [Found] {
-  if span.end > source.entries.size { return [] }
-  source.entries[span.start..span.end].map(entry => Found { source, entry })
+  if span.end > source.order.size { return [] }
+  source.order[span.start..span.end].map(index => Found { source, entry: source.entries[index] })
 }
 
-pub spec fn listed(source: Volume, entry: Entry) -> [u8] { named(source.name, entry.heading) }
+pub spec fn listed(source: Volume, entry: Entry) -> [u8] { named(source.name, entry.full_name) }
 
 pub spec fn named(name: [u8], phrase: [u8]) -> [u8] { name + " " + in_quotes(phrase) }
 
@@ -65,12 +65,12 @@ pub spec fn counted(count: Int, noun: [u8]) -> [u8] {
 }
 
 pub spec fn definition_lines(source: Volume, entry: Entry) -> [[u8]] {
-  ["151 " + in_quotes(entry.heading) + " " + named(source.name, source.title)]
+  ["151 " + in_quotes(entry.full_name) + " " + named(source.name, source.title)]
     + text_block(definition_text(entry))
 }
 
 pub spec fn definition_text(entry: Entry) -> [[u8]] {
-  [entry.heading.bytes]
+  [entry.full_name.bytes]
     + wrapped(page_items(entry.locators))
     + entry.cross_references.map(reference => reference_line(reference))
 }

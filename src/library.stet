@@ -77,16 +77,18 @@ spec fn Library.is_span_right(
   query: Str,
 ) -> Bool {
   0 <= position < @volumes.size
-    and span.end <= @volumes[position].entries.size
-    and every index, entry in @volumes[position].entries {
-      span.has(index) == (@covers(position, scope, strategy, query) and entry.fits(strategy, query))
+    and span.end <= @volumes[position].order.size
+    and every rank, index in @volumes[position].order {
+      span.has(rank)
+        == (@covers(position, scope, strategy, query)
+          and @volumes[position].entries[index].fits(strategy, query))
     }
 }
 
 // Says that each span is inside its volume.
 pub spec fn Library.has_spans(self, spans: [Span]) -> Bool {
   spans.size <= @volumes.size
-    and every position, span in spans { span.end <= @volumes[position].entries.size }
+    and every position, span in spans { span.end <= @volumes[position].order.size }
 }
 
 pub spec fn Library.are_spans_right(

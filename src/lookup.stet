@@ -19,9 +19,10 @@ spec fn fitting(
   source = books.volumes.get(count - 1) else return []
   earlier = fitting(books, count - 1, scope, strategy, query)
   if not books.covers(count - 1, scope, strategy, query) { return earlier }
-  earlier + source.entries
-    .filter(entry => entry.fits(strategy, query))
-    .map(entry => Found { source, entry })
+  earlier
+    + source.order
+      .filter(index => source.entries[index].fits(strategy, query))
+      .map(index => Found { source, entry: source.entries[index] })
 }
 
 // A reply shows each entry that fits, once and in order, and no other.
@@ -49,9 +50,9 @@ pub proof fn listed_heading_is_found(books: Library, position: Size, index: Size
 
   claim reply.to_line(line, books) is :definitions(spans)
     and position < spans.size
-    and spans[position].has(index)
+    and any rank, each in source.order { each == index and spans[position].has(rank) }
 
-  heading = source.entries[index].heading
+  heading = source.entries[index].full_name
   rest = " " + source.name + " " + words.in_quotes(heading)
   words.quoted_phrase_is_one_word(source.name, heading)
   command.define_is_read(line, rest)
@@ -75,15 +76,17 @@ proof fn found_so_far(
 
   if count > 0 {
     found_so_far(books, spans, count - 1, scope, strategy, query)
-    entries = books.volumes[count - 1].entries
+    source = books.volumes[count - 1]
+    order = source.order
     span = spans[count - 1]
     if books.covers(count - 1, scope, strategy, query) {
-      prove entries[..span.start].filter(entry => entry.fits(strategy, query)) == []
-      prove entries[span.end..].filter(entry => entry.fits(strategy, query)) == []
-      prove entries[span.start..span.end].filter(entry => entry.fits(strategy, query))
-        == entries[span.start..span.end]
-      prove entries == entries[..span.start] + entries[span.start..span.end] + entries[span.end..]
-      prove entries.filter(entry => entry.fits(strategy, query)) == entries[span.start..span.end]
+      prove order[..span.start].filter(index => source.entries[index].fits(strategy, query)) == []
+      prove order[span.end..].filter(index => source.entries[index].fits(strategy, query)) == []
+      prove order[span.start..span.end].filter(index => source.entries[index].fits(strategy, query))
+        == order[span.start..span.end]
+      prove order == order[..span.start] + order[span.start..span.end] + order[span.end..]
+      prove order.filter(index => source.entries[index].fits(strategy, query))
+        == order[span.start..span.end]
     } else {
       prove not span.has(span.start)
     }

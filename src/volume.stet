@@ -21,36 +21,45 @@ pub table Relation | label: Str {
 pub data CrossReference { relation: Relation, heading: Printable }
 
 pub type Entry {
-  pub readonly heading: Printable,
+  pub readonly full_name: Printable,
   key: Text,
   pub locators: List<Printable> = [],
   pub cross_references: List<CrossReference> = [],
 }
-  claim @key == key_of(@heading)
+  claim @key == key_of(@full_name)
 
-pub fn Entry.new(take heading: Printable) -> Entry { Entry { key: key_of(heading), heading } }
+pub fn Entry.new(take heading: Printable) -> Entry {
+  Entry { key: key_of(heading), full_name: heading }
+}
 
 pub type Volume {
   pub readonly name: Name,
   pub readonly title: Printable,
-  pub readonly entries: List<Entry>,
+  pub readonly entries: List<Entry>,  // in the file's order
+  pub readonly order: List<Size>,     // their indexes, in the order that a search lists them
 }
-  claim every j in 0..@entries.size {
-    every i in 0..j { @entries[i].key <= @entries[j].key }
+  claim is_permutation(@order, range_list(0, @entries.size))
+  claim @order.size == @entries.size and every index in @order { index < @entries.size }
+
+  // Entries that have the same key, such as "Bath" and "bath", stay in the file's order.
+  claim every j in 0..@order.size {
+    every i in 0..j {
+      @entries[@order[i]].key < @entries[@order[j]].key
+        or (@entries[@order[i]].key == @entries[@order[j]].key and @order[i] < @order[j])
+    }
   }
 
-// Entries whose headings have the same key, such as "Bath" and "bath", stay in the given order.
 pub fn Volume.new(name: Name, title: Printable, take entries: List<Entry>) -> Volume {
   // No entry is lost, repeated or changed.
-  claim is_permutation(result.entries, old entries)
-  claim keeps_ties(result.entries, old entries, (a, b) => a.key < b.key)
+  claim result.entries == old entries
   claim result.name == name and result.title == title
 
-  entries.sort_by(entry => entry.key[..])
-  Volume { name, title, entries }
+  var order: List<Size> = List.filled_by(entries.size, index => index)
+  order.sort_by(index => entries[index].key[..])
+  Volume { name, title, entries, order }
 }
 
-// The positions of some neighboring entries, from `start` up to but not including `end`.
+// A part of a volume's `order`, from `start` up to but not including `end`.
 pub data Span { start: Size = 0, end: Size = 0 } where start <= end
 
 pub fn Span.size(self) -> Size { @end - @start }
@@ -60,26 +69,26 @@ pub table Strategy | description: Str {
   prefix           | "Match the beginnings of headings"
 }
 
-pub spec fn Span.has(self, position: Int) -> Bool { @start <= position < @end }
+pub spec fn Span.has(self, rank: Int) -> Bool { @start <= rank < @end }
 
 // Says whether a search should find this entry.
 pub spec fn Entry.fits(self, strategy: Strategy, query: Str) -> Bool {
   match strategy {
-    :exact => key_of(@heading) == key_of(query)
-    :prefix => key_of(@heading).starts_with(query_key(strategy, query))
+    :exact => key_of(@full_name) == key_of(query)
+    :prefix => key_of(@full_name).starts_with(query_key(strategy, query))
   }
 }
 
-// The entries are in order of their keys, so those that fit a query are next to each other.
+// The order is that of the keys, so the entries that fit a query are next to each other in it.
 pub fn Volume.find(self, strategy: Strategy, query: Str) -> Span {
-  claim result.end <= @entries.size
-  claim every position, entry in @entries { result.has(position) == entry.fits(strategy, query) }
+  claim result.end <= @order.size
+  claim every rank, index in @order { result.has(rank) == @entries[index].fits(strategy, query) }
 
   key = query_key(strategy, query)
-  start = @entries.partition_point(entry => entry.key < key)
-  size = @entries[start..].partition_point(entry => match strategy {
-    :exact => entry.key == key
-    :prefix => entry.key.starts_with(key)
+  start = @order.partition_point(index => @entries[index].key < key)
+  size = @order[start..].partition_point(index => match strategy {
+    :exact => @entries[index].key == key
+    :prefix => @entries[index].key.starts_with(key)
   })
 
   Span { start, end: start + size }

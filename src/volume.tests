@@ -2,7 +2,7 @@
 fn found(headings: [Str], strategy: Strategy, query: Str) -> List<Text> {
   searched = Volume("v", "T", headings.map(heading => Entry(heading)))
   span = searched.find(strategy, query)
-  searched.entries[span.start..span.end].map(entry => copy entry.heading)
+  searched.order[span.start..span.end].map(index => copy searched.entries[index].full_name)
 }
 
 test "an exact search ignores case, spacing and how an accent was typed" {

@@ -45,8 +45,7 @@ pub fn parse(contents: [u8]) -> Volume fails Mistake {
       and result.name == unicode.trim(all[0].value)
       and result.title == unicode.trim(all[1].value)
       and parse_entries(all[2..]) returns entries
-      and is_permutation(result.entries, entries)
-      and result.entries == Volume(result.name, result.title, entries).entries
+      and result.entries == entries
   }
 
   lines = parse_lines(contents.strip_prefix("\u{feff}") else contents)
@@ -148,7 +147,7 @@ spec fn references_of(entry: Entry) -> [(Bool, [u8])] {
 spec fn is_read_from(entry: Entry, block: [Line]) -> Bool {
   block.size > 0
     and block[0].field is :heading
-    and entry.heading == unicode.trim(block[0].value)
+    and entry.full_name == unicode.trim(block[0].value)
     and locators_of(entry) == block.flat_map(line => locators_in(line))
     and references_of(entry) == block.flat_map(line => references_in(line))
 }
@@ -191,7 +190,7 @@ fn parse_entries(lines: [Line]) -> List<Entry> fails Mistake {
 fn add_detail(edit entry: Entry, line: Line) fails Mistake {
   proved require line.field is :pages | :see | :see_also
 
-  claim entry.heading == old entry.heading
+  claim entry.full_name == old entry.full_name
   claim if succeeds {
     locators_of(entry) == locators_of(old entry) + locators_in(line)
   }

@@ -15,16 +15,17 @@ test "a file gives a name, a title, and entries in order of their headings" {
     heading: #1 furnace
     """)
   expect parsed.name == "vol1" and parsed.title == "Volume I: Origins"
-  expect parsed.entries.map(entry => copy entry.heading) == ["#1 furnace", "engines", "Watt, James"]
+  expect parsed.order.map(index => copy parsed.entries[index].full_name)
+    == ["#1 furnace", "engines", "Watt, James"]
   expect parsed.entries[1].cross_references
     == [CrossReference { relation: :see, heading: "steam engine" }]
-  expect parsed.entries[2].locators == ["12", "45-47", "xiv", "203n"]
-  expect parsed.entries[2].cross_references
+  expect parsed.entries[0].locators == ["12", "45-47", "xiv", "203n"]
+  expect parsed.entries[0].cross_references
     == [CrossReference { relation: :see_also, heading: "Boulton, Matthew" }]
 }
 
 test "a file from Windows may have a byte-order mark and CR LF" {
-  expect parse("\u{feff}volume: v\r\ntitle: T\r\nheading: coal\r\n").entries[0].heading == "coal"
+  expect parse("\u{feff}volume: v\r\ntitle: T\r\nheading: coal\r\n").entries[0].full_name == "coal"
   expect parse("\u{feff}# Mines\r\nvolume: v\r\ntitle: T\r\n").name == "v"
 }
 

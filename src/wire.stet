@@ -138,10 +138,10 @@ fn add_found<E>(
     source = books.volumes[position]
     spec before = out.lines
     spec here = layout.found_in(source, span)
-    for at, entry in source.entries[span.start..span.end] {
+    for at, index in source.order[span.start..span.end] {
       invariant out.lines == before + found_lines(here[..at], detail)
 
-      add_entry(edit out, source, entry, detail, send)
+      add_entry(edit out, source, source.entries[index], detail, send)
     }
   }
 }
@@ -159,10 +159,10 @@ fn add_entry<E>(
 
   match detail {
     :definition => {
-      out.add("151 {quote(entry.heading)} {source.name} {quote(source.title)}", send)
+      out.add("151 {quote(entry.full_name)} {source.name} {quote(source.title)}", send)
       add_definition(edit out, entry, send)
     }
-    :heading => out.add(text_line("{source.name} {quote(entry.heading)}"), send)
+    :heading => out.add(text_line("{source.name} {quote(entry.full_name)}"), send)
   }
 }
 
@@ -171,7 +171,7 @@ fn add_definition<E>(edit out: Output, entry: Entry, send: fn(Str) fails E) fail
     out.lines == old out.lines + layout.text_block(layout.definition_text(entry))
   }
 
-  out.add(text_line(entry.heading), send)
+  out.add(text_line(entry.full_name), send)
   add_locators(edit out, entry.locators, send)
   spec before = out.lines
   spec references = entry.cross_references.map(each => layout.reference_line(each))
