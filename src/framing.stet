@@ -125,11 +125,9 @@ proof fn reply_is_printable(answer: Reply, books: Library) {
       )
     }
     :info(position) => if books.volumes.get(position) is some(shown) {
-      counted_is_printable(shown.entries.size, "heading")
-      with_text_is_printable("112 database information follows", [
-        shown.title.bytes,
-        layout.counted(shown.entries.size, "heading"),
-      ])
+      counted_is_printable(shown.entries.count(entry => entry.depth() == 0), "heading")
+      counted_is_printable(shown.entries.count(entry => entry.depth() > 0), "subheading")
+      with_text_is_printable("112 database information follows", layout.info_text(shown))
     }
     :strategies | :server => {}
     :help =>

@@ -28,7 +28,7 @@ pub spec fn lines_of(answer: Reply, books: Library) -> [[u8]] {
     :info(position) => with_text(
       "112 database information follows",
       match books.volumes.get(position) {
-        some(shown) => [shown.title.bytes, counted(shown.entries.size, "heading")]
+        some(shown) => info_text(shown)
         none => []
       },
     )
@@ -59,6 +59,13 @@ pub spec fn found_in(source: Volume, span: Span) -> [Found] {
 pub spec fn listed(source: Volume, entry: Entry) -> [u8] { named(source.name, entry.full_name) }
 
 pub spec fn named(name: [u8], phrase: [u8]) -> [u8] { name + " " + in_quotes(phrase) }
+
+pub spec fn info_text(shown: Volume) -> [[u8]] {
+  headings = shown.entries.count(entry => entry.depth() == 0)
+  subheadings = shown.entries.count(entry => entry.depth() > 0)
+  [shown.title.bytes, counted(headings, "heading")]
+    + if subheadings == 0 { [] } else { [counted(subheadings, "subheading")] }
+}
 
 pub spec fn counted(count: Int, noun: [u8]) -> [u8] {
   decimal_with_commas(count) + " " + noun + if count == 1 { "" } else { "s" }

@@ -702,3 +702,51 @@ test "a client that leaves partway through a command harms nobody" with scenario
 test "a first command may look like an HTTP request" with scenarios {
   with_server(() => { expect ask("DEFINE * HTTP/1.1") == no_match })
 }
+
+const mines = """
+  volume: v1
+  title: Mines
+  heading: Watt, James
+    pages: 77-101
+    see also: steam engine: patents
+    subheading: early life
+      pages: 77-79
+    subheading: and Boulton
+      pages: 88-94
+  heading: steam engine
+    pages: 25-40
+    subheading: patents
+      pages: 102
+      subsubheading: extension of 1775
+        pages: 104-106
+        see also: Watt, James: and Boulton
+    subheading: in mines
+      see: pumping engines
+  heading: Boulton, Matthew
+    pages: 131
+  """
+
+const rails = """
+  volume: v2
+  title: Rails
+  heading: Séguin, Marc
+    subheading: engine designs
+      pages: 61-63
+  heading: "Rocket" (locomotive)
+  heading: O’Brien, Patrick
+  heading: Ørsted, Hans Christian
+  heading: engineers
+  """
+
+fn with_subheadings(scenario: fn()) {
+  with_files([("v1.txt", mines.bytes), ("v2.txt", rails.bytes)], scenario)
+}
+
+test "SHOW INFO counts subheadings apart from headings" with scenarios {
+  with_subheadings(() => {
+    expect ask("SHOW INFO v1")
+      == crlf("112 database information follows\nMines\n3 headings\n5 subheadings\n.\n250 ok")
+    expect ask("SHOW INFO v2")
+      == crlf("112 database information follows\nRails\n5 headings\n1 subheading\n.\n250 ok")
+  })
+}

@@ -20,8 +20,11 @@ pub table Relation | label: Str {
 
 pub data CrossReference { relation: Relation, heading: Printable }
 
+// A heading, or a subheading of either kind.
 pub type Entry {
   pub readonly full_name: Printable,
+  pub readonly own_text: Printable = "",  // A heading has only its full name.
+  pub readonly above: List<Size> = [],    // the indexes of all that it's under, outermost first
   key: Text,
   pub locators: List<Printable> = [],
   pub cross_references: List<CrossReference> = [],
@@ -32,12 +35,63 @@ pub fn Entry.new(take heading: Printable) -> Entry {
   Entry { key: key_of(heading), full_name: heading }
 }
 
+// This is 0 for a heading, 1 for a subheading and 2 for a subsubheading.
+pub fn Entry.depth(self) -> Size { @above.size }
+
+// Makes the entry that comes after those in `earlier`. Returns none if it's a subheading with
+// nothing to belong to.
+pub fn next_entry(earlier: [Entry], depth: Size, take text: Printable) -> Entry? {
+  proved require is_outline(earlier)
+
+  claim (result is none) == (depth > open_after(earlier).size)
+  claim if result is some(entry) {
+    entry.can_follow(earlier) and entry.depth() == depth and entry.written() == old text
+  }
+
+  claim if result is some(entry) { entry.locators == [] and entry.cross_references == [] }
+
+  if depth == 0 { return Entry(text) }
+  var above = copy (try earlier.last()).above
+  above.push(earlier.size - 1)
+  above.truncate(depth)
+  parent = earlier[try above.get(depth - 1)]
+  full_name: Printable = "{parent.full_name}: {text}"
+  Entry { key: key_of(full_name), full_name, own_text: text, above }
+}
+
+// What the entry's own line of the file says.
+pub spec fn Entry.written(self) -> [u8] {
+  if @depth() == 0 { @full_name } else { @own_text }
+}
+
+// What a subheading that comes next could be under: the last entry, and all that it's under.
+spec fn open_after(earlier: [Entry]) -> [Size] {
+  last = earlier.last() else return []
+  last.above + [earlier.size - 1]
+}
+
+pub spec fn Entry.can_follow(self, earlier: [Entry]) -> Bool {
+  @above.is_prefix_of(open_after(earlier))
+    and (every index in @above { index < earlier.size })
+    and if @above.last() is some(parent) {
+      @full_name == earlier[parent].full_name.bytes + ": " + @own_text
+    }
+}
+
+// Says that each subheading is under the right entries, and is named after the innermost.
+pub spec fn is_outline(entries: [Entry]) -> Bool {
+  every index, entry in entries { entry.can_follow(entries[..index]) }
+}
+
 pub type Volume {
   pub readonly name: Name,
   pub readonly title: Printable,
   pub readonly entries: List<Entry>,  // in the file's order
   pub readonly order: List<Size>,     // their indexes, in the order that a search lists them
+  pub readonly heading_count: Size,
 }
+  claim is_outline(@entries)
+  claim @heading_count == @entries.count(entry => entry.depth() == 0)
   claim is_permutation(@order, range_list(0, @entries.size))
   claim @order.size == @entries.size and every index in @order { index < @entries.size }
 
@@ -50,13 +104,16 @@ pub type Volume {
   }
 
 pub fn Volume.new(name: Name, title: Printable, take entries: List<Entry>) -> Volume {
+  proved require is_outline(entries)
+
   // No entry is lost, repeated or changed.
   claim result.entries == old entries
   claim result.name == name and result.title == title
 
   var order: List<Size> = List.filled_by(entries.size, index => index)
   order.sort_by(index => entries[index].key[..])
-  Volume { name, title, entries, order }
+  heading_count = entries.count(entry => entry.depth() == 0)
+  Volume { name, title, entries, order, heading_count }
 }
 
 // A part of a volume's `order`, from `start` up to but not including `end`.

@@ -6,20 +6,23 @@ import ./volume { CrossReference, Entry, Name, Printable, Volume }
 
 // The sizes are in characters. They keep each line of a reply within RFC 2229's 1024, even a line
 // with a heading, a name and a title, in which every character has to be escaped.
-table Field | label: Str | max_size: Int {
-  volume    | "volume"   | 64
-  title     | "title"    | 150
-  heading   | "heading"  | 300
-  pages     | "pages"    | 300
-  see       | "see"      | 300
-  see_also  | "see also" | 300
+table Field     | label: Str      | max_size: Int {
+  volume        | "volume"        | 64
+  title         | "title"         | 150
+  heading       | "heading"       | 300
+  subheading    | "subheading"    | 300
+  subsubheading | "subsubheading" | 300
+  pages         | "pages"         | 300
+  see           | "see"           | 300
+  see_also      | "see also"      | 300
 }
 
 pub table Problem   | message: Literal {
   not_utf8          | "the line isn't UTF-8"
-  unknown_field     | "expected volume:, title:, heading:, pages:, see: or see also:"
+  unknown_field     | "expected volume:, title:, heading:, subheading:, subsubheading:, pages:, see: or see also:"
   empty_value       | "a value is missing"
   long_value        | "a value is too long"
+  long_name         | "this subheading's full name is too long"
   control_character | "a value has a tab or another control character in it"
   line_in_comment   | "a comment has a line ending in it that isn't LF or CR LF"
   no_name           | "the file has to begin with volume:"
@@ -27,6 +30,7 @@ pub table Problem   | message: Literal {
   bad_name          | "a volume's name may have only ASCII letters, digits, '-', '_' and '.'"
   second_header     | "a file has just one volume: and one title:"
   no_heading        | "there's no heading: above this line"
+  no_subheading     | "there's no subheading: between the last heading: and this line"
   repeated_heading  | "this heading is already in the file"
 }
 
@@ -112,13 +116,16 @@ fn header(lines: [Line], position: Size, field: Field, problem: Problem) -> Prin
   line.checked(line.value)
 }
 
-// Cuts some lines into blocks, each of which begins with a heading and runs up to the next.
+// Cuts some lines into blocks, each of which runs from a heading or subheading up to the next.
 spec fn blocks(lines: [Line]) -> [[Line]] {
   decreases lines.size
 
   line = lines.last() else return []
   before = blocks(lines[..lines.size - 1])
-  if line.field is :heading or before.size == 0 { return before + [[line]] }
+  if line.field is :heading | :subheading | :subsubheading or before.size == 0 {
+    return before + [[line]]
+  }
+
   before[..before.size - 1] + [before[before.size - 1] + [line]]
 }
 
@@ -146,8 +153,8 @@ spec fn references_of(entry: Entry) -> [(Bool, [u8])] {
 
 spec fn is_read_from(entry: Entry, block: [Line]) -> Bool {
   block.size > 0
-    and block[0].field is :heading
-    and entry.full_name == unicode.trim(block[0].value)
+    and (block[0].field, entry.depth()) is (:heading, 0) | (:subheading, 1) | (:subsubheading, 2)
+    and entry.written() == unicode.trim(block[0].value)
     and locators_of(entry) == block.flat_map(line => locators_in(line))
     and references_of(entry) == block.flat_map(line => references_in(line))
 }
@@ -158,24 +165,25 @@ spec fn are_read_from(entries: [Entry], lines: [Line]) -> Bool {
 }
 
 fn parse_entries(lines: [Line]) -> List<Entry> fails Mistake {
-  // Each heading has the pages and cross-references that are written under it, and no others.
-  claim if succeeds { are_read_from(result, lines) }
+  // Each entry has the pages and cross-references that are written under it, and no others.
+  claim if succeeds { are_read_from(result, lines) and volume.is_outline(result) }
 
   // A second volume's headings are never served as the first's.
   claim if succeeds {
     every line in lines { line.field is not :volume | :title }
   }
 
-  var entries = List<Entry>(), headings = Set<Text>()
+  var entries = List<Entry>(), full_names = Set<Text>()
   for at, line in lines {
     invariant are_read_from(entries, lines[..at])
+    invariant volume.is_outline(entries)
 
     match line.field {
       :volume | :title => fail line.mistake(:second_header)
-      :heading => {
-        heading = line.checked(line.value)
-        if not headings.add(heading) { fail line.mistake(:repeated_heading) }
-        entries.push(Entry(heading))
+      :heading | :subheading | :subsubheading => {
+        entry = parse_entry(entries, line)
+        if not full_names.add(entry.full_name) { fail line.mistake(:repeated_heading) }
+        entries.push(entry)
       }
       :pages | :see | :see_also => {
         edit entry = entries.last() else fail line.mistake(:no_heading)
@@ -187,10 +195,24 @@ fn parse_entries(lines: [Line]) -> List<Entry> fails Mistake {
   entries
 }
 
+fn parse_entry(earlier: [Entry], line: Line) -> Entry fails Mistake {
+  proved require line.field is :heading | :subheading | :subsubheading
+  proved require volume.is_outline(earlier)
+
+  claim if succeeds { is_read_from(result, [line]) and result.can_follow(earlier) }
+
+  depth = if line.field is :heading { 0 } else if line.field is :subheading { 1 } else { 2 }
+  entry = volume.next_entry(earlier, depth, line.checked(line.value))
+    else fail line.mistake(if earlier.is_empty() { :no_heading } else { :no_subheading })
+  if entry.full_name.char_count() > Field.heading.max_size { fail line.mistake(:long_name) }
+  entry
+}
+
 fn add_detail(edit entry: Entry, line: Line) fails Mistake {
   proved require line.field is :pages | :see | :see_also
 
   claim entry.full_name == old entry.full_name
+  claim entry.own_text == old entry.own_text and entry.above == old entry.above
   claim if succeeds {
     locators_of(entry) == locators_of(old entry) + locators_in(line)
   }

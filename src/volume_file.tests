@@ -46,10 +46,62 @@ test "a mistake is reported with its line" {
   expect mistake_in("{top}{each("coal", "page: 1", "heading")}") == (3, :unknown_field)
   expect mistake_in("{top}pages: 1") == (3, :no_heading)
   expect mistake_in("{top}heading: \u{a0}") == (3, :empty_value)
+  expect mistake_in("{top}heading: coal\nsubheading:") == (4, :empty_value)
   expect mistake_in("{top}heading: coal\npages: 1,,2") == (4, :empty_value)
   expect mistake_in("{top}heading: coal\r.\r250 ok") == (3, :control_character)
   expect mistake_in("{top}heading: coal\n\nheading: coal") == (5, :repeated_heading)
   expect mistake_in(concat([top, "heading: caf", [0xe9]])) == (3, :not_utf8)
+}
+
+test "a subheading is named after the latest entry of the level above, however it's indented" {
+  parsed = parse(
+    top + """
+          heading: b: c
+      subheading: z
+        SubSubheading: y: x
+      pages: 1
+      subsubheading: w
+      subheading: a
+      subsubheading: w
+      heading: a
+      subheading: z
+      see: b
+      """
+  )
+  expect parsed.entries.map(entry => copy entry.full_name)
+    == ["b: c", "b: c: z", "b: c: z: y: x", "b: c: z: w", "b: c: a", "b: c: a: w", "a", "a: z"]
+  expect parsed.entries.map(entry => entry.locators.size) == [0, 0, 1, 0, 0, 0, 0, 0]
+  expect parsed.entries.map(entry => entry.cross_references.size) == [0, 0, 0, 0, 0, 0, 0, 1]
+}
+
+test "a subheading with nothing to belong to is a mistake" {
+  expect mistake_in("{top}{each("subheading", "subsubheading")}: a") == (3, :no_heading)
+  expect mistake_in("{top}heading: a\nsubsubheading: b") == (4, :no_subheading)
+  expect mistake_in("{top}heading: a\nsubheading: b\nheading: c\nsubsubheading: d")
+    == (6, :no_subheading)
+}
+
+test "the very same full name twice is a mistake, however each was written" {
+  for lines in [
+    "heading: a\nsubheading: b\nheading: a: b",
+    "heading: a: b\nheading: a\nsubheading: b",
+    "heading: a\nsubheading: b\nsubheading: b",
+  ] {
+    expect mistake_in(top + lines) == (5, :repeated_heading)
+  }
+
+  expect mistake_in("{top}heading: a\nsubheading: b: c\nsubheading: b\nsubsubheading: c")
+    == (6, :repeated_heading)
+  expect mistake_in("{top}heading: a\nsubheading: b\nsubheading: B\nheading: a:b") is none
+}
+
+test "a full name has 300 characters at most" {
+  letter = each("a", "é")
+  start = "{top}heading: {letter.repeat(200)}\nsubheading: "
+  expect mistake_in(start + letter.repeat(98)) is none
+  expect mistake_in(start + letter.repeat(99)) == (4, :long_name)
+  expect mistake_in("{start}b\nsubsubheading: {letter.repeat(95)}") is none
+  expect mistake_in("{start}b\nsubsubheading: {letter.repeat(96)}") == (5, :long_name)
 }
 
 test "sizes are counted in characters, and for each locator" {
@@ -73,6 +125,8 @@ fn expect_refused_just_if_unprintable(c: Char) {
   for start in [
     "title:",
     "title: T\nheading:",
+    "title: T\nheading: coal\nsubheading:",
+    "title: T\nheading: coal\nsubheading: prices\nsubsubheading:",
     "title: T\nheading: coal\npages:",
     "title: T\nheading: coal\nsee:",
     "title: T\nheading: coal\nsee also:",

@@ -65,13 +65,8 @@ fn add_reply<E>(edit out: Output, answer: Reply, books: Library, send: fn(Str) f
       add_text(edit out, Strategy.all.map(each => "{each.name} {quote(each.description)}"), send)
     }
     :info(position) => {
-      shown = books.volumes[position]
       out.add("112 database information follows", send)
-      add_text(
-        edit out,
-        [copy shown.title, shown.entries.size.with_noun("heading", "headings")],
-        send,
-      )
+      add_text(edit out, info_text(books.volumes[position]), send)
     }
     :server => {
       volumes = books.volumes.size.with_noun("volume", "volumes")
@@ -87,6 +82,18 @@ fn add_reply<E>(edit out: Output, answer: Reply, books: Library, send: fn(Str) f
 
   prove Status.ok.line() == "250 ok"
   out.add(Status.ok.line(), send)
+}
+
+fn info_text(shown: Volume) -> List<Text> {
+  claim result.map(line => line.bytes) == layout.info_text(shown)
+
+  var text: List<Text> = [copy shown.title, shown.heading_count.with_noun("heading", "headings")]
+  subheading_count = shown.entries.size - shown.heading_count
+  if subheading_count > 0 {
+    text.push(subheading_count.with_noun("subheading", "subheadings"))
+  }
+
+  text
 }
 
 spec fn stuffed_lines(text: [[u8]]) -> [[u8]] { text.map(line => layout.stuffed(line)) }

@@ -44,6 +44,14 @@ test "the longest values that a file may have fit RFC 2229's lines" {
   expect lines.all(line => line.char_count() + 2 <= 1024)
 }
 
+test "a count of subheadings has commas" {
+  lines = List.filled_by(1200, number => "subheading: {number}\n").join("")
+  expect lines_for(
+    "SHOW INFO v",
+    volume_file.parse("volume: v\ntitle: T\nheading: a\n{lines}"),
+  )[2..4] == ["1 heading", "1,200 subheadings"]
+}
+
 test "a volume's name can't lose a period in a list of matches" {
   expect lines_for("MATCH * exact coal", Volume(".v", "T", [Entry("coal")]))[1] == `..v "coal"`
 }
