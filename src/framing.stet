@@ -26,20 +26,22 @@ pub proof fn text_is_read_back(text: [[u8]]) {
     == text
 }
 
-// Wrapping loses, repeats and moves no locator. Each line has a margin of eight bytes.
-pub proof fn wrapping_keeps_locators(items: [[u8]]) {
-  claim every line in layout.wrapped(items) { line.size >= 8 }
-  claim layout.wrapped(items).flat_map(line => line[min(8, line.size)..])
+// Wrapping loses, repeats and moves no locator. They begin six bytes past the margin on each line.
+pub proof fn wrapping_keeps_locators(items: [[u8]], margin: [u8]) {
+  spec start = margin.size + 6
+  claim every line in layout.wrapped(items, margin) { line.size >= start }
+  claim layout.wrapped(items, margin).flat_map(line => line[min(start, line.size)..])
     == items.flat_map(item => item)
 
-  if items.size > 0 { wrapping_keeps_locators(items[..items.size - 1]) }
+  if items.size > 0 { wrapping_keeps_locators(items[..items.size - 1], margin) }
 }
 
-// A client takes what's between two braces for a link. A cross-reference's line is its label and
-// the heading just as it was written, or else its only braces are a pair around that whole heading.
+// A client takes what's between two braces for a link. After its margin, a cross-reference's line
+// is its label and the heading just as it was written, or else its only braces are a pair around
+// that whole heading.
 pub proof fn no_link_is_false(reference: CrossReference) {
   spec line = layout.reference_line(reference)
-  spec label = "  " + reference.relation.label.bytes + ": "
+  spec label = reference.relation.label.bytes + ": "
   claim line == label + reference.heading
     or (line == label + "\{" + reference.heading + "}" and brace_count(line) == 2)
 
@@ -55,11 +57,25 @@ proof fn quoting_is_printable(text: [u8]) {
   claim if is_printable(text) { is_printable(in_quotes(text)) }
 }
 
-proof fn wrapping_is_printable(items: [[u8]]) {
-  require are_printable(items)
-  claim are_printable(layout.wrapped(items))
+proof fn wrapping_is_printable(items: [[u8]], margin: [u8]) {
+  require are_printable(items), is_printable(margin)
+  claim are_printable(layout.wrapped(items, margin))
 
-  if items.size > 0 { wrapping_is_printable(items[..items.size - 1]) }
+  if items.size > 0 { wrapping_is_printable(items[..items.size - 1], margin) }
+}
+
+proof fn details_are_printable(entry: Entry, margin: [u8]) {
+  require is_printable(margin)
+  claim are_printable(layout.details(entry, margin))
+
+  wrapping_is_printable(layout.page_items(entry.locators), margin)
+  prove are_printable(entry.cross_references.map(each => margin + layout.reference_line(each)))
+}
+
+proof fn subheading_is_printable(entry: Entry, levels: Int) {
+  claim are_printable(layout.subheading_text(entry, levels))
+
+  details_are_printable(entry, repeated_byte(' ', 2 * levels) + "  ")
 }
 
 proof fn text_is_printable(text: [[u8]]) {
@@ -67,14 +83,19 @@ proof fn text_is_printable(text: [[u8]]) {
   claim are_printable(layout.text_block(text))
 }
 
-proof fn definition_is_printable(source: Volume, entry: Entry) {
-  claim are_printable(layout.definition_lines(source, entry))
+proof fn definition_is_printable(shown: Found) {
+  claim are_printable(layout.definition_lines(shown))
 
-  quoting_is_printable(entry.full_name)
-  quoting_is_printable(source.title)
-  wrapping_is_printable(layout.page_items(entry.locators))
-  prove are_printable(entry.cross_references.map(reference => layout.reference_line(reference)))
-  text_is_printable(layout.definition_text(entry))
+  quoting_is_printable(shown.entry.full_name)
+  quoting_is_printable(shown.source.title)
+  details_are_printable(shown.entry, "  ")
+  prove every entry in shown.source.entries {
+    are_printable(layout.subheading_text(entry, entry.depth() - shown.entry.depth()))
+  } by {
+    subheading_is_printable(entry, entry.depth() - shown.entry.depth())
+  }
+
+  text_is_printable(layout.definition_text(shown))
 }
 
 proof fn named_is_printable(name: [u8], phrase: [u8]) {
@@ -99,13 +120,11 @@ proof fn reply_is_printable(answer: Reply, books: Library) {
     :status(status) => prove is_printable(status.message) by { cases status }
     :definitions(spans) => {
       found = layout.found(books, spans)
-      prove every each in found {
-        are_printable(layout.definition_lines(each.source, each.entry))
-      } by {
-        definition_is_printable(each.source, each.entry)
+      prove every each in found { are_printable(layout.definition_lines(each)) } by {
+        definition_is_printable(each)
       }
 
-      prove are_printable(found.flat_map(each => layout.definition_lines(each.source, each.entry)))
+      prove are_printable(found.flat_map(each => layout.definition_lines(each)))
     }
     :matches(spans) => {
       found = layout.found(books, spans)

@@ -11,7 +11,7 @@ pub spec fn lines_of(answer: Reply, books: Library) -> [[u8]] {
   match answer {
     :status(status) => ["{status.code} {status.message}".bytes]
     :definitions(spans) => ["150 {found(books, spans).size} definitions retrieved".bytes]
-      + found(books, spans).flat_map(each => definition_lines(each.source, each.entry))
+      + found(books, spans).flat_map(each => definition_lines(each))
       + ["250 ok".bytes]
     :matches(spans) => with_text(
       "152 {found(books, spans).size} matches found",
@@ -39,7 +39,7 @@ pub spec fn lines_of(answer: Reply, books: Library) -> [[u8]] {
   }
 }
 
-pub spec data Found { source: Volume, entry: Entry }
+pub spec data Found { source: Volume, index: Size, entry: Entry }
 
 // The entries that some spans select, volume by volume.
 pub spec fn found(books: Library, spans: [Span]) -> [Found] {
@@ -53,7 +53,11 @@ pub spec fn found(books: Library, spans: [Span]) -> [Found] {
 
 pub spec fn found_in(source: Volume, span: Span) -> [Found] {
   if span.end > source.order.size { return [] }
-  source.order[span.start..span.end].map(index => Found { source, entry: source.entries[index] })
+  source.order[span.start..span.end].map(index => Found {
+    source,
+    index,
+    entry: source.entries[index],
+  })
 }
 
 pub spec fn listed(source: Volume, entry: Entry) -> [u8] { named(source.name, entry.full_name) }
@@ -71,19 +75,32 @@ pub spec fn counted(count: Int, noun: [u8]) -> [u8] {
   decimal_with_commas(count) + " " + noun + if count == 1 { "" } else { "s" }
 }
 
-pub spec fn definition_lines(source: Volume, entry: Entry) -> [[u8]] {
-  ["151 " + in_quotes(entry.full_name) + " " + named(source.name, source.title)]
-    + text_block(definition_text(entry))
+pub spec fn definition_lines(shown: Found) -> [[u8]] {
+  ["151 " + in_quotes(shown.entry.full_name) + " " + named(shown.source.name, shown.source.title)]
+    + text_block(definition_text(shown))
 }
 
-pub spec fn definition_text(entry: Entry) -> [[u8]] {
-  [entry.full_name.bytes]
-    + wrapped(page_items(entry.locators))
-    + entry.cross_references.map(reference => reference_line(reference))
+pub spec fn definition_text(shown: Found) -> [[u8]] {
+  [shown.entry.full_name.bytes]
+    + details(shown.entry, "  ")
+    + shown.source.entries
+      .filter(entry => entry.above.has(shown.index))
+      .flat_map(entry => subheading_text(entry, entry.depth() - shown.entry.depth()))
+}
+
+// A subheading is one or two levels below the entry that's being defined.
+pub spec fn subheading_text(entry: Entry, levels: Int) -> [[u8]] {
+  margin = repeated_byte(' ', 2 * levels)
+  [margin + "- " + entry.own_text] + details(entry, margin + "  ")
+}
+
+pub spec fn details(entry: Entry, margin: [u8]) -> [[u8]] {
+  wrapped(page_items(entry.locators), margin)
+    + entry.cross_references.map(reference => margin + reference_line(reference))
 }
 
 pub spec fn reference_line(reference: CrossReference) -> [u8] {
-  label = if reference.relation is :see { "  See: " } else { "  See also: " }
+  label = if reference.relation is :see { "See: " } else { "See also: " }
   heading = reference.heading.bytes
   if heading.has('{') or heading.has('}') { label + heading } else { label + "\{" + heading + "}" }
 }
@@ -94,15 +111,15 @@ pub spec fn page_items(locators: [volume.Printable]) -> [[u8]] {
     .map(at => " " + locators[at].bytes + if at + 1 < locators.size { "," } else { "" })
 }
 
-pub spec fn wrapped(items: [[u8]]) -> [[u8]] {
+pub spec fn wrapped(items: [[u8]], margin: [u8]) -> [[u8]] {
   decreases items.size
   claim (result.size == 0) == (items.size == 0)
 
   item = items.last() else return []
-  before = wrapped(items[..items.size - 1])
-  line = before.last() else return ["  Pages:" + item]
+  before = wrapped(items[..items.size - 1], margin)
+  line = before.last() else return [margin + "Pages:" + item]
   if line.char_count() + item.char_count() > 72 {
-    before + ["        " + item]
+    before + [margin + "      " + item]
   } else {
     before[..before.size - 1] + [line + item]
   }

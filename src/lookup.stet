@@ -22,7 +22,7 @@ spec fn fitting(
   earlier
     + source.order
       .filter(index => source.entries[index].fits(strategy, query))
-      .map(index => Found { source, entry: source.entries[index] })
+      .map(index => Found { source, index, entry: source.entries[index] })
 }
 
 // A reply shows each entry that fits, once and in order, and no other.

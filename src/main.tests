@@ -750,3 +750,40 @@ test "SHOW INFO counts subheadings apart from headings" with scenarios {
       == crlf("112 database information follows\nRails\n5 headings\n1 subheading\n.\n250 ok")
   })
 }
+
+test "a definition has its subheadings, in the file's order" with scenarios {
+  with_subheadings(() => {
+    expect ask(`DEFINE v1 "steam engine"`) == crlf("""
+      150 1 definitions retrieved
+      151 "steam engine" v1 "Mines"
+      steam engine
+        Pages: 25-40
+        - patents
+          Pages: 102
+          - extension of 1775
+            Pages: 104-106
+            See also: \{Watt, James: and Boulton}
+        - in mines
+          See: \{pumping engines}
+      .
+      250 ok
+      """)
+  })
+}
+
+test "a subheading is defined by its full name" with scenarios {
+  with_subheadings(() => {
+    expect ask(`DEFINE * "Steam Engine: PATENTS"`) == crlf("""
+      150 1 definitions retrieved
+      151 "steam engine: patents" v1 "Mines"
+      steam engine: patents
+        Pages: 102
+        - extension of 1775
+          Pages: 104-106
+          See also: \{Watt, James: and Boulton}
+      .
+      250 ok
+      """)
+    expect ask("DEFINE * patents") == no_match
+  })
+}

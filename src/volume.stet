@@ -116,6 +116,16 @@ pub fn Volume.new(name: Name, title: Printable, take entries: List<Entry>) -> Vo
   Volume { name, title, entries, order, heading_count }
 }
 
+// All that's under one entry, in the file's order.
+pub fn Volume.subheadings_of(self, index: Size) -> [Entry] {
+  proved require index < @entries.size
+
+  claim result == @entries.filter(entry => entry.above.has(index))
+
+  later = @entries[index + 1..]
+  later[..later.find_where(entry => not entry.above.has(index)) else later.size]
+}
+
 // A part of a volume's `order`, from `start` up to but not including `end`.
 pub data Span { start: Size = 0, end: Size = 0 } where start <= end
 

@@ -114,15 +114,15 @@ fn add_databases<E>(edit out: Output, volumes: [Volume], send: fn(Str) fails E) 
 // How much a reply shows of each entry that was found.
 type Detail = definition | heading
 
-spec fn entry_lines(source: Volume, entry: Entry, detail: Detail) -> [[u8]] {
+spec fn entry_lines(shown: layout.Found, detail: Detail) -> [[u8]] {
   match detail {
-    :definition => layout.definition_lines(source, entry)
-    :heading => [layout.stuffed(layout.listed(source, entry))]
+    :definition => layout.definition_lines(shown)
+    :heading => [layout.stuffed(layout.listed(shown.source, shown.entry))]
   }
 }
 
 spec fn found_lines(found: [layout.Found], detail: Detail) -> [[u8]] {
-  found.flat_map(each => entry_lines(each.source, each.entry, detail))
+  found.flat_map(each => entry_lines(each, detail))
 }
 
 fn add_found<E>(
@@ -148,7 +148,7 @@ fn add_found<E>(
     for at, index in source.order[span.start..span.end] {
       invariant out.lines == before + found_lines(here[..at], detail)
 
-      add_entry(edit out, source, source.entries[index], detail, send)
+      add_entry(edit out, source, index, detail, send)
     }
   }
 }
@@ -156,39 +156,62 @@ fn add_found<E>(
 fn add_entry<E>(
   edit out: Output,
   source: Volume,
-  entry: Entry,
+  index: Size,
   detail: Detail,
   send: fn(Str) fails E,
 ) fails E {
-  claim if succeeds {
-    out.lines == old out.lines + entry_lines(source, entry, detail)
-  }
+  proved require index < source.entries.size
 
+  spec shown = layout.Found { source, index, entry: source.entries[index] }
+  claim if succeeds { out.lines == old out.lines + entry_lines(shown, detail) }
+
+  entry = source.entries[index]
   match detail {
     :definition => {
       out.add("151 {quote(entry.full_name)} {source.name} {quote(source.title)}", send)
-      add_definition(edit out, entry, send)
+      out.add(text_line(entry.full_name), send)
+      add_details(edit out, entry, "  ", send)
+      add_subheadings(edit out, source.subheadings_of(index), entry.depth(), send)
+      out.add(".", send)
     }
     :heading => out.add(text_line("{source.name} {quote(entry.full_name)}"), send)
   }
 }
 
-fn add_definition<E>(edit out: Output, entry: Entry, send: fn(Str) fails E) fails E {
+// `depth` is that of the entry that's being defined.
+fn add_subheadings<E>(edit out: Output, entries: [Entry], depth: Size, send: fn(Str) fails E)
+    fails E {
   claim if succeeds {
-    out.lines == old out.lines + layout.text_block(layout.definition_text(entry))
+    out.lines == old out.lines + stuffed_lines(subheadings_text(entries, depth))
   }
 
-  out.add(text_line(entry.full_name), send)
-  add_locators(edit out, entry.locators, send)
+  for at, entry in entries {
+    invariant out.lines == old out.lines + stuffed_lines(subheadings_text(entries[..at], depth))
+
+    margin = " ".repeat(2 * (entry.depth() - depth))
+    out.add(text_line("{margin}- {entry.own_text}"), send)
+    add_details(edit out, entry, "{margin}  ", send)
+  }
+}
+
+spec fn subheadings_text(entries: [Entry], depth: Int) -> [[u8]] {
+  entries.flat_map(entry => layout.subheading_text(entry, entry.depth() - depth))
+}
+
+// Adds an entry's own pages and cross-references.
+fn add_details<E>(edit out: Output, entry: Entry, margin: Str, send: fn(Str) fails E) fails E {
+  claim if succeeds {
+    out.lines == old out.lines + stuffed_lines(layout.details(entry, margin))
+  }
+
+  add_locators(edit out, entry.locators, margin, send)
   spec before = out.lines
-  spec references = entry.cross_references.map(each => layout.reference_line(each))
+  spec references = entry.cross_references.map(each => margin.bytes + layout.reference_line(each))
   for at, reference in entry.cross_references {
     invariant out.lines == before + stuffed_lines(references[..at])
 
-    out.add(text_line("  {reference.relation.label}: {linked(reference.heading)}"), send)
+    out.add(text_line("{margin}{reference.relation.label}: {linked(reference.heading)}"), send)
   }
-
-  out.add(".", send)
 }
 
 // DICT clients show a phrase in braces as a link to its definition. A brace can't be escaped, so a
@@ -197,18 +220,19 @@ fn linked(heading: Str) -> Text {
   if heading.has('{') or heading.has('}') { heading } else { "\{{heading}}" }
 }
 
-fn add_locators<E>(edit out: Output, locators: [Printable], send: fn(Str) fails E) fails E {
+fn add_locators<E>(edit out: Output, locators: [Printable], margin: Str, send: fn(Str) fails E)
+    fails E {
   spec items = layout.page_items(locators)
   claim if succeeds {
-    out.lines == old out.lines + stuffed_lines(layout.wrapped(items))
+    out.lines == old out.lines + stuffed_lines(layout.wrapped(items, margin))
   }
 
-  var line = "  Pages:"
+  var line = "{margin}Pages:"
   for position, locator in locators {
     invariant if position == 0 {
-      out.lines == old out.lines and line == "  Pages:"
+      out.lines == old out.lines and line == margin.bytes + "Pages:"
     } else {
-      so_far = layout.wrapped(items[..position])
+      so_far = layout.wrapped(items[..position], margin)
       so_far.last() == some(line.bytes)
         and out.lines == old out.lines + stuffed_lines(so_far[..so_far.size - 1])
     }
@@ -216,7 +240,7 @@ fn add_locators<E>(edit out: Output, locators: [Printable], send: fn(Str) fails 
     item = if position + 1 < locators.size { " {locator}," } else { " {locator}" }
     if position > 0 and line.char_count() + item.char_count() > text_width {
       out.add(text_line(line), send)
-      line = "        "
+      line = "{margin}      "
     }
 
     line.add(item)
