@@ -126,8 +126,8 @@ proof fn reply_is_printable(answer: Reply, books: Library) {
 
       prove are_printable(found.flat_map(each => layout.definition_lines(each)))
     }
-    :matches(spans) => {
-      found = layout.found(books, spans)
+    :matches(spans, query) => {
+      found = layout.matches(books, spans, query)
       prove every each in found { is_printable(layout.listed(each.source, each.entry)) } by {
         named_is_printable(each.source.name, each.entry.full_name)
       }

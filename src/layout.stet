@@ -2,7 +2,7 @@
 // shares no code with the writer on purpose, so that one slip can't change both.
 import ./library { Library }
 import ./reply { Reply }
-import ./volume { CrossReference, Entry, Span, Strategy, Volume }
+import ./volume { CrossReference, Entry, Query, Span, Strategy, Volume }
 import ./wire
 import ./words { in_quotes }
 
@@ -13,9 +13,9 @@ pub spec fn lines_of(answer: Reply, books: Library) -> [[u8]] {
     :definitions(spans) => ["150 {found(books, spans).size} definitions retrieved".bytes]
       + found(books, spans).flat_map(each => definition_lines(each))
       + ["250 ok".bytes]
-    :matches(spans) => with_text(
-      "152 {found(books, spans).size} matches found",
-      found(books, spans).map(each => listed(each.source, each.entry)),
+    :matches(spans, query) => with_text(
+      "152 {matches(books, spans, query).size} matches found",
+      matches(books, spans, query).map(each => listed(each.source, each.entry)),
     )
     :databases => with_text(
       "110 {books.volumes.size} databases present",
@@ -58,6 +58,14 @@ pub spec fn found_in(source: Volume, span: Span) -> [Found] {
     index,
     entry: source.entries[index],
   })
+}
+
+pub spec fn matches(books: Library, spans: [Span], query: Query) -> [Found] {
+  found(books, spans).filter(each => each.is_listed(query))
+}
+
+pub spec fn Found.is_listed(self, query: Query) -> Bool {
+  @source.should_list(@index, query.strategy, query.text)
 }
 
 pub spec fn listed(source: Volume, entry: Entry) -> [u8] { named(source.name, entry.full_name) }

@@ -1,5 +1,5 @@
 // All of the volumes, each of which is one DICT database.
-import ./volume { Span, Strategy, Volume }
+import ./volume { Query, Span, Strategy, Volume }
 
 pub type Library { pub readonly volumes: List<Volume> = [] }
   // No name stands for two volumes.
@@ -113,17 +113,21 @@ pub spec fn Library.has_match(self, scope: Scope, strategy: Strategy, query: Str
 
 // Returns a span for each volume, which is empty if the volume has no match or wasn't searched.
 // Returns none if they would all be empty.
-pub fn Library.search(self, scope: Scope, strategy: Strategy, query: Str) -> List<Span>? {
-  claim if result is some(found) { @are_spans_right(found, scope, strategy, query) }
+pub fn Library.search(self, scope: Scope, query: Query) -> List<Span>? {
+  claim if result is some(found) { @are_spans_right(found, scope, query.strategy, query.text) }
 
   // Nobody is told that there's no match when there is one, or the reverse.
-  claim (result is not none) == @has_match(scope, strategy, query)
+  claim (result is not none) == @has_match(scope, query.strategy, query.text)
 
   var spans = List<Span>(), is_found = false
   for position, each in @volumes {
-    invariant every done, span in spans { @is_span_right(done, span, scope, strategy, query) }
+    invariant every done, span in spans {
+      @is_span_right(done, span, scope, query.strategy, query.text)
+    }
+
     invariant is_found == any done in 0..position {
-      (scope is not :only(_) or scope == :only(done)) and has_fit(@volumes[done], strategy, query)
+      (scope is not :only(_) or scope == :only(done))
+        and has_fit(@volumes[done], query.strategy, query.text)
     }
 
     is_searched = match scope {
@@ -132,7 +136,7 @@ pub fn Library.search(self, scope: Scope, strategy: Strategy, query: Str) -> Lis
       :only(chosen) => position == chosen
     }
 
-    span = if is_searched { each.find(strategy, query) } else { Span {} }
+    span = if is_searched { each.find(query) } else { Span {} }
     if span.size() > 0 { is_found = true }
     spans.push(span)
   }

@@ -787,3 +787,48 @@ test "a subheading is defined by its full name" with scenarios {
     expect ask("DEFINE * patents") == no_match
   })
 }
+
+fn listing(lines: [Str]) -> Text {
+  crlf("152 {lines.size} matches found\n{lines.join("\n")}\n.\n250 ok")
+}
+
+test "MATCH leaves out a subheading if something that it's under fits too" with scenarios {
+  with_subheadings(() => {
+    expect ask("MATCH v1 prefix steam") == listing([`v1 "steam engine"`])
+    expect ask(`MATCH v1 . "steam engine:"`)
+      == listing([`v1 "steam engine: in mines"`, `v1 "steam engine: patents"`])
+    expect ask(`MATCH v1 exact "steam engine: patents: extension of 1775"`)
+      == listing([`v1 "steam engine: patents: extension of 1775"`])
+  })
+}
+
+test "an entry is under only what it was written under, whatever its name" with scenarios {
+  file = """
+    volume: v
+    title: T
+    heading: Bath: spa
+    heading: bath
+      subheading: tin
+    heading: Bath
+      subheading: Tin
+        pages: 4
+    """
+  with_files([("v.txt", file)], () => {
+    expect ask("MATCH v prefix bath") == listing([`v "bath"`, `v "Bath"`, `v "Bath: spa"`])
+    expect ask("MATCH v prefix bath:")
+      == listing([`v "Bath: spa"`, `v "bath: tin"`, `v "Bath: Tin"`])
+    expect ask("DEFINE v bath") == crlf("""
+      150 2 definitions retrieved
+      151 "bath" v "T"
+      bath
+        - tin
+      .
+      151 "Bath" v "T"
+      Bath
+        - Tin
+          Pages: 4
+      .
+      250 ok
+      """)
+  })
+}

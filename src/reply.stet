@@ -1,7 +1,7 @@
 // Decides what the server answers to each line.
 import ./command { Command }
 import ./library { Library }
-import ./volume { Span, Strategy }
+import ./volume { Query, Span, Strategy }
 
 // The replies that are a single line. The codes are from RFC 2229.
 pub table Status   | code: Int | message: Str {
@@ -25,11 +25,12 @@ claim Status.line_too_long.code == 500
 
 pub fn Status.line(self) -> Text { "{@code} {@message}" }
 
-// A search's reply has a span for each of the library's volumes.
+// A search's reply has a span for each of the library's volumes. A match also has its query, which
+// picks the entries to list as they're written, since a stalled client would hold a list of them.
 pub type Reply =
   | status(Status)
   | definitions(List<Span>)
-  | matches(List<Span>)
+  | matches(List<Span>, Query)
   | databases
   | strategies
   | info(volume: Int)
@@ -41,7 +42,7 @@ spec fn Reply.has_code(self, code: Int) -> Bool { self is :status(status) and st
 // Says that a reply names no volume or entry that the library lacks.
 pub spec fn Reply.is_within(self, books: Library) -> Bool {
   match self {
-    :definitions(spans) | :matches(spans) => books.has_spans(spans)
+    :definitions(spans) | :matches(spans, _) => books.has_spans(spans)
     :info(position) => 0 <= position < books.volumes.size
     :status(_) | :databases | :strategies | :server | :help => true
   }
@@ -70,7 +71,10 @@ spec fn Reply.answers(self, request: Command, books: Library) -> Bool {
       (none, _) => @has_code(550)
       (some(_), none) => @has_code(551)
       (some(scope), some(strategy)) => if books.has_match(scope, strategy, word) {
-        self is :matches(spans) and books.are_spans_right(spans, scope, strategy, word)
+        self is :matches(spans, query)
+          and query.strategy == strategy
+          and query.text == word
+          and books.are_spans_right(spans, scope, strategy, word)
       } else {
         @has_code(552)
       }
@@ -115,12 +119,14 @@ fn to_command(request: Command, books: Library) -> Reply {
   match request {
     :define(database, word) => {
       scope = books.scope_of(database) else return :status(:unknown_database)
-      :definitions(books.search(scope, :exact, word) else return :status(:no_match))
+      :definitions(books.search(scope, Query(:exact, word)) else return :status(:no_match))
     }
     :match_word(database, strategy_name, word) => {
       scope = books.scope_of(database) else return :status(:unknown_database)
       strategy = strategy_of(strategy_name) else return :status(:unknown_strategy)
-      :matches(books.search(scope, strategy, word) else return :status(:no_match))
+      query = Query(strategy, word)
+      spans = books.search(scope, query) else return :status(:no_match)
+      :matches(spans, query)
     }
     :show_databases => if books.volumes.is_empty() { :status(:no_databases) } else { :databases }
     :show_strategies => :strategies

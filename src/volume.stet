@@ -146,19 +146,54 @@ pub spec fn Entry.fits(self, strategy: Strategy, query: Str) -> Bool {
   }
 }
 
+// Says whether MATCH should list an entry. It doesn't if something that the entry is under fits
+// too, since that definition shows it.
+pub spec fn Volume.should_list(self, index: Int, strategy: Strategy, query: Str) -> Bool {
+  0 <= index < @entries.size
+    and @entries[index].fits(strategy, query)
+    and every other, entry in @entries {
+      if @entries[index].above.has(other) { not entry.fits(strategy, query) }
+    }
+}
+
+// What a client is searching for, folded just once for all the entries.
+pub type Query { pub readonly strategy: Strategy, pub readonly text: Text, key: Text }
+  claim @key == query_key(@strategy, @text)
+
+pub fn Query.new(strategy: Strategy, text: Str) -> Query {
+  claim result.strategy == strategy and result.text == text
+
+  Query { strategy, text, key: query_key(strategy, text) }
+}
+
+fn Query.finds(self, entry: Entry) -> Bool {
+  claim result == entry.fits(@strategy, @text)
+
+  match @strategy {
+    :exact => entry.key == @key
+    :prefix => entry.key.starts_with(@key)
+  }
+}
+
 // The order is that of the keys, so the entries that fit a query are next to each other in it.
-pub fn Volume.find(self, strategy: Strategy, query: Str) -> Span {
+pub fn Volume.find(self, query: Query) -> Span {
   claim result.end <= @order.size
-  claim every rank, index in @order { result.has(rank) == @entries[index].fits(strategy, query) }
+  claim every rank, index in @order {
+    result.has(rank) == @entries[index].fits(query.strategy, query.text)
+  }
 
-  key = query_key(strategy, query)
-  start = @order.partition_point(index => @entries[index].key < key)
-  size = @order[start..].partition_point(index => match strategy {
-    :exact => @entries[index].key == key
-    :prefix => @entries[index].key.starts_with(key)
-  })
-
+  start = @order.partition_point(index => @entries[index].key < query.key)
+  size = @order[start..].partition_point(index => query.finds(@entries[index]))
   Span { start, end: start + size }
+}
+
+pub fn Volume.lists(self, index: Size, query: Query) -> Bool {
+  proved require index < @entries.size
+
+  claim result == @should_list(index, query.strategy, query.text)
+
+  entry = @entries[index]
+  query.finds(entry) and not entry.above.any(other => query.finds(@entries[other]))
 }
 
 // A space at the end of a prefix counts, so "new " finds "New York" and not "Newton".

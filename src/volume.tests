@@ -1,7 +1,7 @@
 // Returns the headings that a search finds in a volume of the given ones.
 fn found(headings: [Str], strategy: Strategy, query: Str) -> List<Text> {
   searched = Volume("v", "T", headings.map(heading => Entry(heading)))
-  span = searched.find(strategy, query)
+  span = searched.find(Query(strategy, query))
   searched.order[span.start..span.end].map(index => copy searched.entries[index].full_name)
 }
 

@@ -4,7 +4,7 @@ import ./layout
 import ./library { Library }
 import ./output { Output }
 import ./reply { Reply, Status }
-import ./volume { Entry, Span, Printable, Strategy, Volume }
+import ./volume { Entry, Span, Printable, Query, Strategy, Volume }
 import ./words { quote }
 
 // Locators are wrapped to lines of this many characters, unless one alone is longer.
@@ -50,9 +50,9 @@ fn add_reply<E>(edit out: Output, answer: Reply, books: Library, send: fn(Str) f
       out.add("150 {spans.sum(span => span.size())} definitions retrieved", send)
       add_found(edit out, books, spans, :definition, send)
     }
-    :matches(spans) => {
-      out.add("152 {spans.sum(span => span.size())} matches found", send)
-      add_found(edit out, books, spans, :heading, send)
+    :matches(spans, query) => {
+      out.add("152 {match_count(books, spans, query)} matches found", send)
+      add_found(edit out, books, spans, :name_if_listed(query), send)
       out.add(".", send)
       prove out.lines + ["250 ok".bytes] == old out.lines + layout.lines_of(answer, books)
     }
@@ -111,13 +111,32 @@ fn add_databases<E>(edit out: Output, volumes: [Volume], send: fn(Str) fails E) 
   out.add(".", send)
 }
 
+fn match_count(books: Library, spans: [Span], query: Query) -> Int {
+  proved require books.has_spans(spans)
+
+  claim result == layout.matches(books, spans, query).size
+
+  var count = 0
+  for position, span in spans {
+    invariant count == layout.matches(books, spans[..position], query).size
+
+    source = books.volumes[position]
+    count += source.order[span.start..span.end].count(index => source.lists(index, query))
+  }
+
+  count
+}
+
 // How much a reply shows of each entry that was found.
-type Detail = definition | heading
+type Detail = definition | name_if_listed(Query)
 
 spec fn entry_lines(shown: layout.Found, detail: Detail) -> [[u8]] {
   match detail {
     :definition => layout.definition_lines(shown)
-    :heading => [layout.stuffed(layout.listed(shown.source, shown.entry))]
+    :name_if_listed(query) if shown.is_listed(query) => [
+      layout.stuffed(layout.listed(shown.source, shown.entry)),
+    ]
+    :name_if_listed(_) => []
   }
 }
 
@@ -174,7 +193,9 @@ fn add_entry<E>(
       add_subheadings(edit out, source.subheadings_of(index), entry.depth(), send)
       out.add(".", send)
     }
-    :heading => out.add(text_line("{source.name} {quote(entry.full_name)}"), send)
+    :name_if_listed(query) => if source.lists(index, query) {
+      out.add(text_line("{source.name} {quote(entry.full_name)}"), send)
+    }
   }
 }
 
