@@ -627,7 +627,7 @@ test "a batch gets the same answers wherever its bytes are cut" with scenarios {
   })
 }
 
-data Request { search: model.Search, ends_in_crlf: Bool }
+data Request { kind: model.Kind, database: model.Database, query: model.Phrase, ends_in_crlf: Bool }
 type Requests = List<Request> where it.size <= 12
 type PieceSizes = List<u8> where it.size <= 12
 
@@ -637,7 +637,8 @@ test "any batch, in any pieces, gets the model's answers" (
   piece_sizes: PieceSizes,
 ) with scenarios {
   var commands = "", expected = ""
-  for Request { search, ends_in_crlf } in requests {
+  for Request { kind, database, query, ends_in_crlf } in requests {
+    search = model.Search { kind, database, query }
     commands.add(search.line() + if ends_in_crlf { "\r\n" } else { "\n" })
     expected.add(crlf(work.answer(search).join("\n")))
   }

@@ -10,6 +10,7 @@ pub table Letter | typed: Str | plain: Str {
   decomposed     | "e\u{301}" | "é"
   space          | " "        | " "
   period         | "."        | "."
+  colon          | ":"        | ":"
   quote          | "\""       | "\""
   backslash      | "\\"       | "\\"
   opening_brace  | "\{"       | "\{"
@@ -33,22 +34,49 @@ fn plain(letters: [Letter]) -> Text {
 fn quoted(text: Str) -> Text { "\"{text.replace(`\`, `\\`).replace(`"`, `\"`)}\"" }
 
 pub type Detail = pages(first: u8, more: List<u8>) | see(Phrase) | see_also(Phrase)
-pub data Item { heading: Phrase, details: List<Detail> }
+pub type Level = heading | subheading | subsubheading
+pub data Item { level: Level, text: Phrase, details: List<Detail> }
 
-fn Item.shown(self) -> Text { typed(@heading).trim() }
+// An item that's in a file. Its `parent` is a position among the others.
+pub data Filed { item: Item, parent: Int?, full_name: List<Letter> }
+
+fn without_end_spaces(letters: [Letter]) -> List<Letter> {
+  start = letters.find_where(letter => letter != :space) else return []
+  copy letters[start..(letters.find_last_where(letter => letter != :space) else start) + 1]
+}
 
 // A work's volumes are named v2, v1 and v0, so that the files' order isn't that of their names.
 pub data Work { volumes: [List<Item>; 3] }
 
 fn name_of(number: Int) -> Text { "v{2 - number}" }
 
-// Leaves out the blank and repeated headings, which a file may not have.
-pub fn Work.items(self, number: Int) -> List<Item> {
-  var kept = List<Item>()
+// Leaves out the blank and repeated names, which a file may not have. An item with nothing to
+// belong to moves up a level.
+pub fn Work.items(self, number: Int) -> List<Filed> {
+  var kept = List<Filed>(), heading: Int? = none, subheading: Int? = none
   for item in @volumes[number] {
-    if not item.shown().is_empty() and kept.all(each => each.shown() != item.shown()) {
-      kept.push(item)
+    (level, parent): (Level, Int?) = if item.level is :subsubheading and subheading is not none {
+      (:subsubheading, subheading)
+    } else if item.level is not :heading and heading is not none {
+      (:subheading, heading)
+    } else {
+      (:heading, none)
     }
+
+    text = without_end_spaces(item.text)
+    var full_name = copy text
+    if parent is some(at) {
+      full_name = kept[at].full_name + [Letter.colon, Letter.space] + text
+    }
+
+    if text.is_empty() or kept.any(each => each.full_name == full_name) { continue }
+    if level is :heading {
+      heading = kept.size
+      subheading = none
+    }
+
+    if level is :subheading { subheading = kept.size }
+    kept.push(Filed { item: Item { ..item, level }, parent, full_name })
   }
 
   kept
@@ -60,9 +88,10 @@ fn target(owner: Str, phrase: Phrase) -> Text { "{typed(phrase)}{owner}".trim() 
 
 pub fn Work.file(self, number: Int) -> Text {
   var text = "volume: {name_of(number)}\ntitle: Part {number}\n"
-  for position, item in @items(number) {
+  for position, filed in @items(number) {
+    item = filed.item
     owner = "{number}:{position}"
-    text.add("\n# heading: a comment\nheading: {typed(item.heading)}\n")
+    text.add("\n# heading: a comment\n{item.level.name}: {typed(item.text)}\n")
     for detail in item.details {
       text.add(match detail {
         :pages(first, more) =>
@@ -93,19 +122,23 @@ pub table Kind     | verb: Str | strategy: Str {
   unknown_strategy | "MATCH"   | "soundex"
 }
 
-pub data Search { kind: Kind, database: Database, query: Phrase }
+pub data Search { kind: Kind, database: Database, query: List<Letter> }
 
 pub fn Search.line(self) -> Text {
   "{@kind.verb} {@database.typed} {@kind.strategy} {quoted(typed(@query))}"
 }
 
-fn Search.finds(self, item: Item) -> Bool {
-  heading = plain(item.heading)
+pub fn Search.finds(self, filed: Filed) -> Bool {
+  heading = plain(filed.full_name)
   if @kind is :define | :exact {
     heading.trim() == plain(@query).trim()
   } else {
     heading.trim().starts_with(plain(@query))
   }
+}
+
+fn Search.finds_above(self, items: [Filed], position: Int) -> Bool {
+  items[position].parent is some(parent) and (@finds(items[parent]) or @finds_above(items, parent))
 }
 
 // Returns the lines that a client should get, in order.
@@ -124,13 +157,17 @@ pub fn Work.answer(self, search: Search) -> List<Text> {
 
     items = @items(number)
     var positions = List.filled_by(items.size, at => at).filter(at => search.finds(items[at]))
-    positions.sort_by(at => (copy plain(items[at].heading).trim(), at))
+    if search.kind is not :define { positions.retain(at => not search.finds_above(items, at)) }
+    positions.sort_by(at => (plain(items[at].full_name), at))
     for position in positions {
       count += 1
-      heading = quoted(items[position].shown())
+      full_name = typed(items[position].full_name)
+      heading = quoted(full_name)
       if search.kind is :define {
         lines.push("151 {heading} {name} \"Part {number}\"")
-        lines.append(definition(items[position], "{number}:{position}"))
+        lines.push(if full_name.starts_with(".") { ".{full_name}" } else { full_name })
+        lines.append(contents(items, number, position, "  "))
+        lines.push(".")
       } else {
         lines.push("{name} {heading}")
       }
@@ -145,33 +182,41 @@ pub fn Work.answer(self, search: Search) -> List<Text> {
   ["152 {count} matches found"] + lines + [".", "250 ok"]
 }
 
-fn definition(item: Item, owner: Str) -> List<Text> {
+// All that belongs to one item.
+fn contents(items: [Filed], number: Int, position: Int, margin: Str) -> List<Text> {
+  owner = "{number}:{position}"
   var pages = List<Text>(), references = List<Text>()
-  for detail in item.details {
+  for detail in items[position].item.details {
     match detail {
       :pages(first, more) => {
         pages.push(locator(owner, first))
         for page in more { pages.push(locator(owner, page)) }
       }
-      :see(phrase) => references.push("  See: {shown_target(owner, phrase)}")
-      :see_also(phrase) => references.push("  See also: {shown_target(owner, phrase)}")
+      :see(phrase) => references.push("{margin}See: {shown_target(owner, phrase)}")
+      :see_also(phrase) => references.push("{margin}See also: {shown_target(owner, phrase)}")
     }
   }
 
-  var lines: List<Text> = [
-    if item.shown().starts_with(".") { ".{item.shown()}" } else { item.shown() },
-  ]
+  var lines = List<Text>()
   for word in pages.join(", ").words() {
-    if lines.size == 1 {
-      lines.push("  Pages: {word}")
+    if lines.is_empty() {
+      lines.push("{margin}Pages: {word}")
     } else if "{lines[lines.size - 1]} {word}".char_count() <= 72 {
       lines[lines.size - 1].add(" {word}")
     } else {
-      lines.push("         {word}")
+      lines.push("{margin}       {word}")
     }
   }
 
-  lines + references + ["."]
+  lines.append(references)
+  for at, filed in items {
+    if filed.parent == position {
+      lines.push("{margin}- {typed(filed.item.text).trim()}")
+      lines.append(contents(items, number, at, "{margin}  "))
+    }
+  }
+
+  lines
 }
 
 fn shown_target(owner: Str, phrase: Phrase) -> Text {

@@ -194,12 +194,14 @@ test "each search of some files gets the model's lines, in order" (
   work: model.Work,
   other: model.Phrase,
 ) {
-  var books = Library(), queries: List<model.Phrase> = [[], other]
+  var books = Library(), queries: List<List<model.Letter>> = [[], other]
   for number in 0..work.volumes.size {
     expect books.add(volume_file.parse(work.file(number)))
-    for item in work.items(number).first_items(3) {
-      queries.push_unique(item.heading)
-      queries.push_unique(copy item.heading[..1])
+    for filed in work.items(number).first_items(3) {
+      queries.push_unique(filed.item.text)
+      queries.push_unique(copy filed.item.text[..1])
+      queries.push_unique(filed.full_name)
+      queries.push_unique(filed.full_name + [model.Letter.colon])
     }
   }
 
@@ -210,6 +212,37 @@ test "each search of some files gets the model's lines, in order" (
         expect reply_lines(search.line(), books) == work.answer(search)
       }
     }
+  }
+}
+
+// This reads the replies as a client would, and doesn't use the model's rule for what's listed.
+test "all that fits a prefix is shown just once by looking up what's listed" (
+  work: model.Work,
+  query: model.Phrase,
+) {
+  // Each entry gets a page of its own, by which it can be told in a definition.
+  items = work.items(0)
+  var file = "volume: v\ntitle: T\n", books = Library()
+  for at, filed in items {
+    file.add("{filed.item.level.name}: {model.typed(filed.item.text)}\npages: {at}\n")
+  }
+
+  expect books.add(volume_file.parse(file))
+  for size in 0..=query.size {
+    search = model.Search { kind: :prefix, database: :each, query: copy query[..size] }
+    var shown = List<Int>()
+    for listed in reply_lines(search.line(), books).filter(line => line.starts_with("v ")) {
+      var is_wanted = false
+      for line in reply_lines("DEFINE {listed}", books) {
+        if line.starts_with("151 ") { is_wanted = line == `151 ` + listed[2..] + ` v "T"` }
+        if is_wanted and line.trim().strip_prefix("Pages: ") is some(page) {
+          shown.push(try page.to_int())
+        }
+      }
+    }
+
+    expect shown.sorted()
+      == List.filled_by(items.size, at => at).filter(at => search.finds(items[at]))
   }
 }
 
