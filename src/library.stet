@@ -67,7 +67,7 @@ pub spec fn Library.covers(
   }
 }
 
-// Says that `span` has just those entries of one volume that the search should find.
+// Says that `span` has the entries of one volume that the search should find.
 spec fn Library.is_span_right(
   self,
   position: Int,
@@ -78,10 +78,10 @@ spec fn Library.is_span_right(
 ) -> Bool {
   0 <= position < @volumes.size
     and span.end <= @volumes[position].order.size
-    and every rank, index in @volumes[position].order {
-      span.has(rank)
-        == (@covers(position, scope, strategy, query)
-          and @volumes[position].entries[index].fits(strategy, query))
+    and if @covers(position, scope, strategy, query) {
+      @volumes[position].is_span_of(span, strategy, query)
+    } else {
+      span.size() == 0
     }
 }
 

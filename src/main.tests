@@ -574,9 +574,10 @@ test "each heading can be looked up just as MATCH listed it" with scenarios {
 test "SHOW STRAT lists the strategies" with scenarios {
   with_server(() => {
     expect ask("SHOW STRAT") == crlf("""
-      111 2 strategies available
+      111 3 strategies available
       exact "Match whole headings"
       prefix "Match the beginnings of headings"
+      words "Match the beginnings of words, in any order"
       .
       250 ok
       """)
@@ -831,5 +832,35 @@ test "an entry is under only what it was written under, whatever its name" with 
       .
       250 ok
       """)
+  })
+}
+
+test "words finds a subject wherever it's filed" with scenarios {
+  with_subheadings(() => {
+    expect ask("MATCH * words engine")
+      == listing([`v1 "steam engine"`, `v2 "engineers"`, `v2 "Séguin, Marc: engine designs"`])
+    expect ask("MATCH ! words engine") == listing([`v1 "steam engine"`])
+    expect ask("MATCH * words boulton")
+      == listing([`v1 "Boulton, Matthew"`, `v1 "Watt, James: and Boulton"`])
+    for (query, line) in [
+      ("James Watt", `v1 "Watt, James"`),
+      ("1775 steam", `v1 "steam engine: patents: extension of 1775"`),
+      ("rocket", `v2 "\"Rocket\" (locomotive)"`),
+      ("SEGUIN seg", `v2 "Séguin, Marc"`),
+      ("O'Brien", `v2 "O’Brien, Patrick"`),
+    ] {
+      expect ask("MATCH * words \"{query}\"") == listing([line])
+    }
+  })
+}
+
+test "words has the same codes as the other strategies" with scenarios {
+  with_subheadings(() => {
+    for query in ["gine", "pumping", "131", "early boulton", "orsted", "?!", ""] {
+      expect ask("MATCH * words \"{query}\"") == no_match
+    }
+
+    expect ask("MATCH v3 words engine") == unknown_database
+    expect ask("MATCH * word engine") == "551 invalid strategy, use SHOW STRAT for a list\r\n"
   })
 }

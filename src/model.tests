@@ -2,19 +2,20 @@
 // the server, so keep it that way.
 
 // With so few letters, headings often tie, or begin one another.
-pub table Letter | typed: Str | plain: Str {
-  a              | "a"        | "a"
-  upper_a        | "A"        | "a"
-  b              | "b"        | "b"
-  accented       | "É"        | "é"
-  decomposed     | "e\u{301}" | "é"
-  space          | " "        | " "
-  period         | "."        | "."
-  colon          | ":"        | ":"
-  quote          | "\""       | "\""
-  backslash      | "\\"       | "\\"
-  opening_brace  | "\{"       | "\{"
-  closing_brace  | "}"        | "}"
+pub table Letter | typed: Str | plain: Str | in_word: Str {
+  a              | "a"        | "a"        | "a"
+  upper_a        | "A"        | "a"        | "a"
+  b              | "b"        | "b"        | "b"
+  e              | "e"        | "e"        | "e"
+  accented       | "É"        | "é"        | "e"
+  decomposed     | "e\u{301}" | "é"        | "e"
+  space          | " "        | " "        | ""
+  period         | "."        | "."        | ""
+  colon          | ":"        | ":"        | ""
+  quote          | "\""       | "\""       | ""
+  backslash      | "\\"       | "\\"       | ""
+  opening_brace  | "\{"       | "\{"       | ""
+  closing_brace  | "}"        | "}"        | ""
 }
 
 pub type Phrase = List<Letter> where it.size <= 4
@@ -29,6 +30,13 @@ fn plain(letters: [Letter]) -> Text {
   }
 
   text
+}
+
+fn words_in(letters: [Letter]) -> List<Text> {
+  letters
+    .split_where(letter => letter.in_word.is_empty())
+    .map(run => run.map(letter => letter.in_word).join(""))
+    .filter(word => not word.is_empty())
 }
 
 fn quoted(text: Str) -> Text { "\"{text.replace(`\`, `\\`).replace(`"`, `\"`)}\"" }
@@ -118,6 +126,7 @@ pub table Kind     | verb: Str | strategy: Str {
   define           | "DEFINE"  | ""
   exact            | "match"   | "Exact"
   prefix           | "MATCH"   | "prefix"
+  words            | "MATCH"   | "Words"
   default_strategy | "MATCH"   | "."
   unknown_strategy | "MATCH"   | "soundex"
 }
@@ -129,6 +138,12 @@ pub fn Search.line(self) -> Text {
 }
 
 pub fn Search.finds(self, filed: Filed) -> Bool {
+  if @kind is :words {
+    starts = words_in(@query)
+    return not starts.is_empty()
+      and starts.all(start => words_in(filed.full_name).any(word => word.starts_with(start)))
+  }
+
   heading = plain(filed.full_name)
   if @kind is :define | :exact {
     heading.trim() == plain(@query).trim()
@@ -137,7 +152,7 @@ pub fn Search.finds(self, filed: Filed) -> Bool {
   }
 }
 
-fn Search.finds_above(self, items: [Filed], position: Int) -> Bool {
+pub fn Search.finds_above(self, items: [Filed], position: Int) -> Bool {
   items[position].parent is some(parent) and (@finds(items[parent]) or @finds_above(items, parent))
 }
 

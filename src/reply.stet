@@ -143,6 +143,7 @@ fn to_command(request: Command, books: Library) -> Reply {
 fn strategy_of(name: Str) -> Strategy? {
   claim (result == some(:exact)) == (name.lower_ascii() == "exact")
   claim (result == some(:prefix)) == (name.lower_ascii() == "prefix" or name == ".")
+  claim (result == some(:words)) == (name.lower_ascii() == "words")
 
   if name == "." { :prefix } else { Strategy.from_name(name.lower_ascii()) }
 }

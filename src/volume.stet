@@ -1,5 +1,6 @@
 // One volume's index.
 import unicode
+import ./word_search
 import ./words
 
 // Text that can't end a line of a reply, even for a client that goes by Unicode's line endings.
@@ -26,13 +27,15 @@ pub type Entry {
   pub readonly own_text: Printable = "",  // A heading has only its full name.
   pub readonly above: List<Size> = [],    // the indexes of all that it's under, outermost first
   key: Text,
+  words: Text,
   pub locators: List<Printable> = [],
   pub cross_references: List<CrossReference> = [],
 }
-  claim @key == key_of(@full_name)
+  claim @key == key_of(@full_name) and @words == word_search.spaced(@key)
 
 pub fn Entry.new(take heading: Printable) -> Entry {
-  Entry { key: key_of(heading), full_name: heading }
+  key = key_of(heading)
+  Entry { words: word_search.spaced(key), key, full_name: heading }
 }
 
 // This is 0 for a heading, 1 for a subheading and 2 for a subsubheading.
@@ -56,7 +59,7 @@ pub fn next_entry(earlier: [Entry], depth: Size, take text: Printable) -> Entry?
   above.truncate(depth)
   parent = earlier[try above.get(depth - 1)]
   full_name: Printable = "{parent.full_name}: {text}"
-  Entry { key: key_of(full_name), full_name, own_text: text, above }
+  Entry { ..Entry(full_name), own_text: text, above }
 }
 
 // What the entry's own line of the file says.
@@ -134,6 +137,7 @@ pub fn Span.size(self) -> Size { @end - @start }
 pub table Strategy | description: Str {
   exact            | "Match whole headings"
   prefix           | "Match the beginnings of headings"
+  words            | "Match the beginnings of words, in any order"
 }
 
 pub spec fn Span.has(self, rank: Int) -> Bool { @start <= rank < @end }
@@ -143,6 +147,7 @@ pub spec fn Entry.fits(self, strategy: Strategy, query: Str) -> Bool {
   match strategy {
     :exact => key_of(@full_name) == key_of(query)
     :prefix => key_of(@full_name).starts_with(query_key(strategy, query))
+    :words => word_search.fits(key_of(@full_name), key_of(query))
   }
 }
 
@@ -157,13 +162,21 @@ pub spec fn Volume.should_list(self, index: Int, strategy: Strategy, query: Str)
 }
 
 // What a client is searching for, folded just once for all the entries.
-pub type Query { pub readonly strategy: Strategy, pub readonly text: Text, key: Text }
+pub type Query {
+  pub readonly strategy: Strategy,
+  pub readonly text: Text,
+  key: Text,
+  patterns: List<Text>,
+}
   claim @key == query_key(@strategy, @text)
+  claim if @strategy is :words { @patterns == word_search.patterns_of(@key) }
 
 pub fn Query.new(strategy: Strategy, text: Str) -> Query {
   claim result.strategy == strategy and result.text == text
 
-  Query { strategy, text, key: query_key(strategy, text) }
+  key = query_key(strategy, text)
+  patterns: List<Text> = if strategy is :words { word_search.patterns_of(key) } else { [] }
+  Query { strategy, text, key, patterns }
 }
 
 fn Query.finds(self, entry: Entry) -> Bool {
@@ -172,16 +185,34 @@ fn Query.finds(self, entry: Entry) -> Bool {
   match @strategy {
     :exact => entry.key == @key
     :prefix => entry.key.starts_with(@key)
+    :words => word_search.has_patterns(entry.words, @patterns)
   }
 }
 
-// The order is that of the keys, so the entries that fit a query are next to each other in it.
+// Says that a span has every entry that fits, and is empty if there's none. For `words` it may have
+// others between them.
+pub spec fn Volume.is_span_of(self, span: Span, strategy: Strategy, query: Str) -> Bool {
+  span.end <= @order.size
+    and (span.size() == 0 or @entries[@order[span.start]].fits(strategy, query))
+    and every rank, index in @order {
+      if @entries[index].fits(strategy, query) {
+        span.has(rank)
+      } else {
+        strategy is :words or not span.has(rank)
+      }
+    }
+}
+
 pub fn Volume.find(self, query: Query) -> Span {
-  claim result.end <= @order.size
-  claim every rank, index in @order {
-    result.has(rank) == @entries[index].fits(query.strategy, query.text)
+  claim @is_span_of(result, query.strategy, query.text)
+
+  if query.strategy is :words {
+    start = @order.find_where(index => query.finds(@entries[index])) else return Span {}
+    last = @order.find_last_where(index => query.finds(@entries[index])) else panic("one fits")
+    return Span { start, end: last + 1 }
   }
 
+  // The order is that of the keys, so the entries that fit are next to each other in it.
   start = @order.partition_point(index => @entries[index].key < query.key)
   size = @order[start..].partition_point(index => query.finds(@entries[index]))
   Span { start, end: start + size }

@@ -1,8 +1,11 @@
 // Returns the headings that a search finds in a volume of the given ones.
 fn found(headings: [Str], strategy: Strategy, query: Str) -> List<Text> {
   searched = Volume("v", "T", headings.map(heading => Entry(heading)))
-  span = searched.find(Query(strategy, query))
-  searched.order[span.start..span.end].map(index => copy searched.entries[index].full_name)
+  asked = Query(strategy, query)
+  span = searched.find(asked)
+  searched.order[span.start..span.end]
+    .filter(index => searched.lists(index, asked))
+    .map(index => copy searched.entries[index].full_name)
 }
 
 test "an exact search ignores case, spacing and how an accent was typed" {
@@ -32,4 +35,34 @@ test "a prefix has to begin the heading, and a space at its end counts" {
   expect found(headings, :prefix, "ne") == ["new", "New York", "Newton"]
   expect found(headings, :prefix, "york").is_empty()
   expect found(headings, :prefix, each("", " ")).size == 5
+}
+
+test "each word of a query has to begin some word, in any order" {
+  headings: List<Str> = ["Watt, James", "watts", "kilowatt", "James I", "x-ray_tube (1896)"]
+  expect found(headings, :words, "watt") == ["Watt, James", "watts"]
+  expect found(headings, :words, each("james watt", "w,J", "wa watt wa j")) == ["Watt, James"]
+  expect found(headings, :words, "18 tube-ray") == ["x-ray_tube (1896)"]
+  expect found(headings, :words, each("att", "watt i", "xray", "96", "jameswatt")).is_empty()
+}
+
+test "a query with no word finds nothing, even a name with none" {
+  expect found(["coal", "?!", "\u{301}"], :words, each("", " ", "?!", "\u{301}")).is_empty()
+}
+
+test "words lose their accents before they're found, and keep any other mark" {
+  expect found(["Séguin", "Se\u{301}guin!"], :words, each("seguin", "SÉGUIN", "sègu")).size == 2
+  expect found(["Se\u{301}guin"], :words, "guin").is_empty()
+  expect found(["İzmir"], :words, "izm") == ["İzmir"]
+  expect found(["Ørsted"], :words, each("o", "rsted")).is_empty()
+  expect found(["किताब"], :words, "कि") == ["किताब"]
+  expect found(["किताब"], :words, each("ताब", "कत")).is_empty()
+  expect found(["がく", "한국"], :words, each("か", "하")).is_empty()
+  expect found(["がく"], :words, "か\u{3099}") == ["がく"]
+  expect found(["ᾠδή"], :words, "ωιδη") == ["ᾠδή"]
+}
+
+test "just letters, marks and numbers are in a word" {
+  // A letter, a modifier letter, two marks, and three kinds of number.
+  for c in "語ʻ\u{20dd}\u{93f}٣Ⅷ²".chars { expect found(["a{c}b"], :words, "b").is_empty() }
+  for c in "_'’–+€©\u{a0}\u{ad}\u{200d}😀".chars { expect found(["a{c}b"], :words, "b").size == 1 }
 }

@@ -181,6 +181,9 @@ fn model_matches(
       fits = match strategy {
         :exact => plain(heading).trim() == query.trim()
         :prefix => plain(heading).trim().starts_with(query)
+        :words => not query.is_blank() and query.replace("é", "e").words().all(start => {
+          plain(heading).replace("é", "e").words().any(word => word.starts_with(start))
+        })
       }
 
       if fits { lines.push("v{number} \"{typed(heading)}\"") }
@@ -215,8 +218,8 @@ test "each search of some files gets the model's lines, in order" (
   }
 }
 
-// This reads the replies as a client would, and doesn't use the model's rule for what's listed.
-test "all that fits a prefix is shown just once by looking up what's listed" (
+// This reads the replies as a client would. A definition also shows all that's under its entry.
+test "all that fits a search is shown just once by looking up what's listed" (
   work: model.Work,
   query: model.Phrase,
 ) {
@@ -228,8 +231,9 @@ test "all that fits a prefix is shown just once by looking up what's listed" (
   }
 
   expect books.add(volume_file.parse(file))
+  kind: model.Kind = each(:exact, :prefix, :words)
   for size in 0..=query.size {
-    search = model.Search { kind: :prefix, database: :each, query: copy query[..size] }
+    search = model.Search { kind, database: :each, query: copy query[..size] }
     var shown = List<Int>()
     for listed in reply_lines(search.line(), books).filter(line => line.starts_with("v ")) {
       var is_wanted = false
@@ -241,8 +245,9 @@ test "all that fits a prefix is shown just once by looking up what's listed" (
       }
     }
 
-    expect shown.sorted()
-      == List.filled_by(items.size, at => at).filter(at => search.finds(items[at]))
+    expect shown.sorted() == List
+      .filled_by(items.size, at => at)
+      .filter(at => search.finds(items[at]) or search.finds_above(items, at))
   }
 }
 
