@@ -89,7 +89,7 @@ proof fn definition_is_printable(shown: Found) {
   quoting_is_printable(shown.entry.full_name)
   quoting_is_printable(shown.source.title)
   details_are_printable(shown.entry, "  ")
-  prove every entry in shown.source.entries {
+  prove every entry in shown.source.in_file_order() {
     are_printable(layout.subheading_text(entry, entry.depth() - shown.entry.depth()))
   } by {
     subheading_is_printable(entry, entry.depth() - shown.entry.depth())

@@ -39,7 +39,7 @@ pub spec fn lines_of(answer: Reply, books: Library) -> [[u8]] {
   }
 }
 
-pub spec data Found { source: Volume, index: Size, entry: Entry }
+pub spec data Found { source: Volume, entry: Entry }
 
 // The entries that some spans select, volume by volume.
 pub spec fn found(books: Library, spans: [Span]) -> [Found] {
@@ -52,20 +52,12 @@ pub spec fn found(books: Library, spans: [Span]) -> [Found] {
 }
 
 pub spec fn found_in(source: Volume, span: Span) -> [Found] {
-  if span.end > source.order.size { return [] }
-  source.order[span.start..span.end].map(index => Found {
-    source,
-    index,
-    entry: source.entries[index],
-  })
+  if span.end > source.entries.size { return [] }
+  source.entries[span.start..span.end].map(entry => Found { source, entry })
 }
 
 pub spec fn matches(books: Library, spans: [Span], query: Query) -> [Found] {
-  found(books, spans).filter(each => each.is_listed(query))
-}
-
-pub spec fn Found.is_listed(self, query: Query) -> Bool {
-  @source.should_list(@index, query.strategy, query.text)
+  found(books, spans).filter(each => each.source.should_list(each.entry, query))
 }
 
 pub spec fn listed(source: Volume, entry: Entry) -> [u8] { named(source.name, entry.full_name) }
@@ -91,8 +83,8 @@ pub spec fn definition_lines(shown: Found) -> [[u8]] {
 pub spec fn definition_text(shown: Found) -> [[u8]] {
   [shown.entry.full_name.bytes]
     + details(shown.entry, "  ")
-    + shown.source.entries
-      .filter(entry => entry.above.has(shown.index))
+    + shown.source.in_file_order()
+      .filter(entry => entry.is_under(shown.entry))
       .flat_map(entry => subheading_text(entry, entry.depth() - shown.entry.depth()))
 }
 

@@ -77,7 +77,7 @@ spec fn Library.is_span_right(
   query: Str,
 ) -> Bool {
   0 <= position < @volumes.size
-    and span.end <= @volumes[position].order.size
+    and span.end <= @volumes[position].entries.size
     and if @covers(position, scope, strategy, query) {
       @volumes[position].is_span_of(span, strategy, query)
     } else {
@@ -88,7 +88,7 @@ spec fn Library.is_span_right(
 // Says that each span is inside its volume.
 pub spec fn Library.has_spans(self, spans: [Span]) -> Bool {
   spans.size <= @volumes.size
-    and every position, span in spans { span.end <= @volumes[position].order.size }
+    and every position, span in spans { span.end <= @volumes[position].entries.size }
 }
 
 pub spec fn Library.are_spans_right(

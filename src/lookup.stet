@@ -19,10 +19,9 @@ spec fn fitting(
   source = books.volumes.get(count - 1) else return []
   earlier = fitting(books, count - 1, scope, strategy, query)
   if not books.covers(count - 1, scope, strategy, query) { return earlier }
-  earlier
-    + source.order
-      .filter(index => source.entries[index].fits(strategy, query))
-      .map(index => Found { source, index, entry: source.entries[index] })
+  earlier + source.entries
+    .filter(entry => entry.fits(strategy, query))
+    .map(entry => Found { source, entry })
 }
 
 // A reply shows each entry that fits, once and in order, and no other.
@@ -50,7 +49,7 @@ pub proof fn listed_heading_is_found(books: Library, position: Size, index: Size
 
   claim reply.to_line(line, books) is :definitions(spans)
     and position < spans.size
-    and any rank, each in source.order { each == index and spans[position].has(rank) }
+    and spans[position].has(index)
 
   heading = source.entries[index].full_name
   rest = " " + source.name + " " + words.in_quotes(heading)
@@ -76,17 +75,15 @@ proof fn found_so_far(
 
   if count > 0 {
     found_so_far(books, spans, count - 1, scope, strategy, query)
-    source = books.volumes[count - 1]
-    order = source.order
+    entries = books.volumes[count - 1].entries
     span = spans[count - 1]
     if books.covers(count - 1, scope, strategy, query) {
-      prove order[..span.start].filter(index => source.entries[index].fits(strategy, query)) == []
-      prove order[span.end..].filter(index => source.entries[index].fits(strategy, query)) == []
-      prove order[span.start..span.end].filter(index => source.entries[index].fits(strategy, query))
-        == order[span.start..span.end]
-      prove order == order[..span.start] + order[span.start..span.end] + order[span.end..]
-      prove order.filter(index => source.entries[index].fits(strategy, query))
-        == order[span.start..span.end]
+      prove entries[..span.start].filter(entry => entry.fits(strategy, query)) == []
+      prove entries[span.end..].filter(entry => entry.fits(strategy, query)) == []
+      prove entries[span.start..span.end].filter(entry => entry.fits(strategy, query))
+        == entries[span.start..span.end]
+      prove entries == entries[..span.start] + entries[span.start..span.end] + entries[span.end..]
+      prove entries.filter(entry => entry.fits(strategy, query)) == entries[span.start..span.end]
     } else {
       prove not span.has(span.start)
     }

@@ -25,18 +25,19 @@ pub data CrossReference { relation: Relation, heading: Printable }
 pub type Entry {
   pub readonly full_name: Printable,
   pub readonly own_text: Printable = "",  // A heading has only its full name.
+  pub readonly index: Size = 0,           // how many entries come before it in the file
   pub readonly above: List<Size> = [],    // the indexes of all that it's under, outermost first
   key: Text,
-  words: Text,
   pub locators: List<Printable> = [],
   pub cross_references: List<CrossReference> = [],
 }
-  claim @key == key_of(@full_name) and @words == word_search.spaced(@key)
+  claim @key == key_of(@full_name)
 
-pub fn Entry.new(take heading: Printable) -> Entry {
-  key = key_of(heading)
-  Entry { words: word_search.spaced(key), key, full_name: heading }
+pub fn Entry.new(take heading: Printable, index: Size = 0) -> Entry {
+  Entry { key: key_of(heading), full_name: heading, index }
 }
+
+pub spec fn Entry.is_under(self, other: Entry) -> Bool { @above.has(other.index) }
 
 // This is 0 for a heading, 1 for a subheading and 2 for a subsubheading.
 pub fn Entry.depth(self) -> Size { @above.size }
@@ -53,13 +54,13 @@ pub fn next_entry(earlier: [Entry], depth: Size, take text: Printable) -> Entry?
 
   claim if result is some(entry) { entry.locators == [] and entry.cross_references == [] }
 
-  if depth == 0 { return Entry(text) }
+  if depth == 0 { return Entry(text, earlier.size) }
   var above = copy (try earlier.last()).above
   above.push(earlier.size - 1)
   above.truncate(depth)
   parent = earlier[try above.get(depth - 1)]
   full_name: Printable = "{parent.full_name}: {text}"
-  Entry { ..Entry(full_name), own_text: text, above }
+  Entry { ..Entry(full_name, earlier.size), own_text: text, above }
 }
 
 // What the entry's own line of the file says.
@@ -74,7 +75,8 @@ spec fn open_after(earlier: [Entry]) -> [Size] {
 }
 
 pub spec fn Entry.can_follow(self, earlier: [Entry]) -> Bool {
-  @above.is_prefix_of(open_after(earlier))
+  @index == earlier.size
+    and @above.is_prefix_of(open_after(earlier))
     and (every index in @above { index < earlier.size })
     and if @above.last() is some(parent) {
       @full_name == earlier[parent].full_name.bytes + ": " + @own_text
@@ -89,47 +91,65 @@ pub spec fn is_outline(entries: [Entry]) -> Bool {
 pub type Volume {
   pub readonly name: Name,
   pub readonly title: Printable,
-  pub readonly entries: List<Entry>,  // in the file's order
-  pub readonly order: List<Size>,     // their indexes, in the order that a search lists them
+  pub readonly entries: List<Entry>,   // in the order that a search lists them
+  pub readonly positions: List<Size>,  // where each of the file's entries is among those
   pub readonly heading_count: Size,
-}
-  claim is_outline(@entries)
-  claim @heading_count == @entries.count(entry => entry.depth() == 0)
-  claim is_permutation(@order, range_list(0, @entries.size))
-  claim @order.size == @entries.size and every index in @order { index < @entries.size }
 
-  // Entries that have the same key, such as "Bath" and "bath", stay in the file's order.
-  claim every j in 0..@order.size {
-    every i in 0..j {
-      @entries[@order[i]].key < @entries[@order[j]].key
-        or (@entries[@order[i]].key == @entries[@order[j]].key and @order[i] < @order[j])
-    }
+  // The words of each entry. A search reads them all, which is faster if they're kept together.
+  words: List<Text>,
+}
+  claim every j in 0..@entries.size {
+    every i in 0..j { @entries[i].key <= @entries[j].key }
   }
 
+  claim @positions.size == @entries.size and every at in @positions { at < @entries.size }
+  claim is_outline(picked(@entries, @positions))
+  claim every entry in @entries {
+    entry.index < @positions.size and @entries[@positions[entry.index]] == entry
+  }
+
+  claim @heading_count == @entries.count(entry => entry.depth() == 0)
+  claim @words.size == @entries.size
+    and every at, entry in @entries { @words[at] == word_search.spaced(entry.key) }
+
+pub spec fn picked(entries: [Entry], positions: [Size]) -> [Entry] {
+  if positions.any(at => at >= entries.size) { [] } else { positions.map(at => entries[at]) }
+}
+
+pub spec fn Volume.in_file_order(self) -> [Entry] { picked(@entries, @positions) }
+
+// Entries whose names have the same key, such as "Bath" and "bath", stay in the given order.
 pub fn Volume.new(name: Name, title: Printable, take entries: List<Entry>) -> Volume {
   proved require is_outline(entries)
 
   // No entry is lost, repeated or changed.
-  claim result.entries == old entries
+  claim is_permutation(result.entries, old entries)
+  claim keeps_ties(result.entries, old entries, (a, b) => a.key < b.key)
+  claim result.in_file_order() == old entries
   claim result.name == name and result.title == title
 
-  var order: List<Size> = List.filled_by(entries.size, index => index)
-  order.sort_by(index => entries[index].key[..])
+  entries.sort_by(entry => entry.key[..])
+  var positions = List.filled(entries.size, Size(0))
+  for position, entry in entries { positions[entry.index] = position }
   heading_count = entries.count(entry => entry.depth() == 0)
-  Volume { name, title, entries, order, heading_count }
+  words = entries.map(entry => word_search.spaced(entry.key))
+  Volume { name, title, entries, positions, heading_count, words }
 }
 
-// All that's under one entry, in the file's order.
-pub fn Volume.subheadings_of(self, index: Size) -> [Entry] {
-  proved require index < @entries.size
+// The positions of all that's under one entry, in the file's order.
+pub fn Volume.subheadings_of(self, position: Size) -> [Size] {
+  proved require position < @entries.size
 
-  claim result == @entries.filter(entry => entry.above.has(index))
+  claim every at in result { at < @entries.size }
+  claim picked(@entries, result)
+    == @in_file_order().filter(entry => entry.is_under(@entries[position]))
 
-  later = @entries[index + 1..]
-  later[..later.find_where(entry => not entry.above.has(index)) else later.size]
+  index = @entries[position].index
+  later = @positions[index + 1..]
+  later[..later.find_where(at => not @entries[at].above.has(index)) else later.size]
 }
 
-// A part of a volume's `order`, from `start` up to but not including `end`.
+// The positions of some neighboring entries, from `start` up to but not including `end`.
 pub data Span { start: Size = 0, end: Size = 0 } where start <= end
 
 pub fn Span.size(self) -> Size { @end - @start }
@@ -140,7 +160,7 @@ pub table Strategy | description: Str {
   words            | "Match the beginnings of words, in any order"
 }
 
-pub spec fn Span.has(self, rank: Int) -> Bool { @start <= rank < @end }
+pub spec fn Span.has(self, position: Int) -> Bool { @start <= position < @end }
 
 // Says whether a search should find this entry.
 pub spec fn Entry.fits(self, strategy: Strategy, query: Str) -> Bool {
@@ -151,14 +171,8 @@ pub spec fn Entry.fits(self, strategy: Strategy, query: Str) -> Bool {
   }
 }
 
-// Says whether MATCH should list an entry. It doesn't if something that the entry is under fits
-// too, since that definition shows it.
-pub spec fn Volume.should_list(self, index: Int, strategy: Strategy, query: Str) -> Bool {
-  0 <= index < @entries.size
-    and @entries[index].fits(strategy, query)
-    and every other, entry in @entries {
-      if @entries[index].above.has(other) { not entry.fits(strategy, query) }
-    }
+pub spec fn Volume.has_fit_above(self, entry: Entry, strategy: Strategy, query: Str) -> Bool {
+  any other in @entries { entry.is_under(other) and other.fits(strategy, query) }
 }
 
 // What a client is searching for, folded just once for all the entries.
@@ -179,26 +193,28 @@ pub fn Query.new(strategy: Strategy, text: Str) -> Query {
   Query { strategy, text, key, patterns }
 }
 
-fn Query.finds(self, entry: Entry) -> Bool {
-  claim result == entry.fits(@strategy, @text)
+fn Volume.fits_at(self, position: Size, query: Query) -> Bool {
+  proved require position < @entries.size
 
-  match @strategy {
-    :exact => entry.key == @key
-    :prefix => entry.key.starts_with(@key)
-    :words => word_search.has_patterns(entry.words, @patterns)
+  claim result == @entries[position].fits(query.strategy, query.text)
+
+  match query.strategy {
+    :exact => @entries[position].key == query.key
+    :prefix => @entries[position].key.starts_with(query.key)
+    :words => word_search.has_patterns(@words[position], query.patterns)
   }
 }
 
 // Says that a span has every entry that fits, and is empty if there's none. For `words` it may have
 // others between them.
 pub spec fn Volume.is_span_of(self, span: Span, strategy: Strategy, query: Str) -> Bool {
-  span.end <= @order.size
-    and (span.size() == 0 or @entries[@order[span.start]].fits(strategy, query))
-    and every rank, index in @order {
-      if @entries[index].fits(strategy, query) {
-        span.has(rank)
+  span.end <= @entries.size
+    and (span.size() == 0 or @entries[span.start].fits(strategy, query))
+    and every position, entry in @entries {
+      if entry.fits(strategy, query) {
+        span.has(position)
       } else {
-        strategy is :words or not span.has(rank)
+        strategy is :words or not span.has(position)
       }
     }
 }
@@ -207,24 +223,36 @@ pub fn Volume.find(self, query: Query) -> Span {
   claim @is_span_of(result, query.strategy, query.text)
 
   if query.strategy is :words {
-    start = @order.find_where(index => query.finds(@entries[index])) else return Span {}
-    last = @order.find_last_where(index => query.finds(@entries[index])) else panic("one fits")
+    start = @words.find_where(each => word_search.has_patterns(each, query.patterns))
+      else return Span {}
+    last = @words.find_last_where(each => word_search.has_patterns(each, query.patterns))
+      else panic("the first that fits is still there")
     return Span { start, end: last + 1 }
   }
 
-  // The order is that of the keys, so the entries that fit are next to each other in it.
-  start = @order.partition_point(index => @entries[index].key < query.key)
-  size = @order[start..].partition_point(index => query.finds(@entries[index]))
+  // The entries are in order of their keys, so those that fit are next to each other.
+  start = @entries.partition_point(entry => entry.key < query.key)
+  size = @entries[start..].partition_point(entry => {
+    if query.strategy is :exact { entry.key == query.key } else { entry.key.starts_with(query.key) }
+  })
+
   Span { start, end: start + size }
 }
 
-pub fn Volume.lists(self, index: Size, query: Query) -> Bool {
-  proved require index < @entries.size
+// Says whether MATCH lists an entry that's in the query's span. It doesn't if something that the
+// entry is under fits too, since that definition shows it.
+pub fn Volume.lists(self, position: Size, query: Query) -> Bool {
+  proved require position < @entries.size
 
-  claim result == @should_list(index, query.strategy, query.text)
+  claim result == @should_list(@entries[position], query)
 
-  entry = @entries[index]
-  query.finds(entry) and not entry.above.any(other => query.finds(@entries[other]))
+  (query.strategy is not :words or @fits_at(position, query))
+    and not @entries[position].above.any(index => @fits_at(@positions[index], query))
+}
+
+pub spec fn Volume.should_list(self, entry: Entry, query: Query) -> Bool {
+  (query.strategy is not :words or entry.fits(query.strategy, query.text))
+    and not @has_fit_above(entry, query.strategy, query.text)
 }
 
 // A space at the end of a prefix counts, so "new " finds "New York" and not "Newton".

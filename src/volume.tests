@@ -1,11 +1,12 @@
 // Returns the headings that a search finds in a volume of the given ones.
 fn found(headings: [Str], strategy: Strategy, query: Str) -> List<Text> {
-  searched = Volume("v", "T", headings.map(heading => Entry(heading)))
+  searched = Volume("v", "T", List.filled_by(headings.size, at => Entry(headings[at], at)))
   asked = Query(strategy, query)
   span = searched.find(asked)
-  searched.order[span.start..span.end]
-    .filter(index => searched.lists(index, asked))
-    .map(index => copy searched.entries[index].full_name)
+  List
+    .filled_by(span.size(), offset => span.start + offset)
+    .filter(at => searched.lists(at, asked))
+    .map(at => copy searched.entries[at].full_name)
 }
 
 test "an exact search ignores case, spacing and how an accent was typed" {

@@ -49,7 +49,9 @@ pub fn parse(contents: [u8]) -> Volume fails Mistake {
       and result.name == unicode.trim(all[0].value)
       and result.title == unicode.trim(all[1].value)
       and parse_entries(all[2..]) returns entries
-      and result.entries == entries
+      and result.in_file_order() == entries
+      and is_permutation(result.entries, entries)
+      and result.entries == Volume(result.name, result.title, entries).entries
   }
 
   lines = parse_lines(contents.strip_prefix("\u{feff}") else contents)
@@ -212,7 +214,8 @@ fn add_detail(edit entry: Entry, line: Line) fails Mistake {
   proved require line.field is :pages | :see | :see_also
 
   claim entry.full_name == old entry.full_name
-  claim entry.own_text == old entry.own_text and entry.above == old entry.above
+  claim entry.own_text == old entry.own_text
+  claim entry.index == old entry.index and entry.above == old entry.above
   claim if succeeds {
     locators_of(entry) == locators_of(old entry) + locators_in(line)
   }

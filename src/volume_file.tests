@@ -15,12 +15,12 @@ test "a file gives a name, a title, and entries in order of their headings" {
     heading: #1 furnace
     """)
   expect parsed.name == "vol1" and parsed.title == "Volume I: Origins"
-  expect parsed.order.map(index => copy parsed.entries[index].full_name)
+  expect parsed.entries.map(entry => copy entry.full_name)
     == ["#1 furnace", "engines", "Watt, James"]
   expect parsed.entries[1].cross_references
     == [CrossReference { relation: :see, heading: "steam engine" }]
-  expect parsed.entries[0].locators == ["12", "45-47", "xiv", "203n"]
-  expect parsed.entries[0].cross_references
+  expect parsed.entries[2].locators == ["12", "45-47", "xiv", "203n"]
+  expect parsed.entries[2].cross_references
     == [CrossReference { relation: :see_also, heading: "Boulton, Matthew" }]
 }
 
@@ -68,10 +68,11 @@ test "a subheading is named after the latest entry of the level above, however i
       see: b
       """
   )
-  expect parsed.entries.map(entry => copy entry.full_name)
+  entries = parsed.positions.map(at => copy parsed.entries[at])
+  expect entries.map(entry => copy entry.full_name)
     == ["b: c", "b: c: z", "b: c: z: y: x", "b: c: z: w", "b: c: a", "b: c: a: w", "a", "a: z"]
-  expect parsed.entries.map(entry => entry.locators.size) == [0, 0, 1, 0, 0, 0, 0, 0]
-  expect parsed.entries.map(entry => entry.cross_references.size) == [0, 0, 0, 0, 0, 0, 0, 1]
+  expect entries.map(entry => entry.locators.size) == [0, 0, 1, 0, 0, 0, 0, 0]
+  expect entries.map(entry => entry.cross_references.size) == [0, 0, 0, 0, 0, 0, 0, 1]
 }
 
 test "a subheading with nothing to belong to is a mistake" {

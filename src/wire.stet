@@ -121,7 +121,9 @@ fn match_count(books: Library, spans: [Span], query: Query) -> Int {
     invariant count == layout.matches(books, spans[..position], query).size
 
     source = books.volumes[position]
-    count += source.order[span.start..span.end].count(index => source.lists(index, query))
+    for at in span.start..span.end {
+      if source.lists(at, query) { count += 1 }
+    }
   }
 
   count
@@ -133,7 +135,7 @@ type Detail = definition | name_if_listed(Query)
 spec fn entry_lines(shown: layout.Found, detail: Detail) -> [[u8]] {
   match detail {
     :definition => layout.definition_lines(shown)
-    :name_if_listed(query) if shown.is_listed(query) => [
+    :name_if_listed(query) if shown.source.should_list(shown.entry, query) => [
       layout.stuffed(layout.listed(shown.source, shown.entry)),
     ]
     :name_if_listed(_) => []
@@ -164,10 +166,10 @@ fn add_found<E>(
     source = books.volumes[position]
     spec before = out.lines
     spec here = layout.found_in(source, span)
-    for at, index in source.order[span.start..span.end] {
-      invariant out.lines == before + found_lines(here[..at], detail)
+    for at in span.start..span.end {
+      invariant out.lines == before + found_lines(here[..at - span.start], detail)
 
-      add_entry(edit out, source, index, detail, send)
+      add_entry(edit out, source, at, detail, send)
     }
   }
 }
@@ -175,40 +177,45 @@ fn add_found<E>(
 fn add_entry<E>(
   edit out: Output,
   source: Volume,
-  index: Size,
+  position: Size,
   detail: Detail,
   send: fn(Str) fails E,
 ) fails E {
-  proved require index < source.entries.size
+  proved require position < source.entries.size
 
-  spec shown = layout.Found { source, index, entry: source.entries[index] }
+  spec shown = layout.Found { source, entry: source.entries[position] }
   claim if succeeds { out.lines == old out.lines + entry_lines(shown, detail) }
 
-  entry = source.entries[index]
+  entry = source.entries[position]
   match detail {
     :definition => {
       out.add("151 {quote(entry.full_name)} {source.name} {quote(source.title)}", send)
       out.add(text_line(entry.full_name), send)
       add_details(edit out, entry, "  ", send)
-      add_subheadings(edit out, source.subheadings_of(index), entry.depth(), send)
+      add_subheadings(edit out, source, position, send)
       out.add(".", send)
     }
-    :name_if_listed(query) => if source.lists(index, query) {
+    :name_if_listed(query) => if source.lists(position, query) {
       out.add(text_line("{source.name} {quote(entry.full_name)}"), send)
     }
   }
 }
 
-// `depth` is that of the entry that's being defined.
-fn add_subheadings<E>(edit out: Output, entries: [Entry], depth: Size, send: fn(Str) fails E)
+fn add_subheadings<E>(edit out: Output, source: Volume, position: Size, send: fn(Str) fails E)
     fails E {
+  proved require position < source.entries.size
+
+  spec defined = source.entries[position]
+  spec under = source.in_file_order().filter(entry => entry.is_under(defined))
   claim if succeeds {
-    out.lines == old out.lines + stuffed_lines(subheadings_text(entries, depth))
+    out.lines == old out.lines + stuffed_lines(subheadings_text(under, defined.depth()))
   }
 
-  for at, entry in entries {
-    invariant out.lines == old out.lines + stuffed_lines(subheadings_text(entries[..at], depth))
+  depth = source.entries[position].depth()
+  for done, at in source.subheadings_of(position) {
+    invariant out.lines == old out.lines + stuffed_lines(subheadings_text(under[..done], depth))
 
+    entry = source.entries[at]
     margin = " ".repeat(2 * (entry.depth() - depth))
     out.add(text_line("{margin}- {entry.own_text}"), send)
     add_details(edit out, entry, "{margin}  ", send)

@@ -136,7 +136,8 @@ test "MATCH agrees with a look at every heading" (
 ) {
   var books = Library()
   for number, headings in volumes {
-    expect books.add(Volume("v{number}", "T", headings.map(heading => Entry(typed(heading)))))
+    entries = List.filled_by(headings.size, at => Entry(typed(headings[at]), at))
+    expect books.add(Volume("v{number}", "T", entries))
   }
 
   for database in Database.all {
@@ -261,7 +262,7 @@ table Opening | typed: Str {
 
 test "any line gets one whole reply" (opening: Opening, rest: List<u8>) {
   var books = Library()
-  expect books.add(Volume("v", ".", [Entry("."), Entry("a")]))
+  expect books.add(Volume("v", ".", [Entry("."), Entry("a", 1)]))
   lines = reply_lines(concat([opening.typed, rest]), books)
   expect lines.all(line => not line.has('\r') and not line.has('\n'))
   if lines[0].starts_with("1") {
