@@ -36,12 +36,13 @@ pub proof fn wrapping_keeps_locators(items: [[u8]], margin: [u8]) {
   if items.size > 0 { wrapping_keeps_locators(items[..items.size - 1], margin) }
 }
 
-// A client takes what's between two braces for a link. After its margin, a cross-reference's line
-// is its label and the heading just as it was written, or else its only braces are a pair around
-// that whole heading.
-pub proof fn no_link_is_false(reference: CrossReference) {
-  spec line = layout.reference_line(reference)
-  spec label = reference.relation.label.bytes + ": "
+// A client takes what's between two braces for a link. A cross-reference's line is its label and
+// the heading just as it was written, or else its only braces are a pair around that whole heading.
+pub proof fn no_link_is_false(reference: CrossReference, margin: [u8]) {
+  require every byte in margin { byte == ' ' }
+
+  spec line = margin + layout.reference_line(reference)
+  spec label = margin + reference.relation.label.bytes + ": "
   claim line == label + reference.heading
     or (line == label + "\{" + reference.heading + "}" and brace_count(line) == 2)
 

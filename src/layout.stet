@@ -57,7 +57,11 @@ pub spec fn found_in(source: Volume, span: Span) -> [Found] {
 }
 
 pub spec fn matches(books: Library, spans: [Span], query: Query) -> [Found] {
-  found(books, spans).filter(each => each.source.should_list(each.entry, query))
+  listed_among(found(books, spans), query)
+}
+
+pub spec fn listed_among(all: [Found], query: Query) -> [Found] {
+  all.filter(each => each.source.should_list(each.entry, query))
 }
 
 pub spec fn listed(source: Volume, entry: Entry) -> [u8] { named(source.name, entry.full_name) }

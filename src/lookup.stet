@@ -3,7 +3,7 @@ import ./command
 import ./layout { Found }
 import ./library { Library, Scope }
 import ./reply
-import ./volume { Span, Strategy }
+import ./volume { Query, Span, Strategy }
 import ./words
 
 // The entries that fit, found by a look at each one in the first `count` volumes.
@@ -24,22 +24,28 @@ spec fn fitting(
     .map(entry => Found { source, entry })
 }
 
-// A reply shows each entry that fits, once and in order, and no other.
-pub proof fn shows_just_what_fits(
-  books: Library,
-  spans: [Span],
-  scope: Scope,
-  strategy: Strategy,
-  query: Str,
-) {
-  require books.are_spans_right(spans, scope, strategy, query)
+// DEFINE shows each entry that fits, once and in order, and no other.
+pub proof fn defines_just_what_fits(books: Library, spans: [Span], scope: Scope, name: Str) {
+  require books.are_spans_right(spans, scope, :exact, name)
 
-  claim layout.found(books, spans) == fitting(books, books.volumes.size, scope, strategy, query)
+  claim layout.found(books, spans) == fitting(books, books.volumes.size, scope, :exact, name)
 
-  found_so_far(books, spans, spans.size, scope, strategy, query)
+  found_so_far(books, spans, spans.size, scope, :exact, name)
 }
 
-// Any heading can be looked up just as MATCH lists it, and the reply has that very entry.
+// So does MATCH, apart from those that are under another entry that fits.
+pub proof fn lists_just_what_fits(books: Library, spans: [Span], scope: Scope, query: Query) {
+  require books.are_spans_right(spans, scope, query.strategy, query.text)
+
+  claim layout.matches(books, spans, query)
+    == fitting(books, books.volumes.size, scope, query.strategy, query.text)
+      .filter(each => not each.source.has_fit_above(each.entry, query.strategy, query.text))
+
+  found_so_far(books, spans, spans.size, scope, query.strategy, query.text)
+  listed_are_outermost(layout.found(books, spans), query)
+}
+
+// Any full name can be looked up just as MATCH lists it, and the reply has that very entry.
 pub proof fn listed_heading_is_found(books: Library, position: Size, index: Size, line: [u8]) {
   require position < books.volumes.size and index < books.volumes[position].entries.size
 
@@ -58,6 +64,30 @@ pub proof fn listed_heading_is_found(books: Library, position: Size, index: Size
   prove if command.parse(line) returns request {
     request is :define(d, w) and d == source.name and w == heading
   }
+
+  prove source.entries[index].fits(:exact, heading)
+  prove if reply.to_line(line, books) is :definitions(spans) {
+    books.are_spans_right(spans, :only(position), :exact, heading)
+      and source.is_span_of(spans[position], :exact, heading)
+  }
+}
+
+proof fn listed_are_outermost(found: [Found], query: Query) {
+  require query.strategy is :words
+    or every each in found { each.entry.fits(query.strategy, query.text) }
+  decreases found.size
+
+  claim layout.listed_among(found, query)
+    == found
+      .filter(each => each.entry.fits(query.strategy, query.text))
+      .filter(each => not each.source.has_fit_above(each.entry, query.strategy, query.text))
+
+  if found.last() is some(last) {
+    listed_are_outermost(found[..found.size - 1], query)
+    prove last.source.should_list(last.entry, query)
+      == (last.entry.fits(query.strategy, query.text)
+        and not last.source.has_fit_above(last.entry, query.strategy, query.text))
+  }
 }
 
 proof fn found_so_far(
@@ -71,21 +101,29 @@ proof fn found_so_far(
   require books.are_spans_right(spans, scope, strategy, query), 0 <= count <= spans.size
   decreases count
 
-  claim layout.found(books, spans[..count]) == fitting(books, count, scope, strategy, query)
+  spec found = layout.found(books, spans[..count])
+  claim found.filter(each => each.entry.fits(strategy, query))
+    == fitting(books, count, scope, strategy, query)
+  claim strategy is :words or every each in found { each.entry.fits(strategy, query) }
 
   if count > 0 {
     found_so_far(books, spans, count - 1, scope, strategy, query)
-    entries = books.volumes[count - 1].entries
+    source = books.volumes[count - 1]
+    entries = source.entries
     span = spans[count - 1]
     if books.covers(count - 1, scope, strategy, query) {
+      prove source.is_span_of(span, strategy, query)
       prove entries[..span.start].filter(entry => entry.fits(strategy, query)) == []
       prove entries[span.end..].filter(entry => entry.fits(strategy, query)) == []
-      prove entries[span.start..span.end].filter(entry => entry.fits(strategy, query))
-        == entries[span.start..span.end]
       prove entries == entries[..span.start] + entries[span.start..span.end] + entries[span.end..]
-      prove entries.filter(entry => entry.fits(strategy, query)) == entries[span.start..span.end]
+      prove entries.filter(entry => entry.fits(strategy, query))
+        == entries[span.start..span.end].filter(entry => entry.fits(strategy, query))
+      prove layout.found_in(source, span).filter(each => each.entry.fits(strategy, query))
+        == entries
+          .filter(entry => entry.fits(strategy, query))
+          .map(entry => Found { source, entry })
     } else {
-      prove not span.has(span.start)
+      prove span.size() == 0
     }
   }
 }

@@ -1,4 +1,6 @@
 // One volume's index.
+part proofs/volume
+
 import unicode
 import ./word_search
 import ./words
@@ -111,6 +113,7 @@ pub type Volume {
   claim @heading_count == @entries.count(entry => entry.depth() == 0)
   claim @words.size == @entries.size
     and every at, entry in @entries { @words[at] == word_search.spaced(entry.key) }
+  claim every each in @words { each.starts_with(" ") }
 
 pub spec fn picked(entries: [Entry], positions: [Size]) -> [Entry] {
   if positions.any(at => at >= entries.size) { [] } else { positions.map(at => entries[at]) }
@@ -146,7 +149,11 @@ pub fn Volume.subheadings_of(self, position: Size) -> [Size] {
 
   index = @entries[position].index
   later = @positions[index + 1..]
-  later[..later.find_where(at => not @entries[at].above.has(index)) else later.size]
+  count = later.find_where(at => not @entries[at].above.has(index)) else later.size
+  proof orders_agree(self)
+  proof subheadings_are_together(@in_file_order(), index, index + 1 + count)
+  prove picked(@entries, later[..count]) == @in_file_order()[index + 1..index + 1 + count]
+  later[..count]
 }
 
 // The positions of some neighboring entries, from `start` up to but not including `end`.
@@ -164,14 +171,19 @@ pub spec fn Span.has(self, position: Int) -> Bool { @start <= position < @end }
 
 // Says whether a search should find this entry.
 pub spec fn Entry.fits(self, strategy: Strategy, query: Str) -> Bool {
+  opaque
+
   match strategy {
     :exact => key_of(@full_name) == key_of(query)
     :prefix => key_of(@full_name).starts_with(query_key(strategy, query))
-    :words => word_search.fits(key_of(@full_name), key_of(query))
+    :words =>
+      word_search.fits(word_search.spaced(key_of(@full_name)), word_search.spaced(key_of(query)))
   }
 }
 
 pub spec fn Volume.has_fit_above(self, entry: Entry, strategy: Strategy, query: Str) -> Bool {
+  opaque
+
   any other in @entries { entry.is_under(other) and other.fits(strategy, query) }
 }
 
@@ -182,14 +194,21 @@ pub type Query {
   key: Text,
   patterns: List<Text>,
 }
-  claim @key == query_key(@strategy, @text)
-  claim if @strategy is :words { @patterns == word_search.patterns_of(@key) }
+  claim @key == if @strategy is :prefix { query_key(@strategy, @text) } else { key_of(@text) }
+  claim if @strategy is :words {
+    word_search.are_patterns_of(@patterns, word_search.spaced(@key))
+  }
 
 pub fn Query.new(strategy: Strategy, text: Str) -> Query {
   claim result.strategy == strategy and result.text == text
 
   key = query_key(strategy, text)
-  patterns: List<Text> = if strategy is :words { word_search.patterns_of(key) } else { [] }
+  patterns: List<Text> = if strategy is :words {
+    word_search.patterns_of(word_search.spaced(key))
+  } else {
+    []
+  }
+
   Query { strategy, text, key, patterns }
 }
 
@@ -198,6 +217,7 @@ fn Volume.fits_at(self, position: Size, query: Query) -> Bool {
 
   claim result == @entries[position].fits(query.strategy, query.text)
 
+  proof words_find_what_fits(self, position, query)
   match query.strategy {
     :exact => @entries[position].key == query.key
     :prefix => @entries[position].key.starts_with(query.key)
@@ -223,6 +243,12 @@ pub fn Volume.find(self, query: Query) -> Span {
   claim @is_span_of(result, query.strategy, query.text)
 
   if query.strategy is :words {
+    prove every at, each in @words {
+      word_search.has_patterns(each, query.patterns) == @entries[at].fits(:words, query.text)
+    } by {
+      words_find_what_fits(self, at, query)
+    }
+
     start = @words.find_where(each => word_search.has_patterns(each, query.patterns))
       else return Span {}
     last = @words.find_last_where(each => word_search.has_patterns(each, query.patterns))
@@ -246,11 +272,21 @@ pub fn Volume.lists(self, position: Size, query: Query) -> Bool {
 
   claim result == @should_list(@entries[position], query)
 
+  proof orders_agree(self)
+  proof fit_above_is_at_an_index(self, @entries[position].index, query.strategy, query.text)
+  prove every index in @entries[position].above {
+    index < @positions.size
+      and @fits_at(@positions[index], query)
+        == @in_file_order()[index].fits(query.strategy, query.text)
+  }
+
   (query.strategy is not :words or @fits_at(position, query))
     and not @entries[position].above.any(index => @fits_at(@positions[index], query))
 }
 
 pub spec fn Volume.should_list(self, entry: Entry, query: Query) -> Bool {
+  opaque
+
   (query.strategy is not :words or entry.fits(query.strategy, query.text))
     and not @has_fit_above(entry, query.strategy, query.text)
 }

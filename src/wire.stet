@@ -54,6 +54,7 @@ fn add_reply<E>(edit out: Output, answer: Reply, books: Library, send: fn(Str) f
       out.add("152 {match_count(books, spans, query)} matches found", send)
       add_found(edit out, books, spans, :name_if_listed(query), send)
       out.add(".", send)
+      proof listed_lines(layout.found(books, spans), query)
       prove out.lines + ["250 ok".bytes] == old out.lines + layout.lines_of(answer, books)
     }
     :databases => {
@@ -121,8 +122,12 @@ fn match_count(books: Library, spans: [Span], query: Query) -> Int {
     invariant count == layout.matches(books, spans[..position], query).size
 
     source = books.volumes[position]
-    for at in span.start..span.end {
-      if source.lists(at, query) { count += 1 }
+    spec before = count
+    spec here = layout.found_in(source, span)
+    for done in 0..span.size() {
+      invariant count == before + layout.listed_among(here[..done], query).size
+
+      if source.lists(span.start + done, query) { count += 1 }
     }
   }
 
@@ -146,6 +151,16 @@ spec fn found_lines(found: [layout.Found], detail: Detail) -> [[u8]] {
   found.flat_map(each => entry_lines(each, detail))
 }
 
+proof fn listed_lines(found: [layout.Found], query: Query) {
+  decreases found.size
+
+  claim found_lines(found, :name_if_listed(query)) == stuffed_lines(
+    layout.listed_among(found, query).map(each => layout.listed(each.source, each.entry))
+  )
+
+  if found.size > 0 { listed_lines(found[..found.size - 1], query) }
+}
+
 fn add_found<E>(
   edit out: Output,
   books: Library,
@@ -166,10 +181,13 @@ fn add_found<E>(
     source = books.volumes[position]
     spec before = out.lines
     spec here = layout.found_in(source, span)
-    for at in span.start..span.end {
-      invariant out.lines == before + found_lines(here[..at - span.start], detail)
+    for done in 0..span.size() {
+      invariant out.lines == before + found_lines(here[..done], detail)
 
-      add_entry(edit out, source, at, detail, send)
+      prove identical(here[done], layout.Found { source, entry: source.entries[span.start + done] })
+      prove found_lines(here[..done + 1], detail)
+        == found_lines(here[..done], detail) + entry_lines(here[done], detail)
+      add_entry(edit out, source, span.start + done, detail, send)
     }
   }
 }

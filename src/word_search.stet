@@ -1,14 +1,19 @@
 // The `words` strategy, for names and queries whose case is already folded.
+part proofs/word_search
+
 import unicode
 
-// Says that a query has a word, and that each of its words begins some word of the name.
-pub spec fn fits(name: Str, query: Str) -> Bool {
+// Says that a query has a word, and that each of its words begins some word of the name. Both have
+// to be `spaced`.
+pub spec fn fits(name: [u8], query: [u8]) -> Bool {
+  opaque
+
   words_in(query).size > 0 and every start in words_in(query) {
     any word in words_in(name) { word.starts_with(start) }
   }
 }
 
-spec fn words_in(text: Str) -> [[u8]] { spaced(text).parts(' ').filter(part => part.size > 0) }
+spec fn words_in(text: [u8]) -> [[u8]] { text.parts(' ').filter(part => part.size > 0) }
 
 // Returns a text's words without their accents, with at least one space before each.
 pub fn spaced(text: Str) -> Text {
@@ -41,15 +46,51 @@ fn is_in_word(c: Char) -> Bool {
   unicode.category(c).label[0] is 'L' | 'M' | 'N'
 }
 
-// Returns what to look for in a `spaced` name: each word of the query, with a space before it.
+pub spec fn are_patterns_of(patterns: [Text], query: [u8]) -> Bool {
+  opaque
+
+  (every pattern in patterns {
+    any word in words_in(query) { pattern == " " + word }
+  })
+    and every word in words_in(query) {
+      any pattern in patterns { pattern == " " + word }
+    }
+}
+
+// Returns what to look for in a name: each word of a `spaced` query, with a space before it.
 // Repeats are dropped, or a line of 3,000 of them would take 3,000 looks at each name.
 pub fn patterns_of(query: Str) -> List<Text> {
-  var patterns = spaced(query).split(' ').filter(word => not word.is_empty()).map(word => " {word}")
+  claim are_patterns_of(result, query)
+
+  var patterns = query.split(' ').filter(word => not word.is_empty()).map(word => " {word}")
+  prove patterns.map(pattern => pattern.bytes) == words_in(query).map(word => " " + word)
+  prove are_patterns_of(patterns, query)
+  spec all = patterns
   patterns.sort()
   patterns.dedup()
+  prove every pattern in patterns { all.has(pattern) }
+  prove every pattern in all { patterns.has(pattern) }
   patterns
 }
 
-pub fn has_patterns(words: Str, patterns: [Text]) -> Bool {
-  not patterns.is_empty() and patterns.all(pattern => words.contains(pattern))
+pub fn has_patterns(name: Str, patterns: [Text]) -> Bool {
+  not patterns.is_empty() and patterns.all(pattern => name.contains(pattern))
+}
+
+// Looking for the patterns is the same as comparing the words.
+pub proof fn patterns_find_what_fits(name: Str, patterns: [Text], query: [u8]) {
+  require name.starts_with(" "), are_patterns_of(patterns, query)
+
+  claim has_patterns(name, patterns) == fits(name, query)
+
+  parts_have_no_space(query)
+  prove every start in words_in(query) {
+    name.bytes.contains(" " + start) == any word in words_in(name) { word.starts_with(start) }
+  } by {
+    begins_a_word(name, start)
+  }
+
+  prove (patterns.size > 0) == (words_in(query).size > 0)
+  prove (every pattern in patterns { name.contains(pattern) })
+    == every start in words_in(query) { name.bytes.contains(" " + start) }
 }

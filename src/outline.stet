@@ -1,0 +1,69 @@
+// What subheadings have to mean to a reader, however the server keeps track of them.
+import ./volume { Entry, Strategy, Volume }
+
+// A subheading is under just what it was written under: each earlier entry that's followed only by
+// deeper ones, as far as that subheading.
+pub proof fn is_under_as_written(file: [Entry], index: Size, other: Size) {
+  require volume.is_outline(file), index < file.size, other < file.size
+  decreases index
+
+  claim file[index].is_under(file[other])
+    == (other < index
+      and every at in other + 1..index + 1 { file[at].depth() > file[other].depth() })
+
+  volume.above_is_a_chain(file, index)
+  prove file[other].index == other
+  if other < index {
+    is_under_as_written(file, index - 1, other)
+    volume.above_is_a_chain(file, index - 1)
+    prove file[index].can_follow(file[..index])
+    prove file[index].above.is_prefix_of(file[index - 1].above + [index - 1])
+    depth = file[other].depth()
+    prove file[index].above.has(other) == (file[index].above.get(depth) == some(other))
+    prove file[index - 1].above.has(other) == (file[index - 1].above.get(depth) == some(other))
+  }
+}
+
+// Says that MATCH lists `top`, and that `entry` is either that or under it. lookup.stet proves that
+// these are the entries that it lists.
+spec fn is_listed_for(
+  source: Volume,
+  top: Entry,
+  entry: Entry,
+  strategy: Strategy,
+  query: Str,
+) -> Bool {
+  top.fits(strategy, query)
+    and not source.has_fit_above(top, strategy, query)
+    and (entry.index == top.index or entry.is_under(top))
+}
+
+// Whatever fits a search is either listed, or is under exactly one thing that's listed.
+pub proof fn fit_is_shown_once(source: Volume, entry: Entry, strategy: Strategy, query: Str) {
+  require source.entries.has(entry), entry.fits(strategy, query)
+
+  spec file = source.in_file_order()
+  claim any top in 0..file.size {
+    every at, each in file {
+      is_listed_for(source, each, entry, strategy, query) == (at == top)
+    }
+  }
+
+  volume.orders_agree(source)
+  volume.above_is_a_chain(file, entry.index)
+  chain = entry.above + [entry.index]
+  prove every level, at in chain { at < file.size and file[at].above == chain[..level] }
+  prove file[chain[chain.size - 1]].fits(strategy, query)
+  if chain.find_where(at => file[at].fits(strategy, query)) is some(first) {
+    prove every level, at in chain {
+      source.has_fit_above(file[at], strategy, query) == (level > first)
+    } by {
+      volume.fit_above_is_at_an_index(source, at, strategy, query)
+      prove if level > first { file[at].above[first] == chain[first] }
+    }
+
+    prove every at, each in file {
+      is_listed_for(source, each, entry, strategy, query) == (at == chain[first])
+    }
+  }
+}

@@ -1,0 +1,99 @@
+part of volume
+
+// What an entry is under is all in one chain, each part of which is under those before it.
+pub proof fn above_is_a_chain(file: [Entry], index: Int) {
+  require is_outline(file), 0 <= index < file.size
+  decreases index
+
+  claim every level, other in file[index].above {
+    other < index and file[other].above == file[index].above[..level]
+  }
+
+  prove file[index].can_follow(file[..index])
+
+  if index > 0 {
+    above_is_a_chain(file, index - 1)
+    prove file[index].above.is_prefix_of(file[index - 1].above + [index - 1])
+  }
+}
+
+// Once an entry isn't under an earlier one, nothing after it is.
+proof fn none_is_under_after(file: [Entry], index: Size, end: Int, later: Int) {
+  require is_outline(file), index < end <= later < file.size, not file[end].above.has(index)
+  decreases later
+
+  claim not file[later].above.has(index)
+
+  if later > end {
+    none_is_under_after(file, index, end, later - 1)
+    prove file[later].can_follow(file[..later])
+    prove file[later].above.is_prefix_of(file[later - 1].above + [later - 1])
+  }
+}
+
+proof fn subheadings_are_together(file: [Entry], index: Size, end: Int) {
+  require is_outline(file), index < end <= file.size
+  require every at in index + 1..end { file[at].above.has(index) }
+  require end == file.size or not file[end].above.has(index)
+
+  claim file.filter(entry => entry.is_under(file[index])) == file[index + 1..end]
+
+  prove file[index].index == index
+  prove every at in 0..index + 1 { not file[at].above.has(index) } by { above_is_a_chain(file, at) }
+  prove every at in end..file.size { not file[at].above.has(index) } by {
+    none_is_under_after(file, index, end, at)
+  }
+
+  prove file[..index + 1].filter(entry => entry.is_under(file[index])) == []
+  prove file[end..].filter(entry => entry.is_under(file[index])) == []
+  prove file[index + 1..end].filter(entry => entry.is_under(file[index])) == file[index + 1..end]
+  prove file == file[..index + 1] + file[index + 1..end] + file[end..]
+}
+
+// A volume's two orders have the same entries.
+pub proof fn orders_agree(source: Volume) {
+  spec file = source.in_file_order()
+  claim is_outline(file) and file.size == source.entries.size
+  claim every index, entry in file {
+    entry == source.entries[source.positions[index]] and entry.index == index
+  }
+
+  claim every entry in source.entries { entry.index < file.size and file[entry.index] == entry }
+}
+
+pub proof fn fit_above_is_at_an_index(source: Volume, index: Int, strategy: Strategy, query: Str) {
+  spec file = source.in_file_order()
+
+  require 0 <= index < file.size
+
+  claim every other in file[index].above { other < file.size }
+  claim source.has_fit_above(file[index], strategy, query)
+    == any other in file[index].above { file[other].fits(strategy, query) }
+
+  orders_agree(source)
+  above_is_a_chain(file, index)
+  if source.entries.first_where(each => file[index].is_under(each) and each.fits(strategy, query))
+      is some(other) {
+    prove identical(file[other.index], other)
+    if file[index].above.find(other.index) is some(level) {
+      prove file[file[index].above[level]].fits(strategy, query)
+    }
+  }
+}
+
+proof fn words_find_what_fits(source: Volume, position: Int, query: Query) {
+  require 0 <= position < source.entries.size
+
+  claim if query.strategy is :words {
+    word_search.has_patterns(source.words[position], query.patterns)
+      == source.entries[position].fits(:words, query.text)
+  }
+
+  if query.strategy is :words {
+    word_search.patterns_find_what_fits(
+      source.words[position],
+      query.patterns,
+      word_search.spaced(query.key),
+    )
+  }
+}
