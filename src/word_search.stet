@@ -62,15 +62,14 @@ pub spec fn are_patterns_of(patterns: [Text], query: [u8]) -> Bool {
 pub fn patterns_of(query: Str) -> List<Text> {
   claim are_patterns_of(result, query)
 
-  var patterns = query.split(' ').filter(word => not word.is_empty()).map(word => " {word}")
-  prove patterns.map(pattern => pattern.bytes) == words_in(query).map(word => " " + word)
-  prove are_patterns_of(patterns, query)
-  spec all = patterns
-  patterns.sort()
-  patterns.dedup()
-  prove every pattern in patterns { all.has(pattern) }
-  prove every pattern in all { patterns.has(pattern) }
-  patterns
+  var words = query.split(' ').filter(word => not word.is_empty())
+  prove words.map(word => word.bytes) == words_in(query)
+  spec all = words
+  words.sort()
+  words.dedup()
+  prove every word in words { all.has(word) }
+  prove every word in all { words.has(word) }
+  words.map(word => " {word}")
 }
 
 pub fn has_patterns(name: Str, patterns: [Text]) -> Bool {

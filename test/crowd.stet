@@ -9,11 +9,16 @@ import tasks
 const memory_limit = "32M"
 const min_clients = 30  // A server can't pass by turning nearly everyone away.
 
+// A stalled client's query stays in memory too, so this is nearly as long as a line may be.
+const many_words: Text = "MATCH v words '{"0 ".repeat(3000)}'"
+
 // Each kind of reply that grows with the files, and one that doesn't. There are enough copies of
 // each to fill the sockets.
 table Request | line: Str             | copies: Int {
   matches     | "MATCH v prefix ''"   | 4
   definition  | "DEFINE v everything" | 2
+  words       | many_words            | 4
+  subheadings | "DEFINE v outline"    | 2
   databases   | "SHOW DB"             | 4
   help        | "HELP"                | 3000
 }
@@ -26,9 +31,19 @@ table Backlog | line_size: Int | line_count: Int {
 }
 
 fn main() {
+  first_port = settings.port("PORT") else panic("PORT isn't set")
+  files = save_volumes()
+
+  // Most of the time goes in waiting, so each kind of backlog has a server of its own.
+  _ = tasks.map(
+    Backlog.all,
+    backlog => check_server(net.Port(Int(first_port) + Int(backlog)), files, backlog),
+  )
+}
+
+fn check_server(port: net.Port, files: [Text], backlog: Backlog) {
   program = Env.get("PROGRAM") else panic("PROGRAM isn't set")
-  port = settings.port("PORT") else panic("PORT isn't set")
-  command = exec.any_program(program, ["--listen", "127.0.0.1:{port}"] + save_volumes())
+  command = exec.any_program(program, ["--listen", "127.0.0.1:{port}"] + files)
   start = exec.Start {
     output: :pipe,
     error: :inherit,
@@ -40,10 +55,8 @@ fn main() {
 
   var lost = List<(Request, Backlog)>()
   for request in Request.all {
-    for backlog in Backlog.all {
-      if not tasks.limit_waits(50s, () => is_crowd_served(port, batch(request, backlog))) {
-        lost.push((request, backlog))
-      }
+    if not tasks.limit_waits(50s, () => is_crowd_served(port, batch(request, backlog))) {
+      lost.push((request, backlog))
     }
   }
 
@@ -52,11 +65,17 @@ fn main() {
 }
 
 // Returns the files' names. The first volume has many headings, one of which has many pages and
-// cross-references. The others only lengthen the list of databases.
+// cross-references, and another many subheadings. The others only lengthen the list of databases.
 fn save_volumes() -> List<Text> {
   var text = "volume: v\ntitle: T\nheading: everything\n"
   for number in 0..2000 {
     text.add("pages: {number.zero_pad(300)}\nsee: {number.zero_pad(300)}\n")
+  }
+
+  text.add("heading: outline\n")
+  for number in 0..1000 {
+    text.add("subheading: {number}\npages: {number.zero_pad(300)}\n")
+    text.add("subsubheading: {"x".repeat(280)}\nsee: {number.zero_pad(300)}\n")
   }
 
   for number in 0..2000 { text.add("heading: {number.zero_pad(300)}\n") }
