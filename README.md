@@ -1,6 +1,6 @@
 # Index Heading Lookup Server
 
-A DICT server (RFC 2229) that shows indexers how each volume of a work handled a subject. Each volume's file is one database. Each heading is a word, whose definition has its pages and cross-references.
+A DICT server (RFC 2229) that shows indexers how each volume of a work handled a subject. Each volume's file is one database. Each heading or subheading is a word, whose definition has its pages, cross-references and subheadings.
 
 ## Running it
 Build it with `stet build`, and give it an address and a file for each volume:
@@ -14,13 +14,33 @@ Anyone who can reach that address can read every volume. Ask it with any DICT cl
 
 | Command | What it gives |
 |-|-|
-| `DEFINE vol1 "steam engine"` | the heading's pages and cross-references |
-| `MATCH vol1 prefix steam` | the headings that fit, by the strategy `exact` or `prefix`. `.` means `prefix` |
+| `DEFINE vol1 "steam engine"` | the heading's pages, cross-references and subheadings |
+| `MATCH vol1 prefix steam` | the full names that fit, by the strategy `exact`, `prefix` or `words`. `.` means `prefix` |
 | `SHOW DB`, `SHOW STRAT` | the volumes, or the strategies |
 | `SHOW INFO vol1`, `SHOW SERVER`, `STATUS`, `HELP` | a description |
 | `CLIENT text`, `QUIT` | an acknowledgment, or a goodbye |
 
-In a search, the database `*` is every volume, and `!` is the first that has a match, in the order of the files. Searches ignore case and extra spaces, but not accents or punctuation. There's no authentication and no MIME option.
+In a search, the database `*` is every volume, and `!` is the first that has a match, in the order of the files. Searches ignore case and extra spaces. Accents and punctuation count, except in `words`. There's no authentication and no MIME option.
+
+## Subheadings
+Searches go by full names. A heading's is its text. A subheading's is its parent's full name, a colon, a space and its own text, as in "steam engine: patents". A definition ends with its subheadings, in the file's order:
+
+    steam engine
+      Pages: xii, 25-40, 203n
+      See also: {Watt, James}
+      - patents
+        Pages: 102
+        - extension of 1775
+          Pages: 104-106
+
+MATCH leaves out a subheading if something that it's under fits too, since that definition shows it. So the prefix "steam" lists "steam engine" alone, and "steam engine:" lists its subheadings.
+
+## The `words` strategy
+A full name fits if each word of the query begins some word of it, in any order. So "patents" finds "steam engine: patents", and "James Watt" finds "Watt, James". Pages and cross-references aren't searched, and a query with no word finds nothing.
+
+A word is a run of letters, marks and numbers. Accents (U+0300 to U+036F) are dropped first, so "seguin" finds "Séguin", but "o" doesn't find "Ørsted".
+
+This strategy looks at every name, and other clients wait while it does. With 500,000 names that takes 10 to 70 ms, or a few seconds if they all share a hundred words with the query.
 
 ## Time limits
 A client may be silent for ten minutes between commands. It may leave a reply unread for ten minutes too, whether or not it's still sending, and the ten minutes start again when it reads on. After that it's dropped. A client that keeps reading at 1 KB a second or more is never dropped, as long as the server can see it read. A stopping server is gone in four seconds, whatever its clients do.
@@ -37,13 +57,19 @@ The server sees only what the client's system takes from it, which has two effec
     heading: steam engine
       pages: xii, 25-40, 203n
       see also: Watt, James
+      subheading: patents
+        pages: 102
+        subsubheading: extension of 1775
+          pages: 104-106
 
     heading: engines
       see: steam engine
 
-The file is UTF-8, and begins with `volume:` and `title:`. Headings may come in any order, each with any number of `pages:`, `see:` and `see also:` lines. Commas separate the locators in `pages:`, and each cross-reference has a line of its own. Indenting is optional. Lines end in LF or CR LF, and a comment can't have any other line ending in it.
+The file is UTF-8, and begins with `volume:` and `title:`. Headings may come in any order, each with any number of `pages:`, `see:` and `see also:` lines. Commas separate the locators in `pages:`, and each cross-reference has a line of its own. Indenting means nothing. Lines end in LF or CR LF, and a comment can't have any other line ending in it.
 
-A volume's name has up to 64 ASCII letters, digits, `-`, `_` and `.`. A title has up to 150 characters, and a heading, locator or cross-reference up to 300, so that replies fit the protocol's lines. None of them may have a tab, any other of Unicode's control characters, or a line or paragraph separator.
+A `subheading:` belongs to the latest heading, and a `subsubheading:` to that heading's latest `subheading:`. Pages and cross-references belong to the nearest heading or subheading above them. A subheading with nothing to belong to is a mistake, and so is the very same full name twice.
+
+A volume's name has up to 64 ASCII letters, digits, `-`, `_` and `.`. A title has up to 150 characters, and a full name, locator or cross-reference up to 300, so that replies fit the protocol's lines. None of them may have a tab, any other of Unicode's control characters, or a line or paragraph separator.
 
 A definition puts each cross-reference in braces, which DICT clients show as a link. One that has `{` or `}` in it is shown just as it's written, with no braces added. DICT has no way to escape a brace, so a client may still take a value's own pair of braces for a link.
 
@@ -53,18 +79,19 @@ The files are read once, at the start. If one has a mistake, the server names th
 The proofs cover any files and any command lines, for calls that return. So they don't rule out a panic, which would end one connection, or keep the server from starting.
 
 ### Proved
-- **Loading** (volume_file.stet, main.stet). If a file is accepted, it has just one `volume:` and one `title:`, at its top. Its volume has every heading in it, each with just the pages and cross-references that are written under it, in order. No two volumes share a name. Headings are in order of their folded forms, and ties keep the file's order.
+- **Loading** (volume_file.stet, main.stet). If a file is accepted, it has just one `volume:` and one `title:`, at its top. Its volume has every heading and subheading in it, each with just the pages and cross-references that are written under it, in order. No two volumes share a name. Full names are in order of their folded forms, and ties keep the file's order.
+- **Subheadings** (volume.stet, outline.stet). Each is under just what it was written under, and its full name is its parent's, a colon, a space and its own text.
 - **Syntax** (words.stet, command.stet). A line is split by the grammar in `words_of`. It gets 500 if its first word isn't a command, 502 if that command is left out, and 501 if its parameters don't fit. Any other line is read as the command that it spells.
 - **Codes** (reply.stet). A search gets 550 just when the database is unknown, else 551 just when the strategy is, and else 552 just when nothing fits. Each other command gets its own kind of reply.
-- **Searching** (lookup.stet). A reply shows each heading that fits in the chosen volumes, once and in order, and no other. `DEFINE` with a volume and a quoted heading, as MATCH lists them, finds that very entry.
-- **Writing** (wire.stet). The bytes written for a reply are just those that layout.stet describes, with the right count, and with each heading's own pages and cross-references.
+- **Searching** (lookup.stet, outline.stet, word_search.stet). DEFINE shows each entry that fits in the chosen volumes, once and in order, and no other. So does MATCH, apart from those that are under another that fits, each of which is under exactly one that's listed. `DEFINE` with a volume and a quoted full name, as MATCH lists them, finds that very entry.
+- **Writing** (wire.stet). The bytes written for a reply are just those that layout.stet describes, with the right count. A definition has each subheading that's under it, once and in the file's order, and each entry has its own pages and cross-references.
 - **Framing** (framing.stet). Nothing in a volume can put a CR or an LF inside a line, or end a text early. Wrapping loses no locator.
 - **Links** (framing.stet). Braces that the server adds to a cross-reference hold all of it, just as it was written, and are the only braces on their line. A cross-reference that has no brace of its own always gets them.
 - **Order** (talk.stet). A connection writes the right reply to each line that it reads, once, before it reads the next. A line that's too long gets 500. Unless the listener fails a read, a write or a wait, or the client stalls, a connection ends only after QUIT.
 - **Waiting** (talk.stet, delivery.stet). Waiting for a client to read takes none of its commands and sends nothing.
 
 ### Where the proofs stop
-- Whether a heading fits is judged on the folded forms of headings and queries. Folding case and spaces, and when a space at the end of a prefix counts, are only tested.
+- Whether an entry fits is judged on the folded forms of full names and queries. Folding case and spaces, when a space at the end of a prefix counts, dropping accents, and which characters make a word are only tested.
 - They begin at the listener. Each line that's answered is just the bytes that were taken from it, but which bytes are dropped with a line that's too long, and the limit of 6144 bytes, are only tested.
 - They end at `Output.flush`, which records each piece as it hands it on. That those pieces reach the socket is only tested.
 - They don't cover the time limits. That a slow reader gets every answer, and that a stalled one is dropped, are only tested.
@@ -72,7 +99,7 @@ The proofs cover any files and any command lines, for calls that return. So they
 
 ### Tested
 - DEFINE and MATCH are compared, line by line, with a plain model (src/model.tests) on generated files. So is the whole server, with generated batches that arrive in generated pieces.
-- A batch is cut at every byte. The built server gets 16 MB of commands at once, with 500,000 headings loaded, and serves a hundred clients together.
+- A batch is cut at every byte. The built server gets 16 MB of commands at once, with 500,000 headings loaded, and serves a hundred clients together. It also defines and searches a heading with 500,000 subheadings.
 - The built server, with 32 MB of memory, is filled with clients that all stall on each kind of large reply, and each of them then gets every answer.
 - The longest values that a file may have fit RFC 2229's lines.
 - A value may have any character but a control or a line or paragraph separator, and no other line ending can hide a line of a file.

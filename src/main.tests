@@ -592,6 +592,7 @@ test "HELP names each command, and the server describes itself" with scenarios {
       expect help.contains("\r\n{name} ")
     }
 
+    expect help.contains("subheading") and help.contains("MATCH * words ")
     expect ask("STATUS") == "210 running\r\n"
     expect ask("SHOW SERVER") == crlf("""
       114 server information follows

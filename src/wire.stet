@@ -11,8 +11,8 @@ import ./words { quote }
 const text_width = 72
 
 pub const help_lines: List<Text> = """
-  DEFINE database heading        show a heading's pages and cross-references
-  MATCH database strategy text   list the headings that fit
+  DEFINE database heading        show pages, cross-references and subheadings
+  MATCH database strategy text   list the headings and subheadings that fit
   SHOW DB                        list the databases, one for each volume
   SHOW STRAT                     list the strategies
   SHOW INFO database             describe a volume
@@ -24,6 +24,10 @@ pub const help_lines: List<Text> = """
 
   As a database, * is every volume, and ! is the first that has a match.
   As a strategy, . is prefix. Quote a phrase, as in DEFINE * "steam engine".
+
+  A subheading goes by its full name, as in "steam engine: patents". MATCH
+  leaves it out if something that it's under fits too. The strategy words
+  finds the beginnings of words in any order, as in MATCH * words "james wat".
   """.lines()
   .map(line => copy line)
 
