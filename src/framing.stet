@@ -70,7 +70,6 @@ proof fn details_are_printable(entry: Entry, margin: [u8]) {
   claim are_printable(layout.details(entry, margin))
 
   wrapping_is_printable(layout.page_items(entry.locators), margin)
-  prove are_printable(entry.cross_references.map(each => margin + layout.reference_line(each)))
 }
 
 proof fn subheading_is_printable(entry: Entry, levels: Int) {

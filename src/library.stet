@@ -137,12 +137,6 @@ pub fn Library.search(self, scope: Scope, query: Query) -> List<Span>? {
     }
 
     span = if is_searched { each.find(query) } else { Span {} }
-    prove is_searched == @covers(position, scope, query.strategy, query.text)
-    prove if is_searched {
-      (span.size() > 0) == has_fit(each, query.strategy, query.text)
-    }
-
-    prove @is_span_right(position, span, scope, query.strategy, query.text)
     if span.size() > 0 { is_found = true }
     spans.push(span)
   }

@@ -82,12 +82,7 @@ proof fn listed_are_outermost(found: [Found], query: Query) {
       .filter(each => each.entry.fits(query.strategy, query.text))
       .filter(each => not each.source.has_fit_above(each.entry, query.strategy, query.text))
 
-  if found.last() is some(last) {
-    listed_are_outermost(found[..found.size - 1], query)
-    prove last.source.should_list(last.entry, query)
-      == (last.entry.fits(query.strategy, query.text)
-        and not last.source.has_fit_above(last.entry, query.strategy, query.text))
-  }
+  if found.last() is some(last) { listed_are_outermost(found[..found.size - 1], query) }
 }
 
 proof fn found_so_far(

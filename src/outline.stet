@@ -12,16 +12,7 @@ pub proof fn is_under_as_written(file: [Entry], index: Size, other: Size) {
       and every at in other + 1..index + 1 { file[at].depth() > file[other].depth() })
 
   volume.above_is_a_chain(file, index)
-  prove file[other].index == other
-  if other < index {
-    is_under_as_written(file, index - 1, other)
-    volume.above_is_a_chain(file, index - 1)
-    prove file[index].can_follow(file[..index])
-    prove file[index].above.is_prefix_of(file[index - 1].above + [index - 1])
-    depth = file[other].depth()
-    prove file[index].above.has(other) == (file[index].above.get(depth) == some(other))
-    prove file[index - 1].above.has(other) == (file[index - 1].above.get(depth) == some(other))
-  }
+  if other < index { is_under_as_written(file, index - 1, other) }
 }
 
 // Says that MATCH lists `top`, and that `entry` is either that or under it. lookup.stet proves that
@@ -49,17 +40,13 @@ pub proof fn fit_is_shown_once(source: Volume, entry: Entry, strategy: Strategy,
     }
   }
 
-  volume.orders_agree(source)
   volume.above_is_a_chain(file, entry.index)
   chain = entry.above + [entry.index]
-  prove every level, at in chain { at < file.size and file[at].above == chain[..level] }
-  prove file[chain[chain.size - 1]].fits(strategy, query)
   if chain.find_where(at => file[at].fits(strategy, query)) is some(first) {
     prove every level, at in chain {
       source.has_fit_above(file[at], strategy, query) == (level > first)
     } by {
       volume.fit_above_is_at_an_index(source, at, strategy, query)
-      prove if level > first { file[at].above[first] == chain[first] }
     }
 
     prove every at, each in file {

@@ -152,7 +152,6 @@ pub fn Volume.subheadings_of(self, position: Size) -> [Size] {
   count = later.find_where(at => not @entries[at].above.has(index)) else later.size
   proof orders_agree(self)
   proof subheadings_are_together(@in_file_order(), index, index + 1 + count)
-  prove picked(@entries, later[..count]) == @in_file_order()[index + 1..index + 1 + count]
   later[..count]
 }
 
@@ -272,13 +271,7 @@ pub fn Volume.lists(self, position: Size, query: Query) -> Bool {
 
   claim result == @should_list(@entries[position], query)
 
-  proof orders_agree(self)
   proof fit_above_is_at_an_index(self, @entries[position].index, query.strategy, query.text)
-  prove every index in @entries[position].above {
-    index < @positions.size
-      and @fits_at(@positions[index], query)
-        == @in_file_order()[index].fits(query.strategy, query.text)
-  }
 
   (query.strategy is not :words or @fits_at(position, query))
     and not @entries[position].above.any(index => @fits_at(@positions[index], query))

@@ -189,8 +189,6 @@ fn add_found<E>(
       invariant out.lines == before + found_lines(here[..done], detail)
 
       prove identical(here[done], layout.Found { source, entry: source.entries[span.start + done] })
-      prove found_lines(here[..done + 1], detail)
-        == found_lines(here[..done], detail) + entry_lines(here[done], detail)
       add_entry(edit out, source, span.start + done, detail, send)
     }
   }
@@ -238,6 +236,13 @@ fn add_subheadings<E>(edit out: Output, source: Volume, position: Size, send: fn
     invariant out.lines == old out.lines + stuffed_lines(subheadings_text(under[..done], depth))
 
     entry = source.entries[at]
+
+    // Without these steps, the proof needs a long search.
+    prove identical(under[done], entry)
+    prove subheadings_text(under[..done + 1], depth)
+      == subheadings_text(under[..done], depth)
+        + layout.subheading_text(entry, entry.depth() - depth)
+
     margin = " ".repeat(2 * (entry.depth() - depth))
     out.add(text_line("{margin}- {entry.own_text}"), send)
     add_details(edit out, entry, "{margin}  ", send)

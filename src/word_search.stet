@@ -82,7 +82,6 @@ pub proof fn patterns_find_what_fits(name: Str, patterns: [Text], query: [u8]) {
 
   claim has_patterns(name, patterns) == fits(name, query)
 
-  parts_have_no_space(query)
   prove every start in words_in(query) {
     name.bytes.contains(" " + start) == any word in words_in(name) { word.starts_with(start) }
   } by {

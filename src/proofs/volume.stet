@@ -9,12 +9,7 @@ pub proof fn above_is_a_chain(file: [Entry], index: Int) {
     other < index and file[other].above == file[index].above[..level]
   }
 
-  prove file[index].can_follow(file[..index])
-
-  if index > 0 {
-    above_is_a_chain(file, index - 1)
-    prove file[index].above.is_prefix_of(file[index - 1].above + [index - 1])
-  }
+  if index > 0 { above_is_a_chain(file, index - 1) }
 }
 
 // Once an entry isn't under an earlier one, nothing after it is.
@@ -24,11 +19,7 @@ proof fn none_is_under_after(file: [Entry], index: Size, end: Int, later: Int) {
 
   claim not file[later].above.has(index)
 
-  if later > end {
-    none_is_under_after(file, index, end, later - 1)
-    prove file[later].can_follow(file[..later])
-    prove file[later].above.is_prefix_of(file[later - 1].above + [later - 1])
-  }
+  if later > end { none_is_under_after(file, index, end, later - 1) }
 }
 
 proof fn subheadings_are_together(file: [Entry], index: Size, end: Int) {
@@ -69,16 +60,6 @@ pub proof fn fit_above_is_at_an_index(source: Volume, index: Int, strategy: Stra
   claim every other in file[index].above { other < file.size }
   claim source.has_fit_above(file[index], strategy, query)
     == any other in file[index].above { file[other].fits(strategy, query) }
-
-  orders_agree(source)
-  above_is_a_chain(file, index)
-  if source.entries.first_where(each => file[index].is_under(each) and each.fits(strategy, query))
-      is some(other) {
-    prove identical(file[other.index], other)
-    if file[index].above.find(other.index) is some(level) {
-      prove file[file[index].above[level]].fits(strategy, query)
-    }
-  }
 }
 
 proof fn words_find_what_fits(source: Volume, position: Int, query: Query) {
