@@ -99,6 +99,8 @@ pub spec fn subheading_text(entry: Entry, levels: Int) -> [[u8]] {
 }
 
 pub spec fn details(entry: Entry, margin: [u8]) -> [[u8]] {
+  opaque
+
   wrapped(page_items(entry.locators), margin)
     + entry.cross_references.map(reference => margin + reference_line(reference))
 }

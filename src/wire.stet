@@ -244,8 +244,11 @@ fn add_subheadings<E>(edit out: Output, source: Volume, position: Size, send: fn
         + layout.subheading_text(entry, entry.depth() - depth)
 
     margin = " ".repeat(2 * (entry.depth() - depth))
+    prove margin == repeated_byte(' ', 2 * (entry.depth() - depth))
+    spec before = out.lines
     out.add(text_line("{margin}- {entry.own_text}"), send)
     add_details(edit out, entry, "{margin}  ", send)
+    prove out.lines == before + stuffed_lines(layout.subheading_text(entry, entry.depth() - depth))
   }
 }
 
