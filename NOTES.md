@@ -1,8 +1,7 @@
 # Notes
 
 ## Open questions
-- In `words`, should a letter stay in pieces once its accents are dropped? Today it's put back together, so, as in `prefix`, "か" doesn't find "がく" and "하" doesn't find "한국". Left in pieces, both would.
-- In `words`, is Greek's iota subscript (U+0345) an accent? It's in the range, but folding case comes first and makes it the letter ι, as in `exact`. So today "ωιδη" finds "ᾠδή", and "ωδη" doesn't.
+None.
 
 ## Rules that must always hold
 1. In the volumes searched, whatever fits my search is either listed, or is under exactly one thing that's listed. Nothing is listed that doesn't fit.
@@ -14,6 +13,7 @@
 7. If I never keep the server waiting for ten minutes, and I read at 1 KB a second or more when I do read, I get every answer whole and in order. This counts only reading that the server can see.
 8. Where the server adds braces, they hold one whole cross-reference, just as I wrote it.
 9. Each page, cross-reference and subheading is shown once in a definition, under just what I wrote it under, in my order.
+10. Each volume's matches come in the order of an index, however I arranged its file, apart from ties. Inside a definition, subheadings stay in my order.
 
 ## Other rules
 - Case is folded by Unicode's full rules, so "STRASSE" finds "Straße". An accented letter may be typed as one character or two.
@@ -21,11 +21,15 @@
 - A prefix is compared by the characters of its folded form, so "e" doesn't find "école", and "i" finds "İzmir".
 - A space at the end of a prefix counts, so "new " finds "New York" and not "Newton". An empty prefix lists every heading, and so no subheading.
 - Full names that differ only in case or spacing, such as "Bath" and "bath", are separate entries, each with its own subheadings, and a search finds both. The very same full name twice in one file is a mistake.
-- Results come volume by volume, in the code point order of their folded full names. Ties keep the file's order.
+- Results come volume by volume. MATCH, by any strategy, and DEFINE file each volume's word by word. Two headings, or two subheadings of one parent, are compared by the words of their own text, as `words` finds them once ' and ’ are dropped. The first word that differs decides, by code point, and a word or a text that runs out comes first.
+- Texts with the same words go by the code point order of their folded full names, and then by the file's order.
+- All that's under an entry is filed straight after it, whether or not it's listed, and even if the next entry ties with it. A heading with a colon in it is filed as any other.
+- Apostrophes are dropped only for filing, so in `words`, "brien" finds "O'Brien" and "obrien" doesn't.
 - A `subheading:` belongs to the latest heading, and a `subsubheading:` to that heading's latest `subheading:`. One with nothing to belong to is a mistake. Pages and cross-references belong to the nearest of the three above them.
 - A subheading's full name is its parent's, a colon, a space and its own text, and has 300 characters at most. A heading with a colon in it, such as "steam engine: patents", is under nothing.
 - DEFINE and MATCH go by full names. A definition ends with its subheadings, and MATCH leaves out a subheading if something that it's under fits too.
 - In `words`, each word of the query has to begin some word of the full name, in any order, and two may begin the same one. A word is a run of letters, marks and numbers, once case is folded and the marks U+0300 to U+036F are dropped. A query with no word finds nothing.
+- In `words` and in filing, a letter is put back together once its accents are dropped, so "か" doesn't find "がく", and "하" doesn't find "한국". Case is folded first, so Greek's iota subscript is the letter ι: "ωιδη" finds "ᾠδή", and "ωδη" doesn't.
 - SHOW INFO counts headings, and then subheadings of both kinds together, if there are any.
 - A heading or subheading may have no pages or cross-references. Locators are free text, and a cross-reference needn't name a heading that's loaded.
 - A definition wraps its locators at 72 characters, margin included, and they go on under the first locator.
