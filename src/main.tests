@@ -819,7 +819,7 @@ test "an entry is under only what it was written under, whatever its name" with 
   with_files([("v.txt", file)], () => {
     expect ask("MATCH v prefix bath") == listing([`v "bath"`, `v "Bath"`, `v "Bath: spa"`])
     expect ask("MATCH v prefix bath:")
-      == listing([`v "Bath: spa"`, `v "bath: tin"`, `v "Bath: Tin"`])
+      == listing([`v "bath: tin"`, `v "Bath: Tin"`, `v "Bath: spa"`])
     expect ask("DEFINE v bath") == crlf("""
       150 2 definitions retrieved
       151 "bath" v "T"
@@ -863,5 +863,125 @@ test "words has the same codes as the other strategies" with scenarios {
 
     expect ask("MATCH v3 words engine") == unknown_database
     expect ask("MATCH * word engine") == "551 invalid strategy, use SHOW STRAT for a list\r\n"
+  })
+}
+
+const unfiled: List<List<Text>> = [
+  ["Sweden", "steamships", "steam engine", "Séguin, Marc", "steam-boats", "Smith, Adam", "steam"],
+  [
+    "Zola, Émile",
+    `"Rocket" (locomotive)`,
+    "Ørsted, Hans",
+    "École des Mines",
+    "Rothschild family",
+    "engines",
+    "railways",
+    "?!",
+  ],
+  ["O'Neill, Hugh", "Oldham", "O’Connell, Daniel", "Oakes", "O'Brien, Patrick"],
+  ["résumé", "resume", "Resume", "A4", "A10"],
+  ["steam: uses abroad", "steam engine\nsubheading: uses", "steam\nsubheading: uses in mills"],
+  ["railways\nsubheading: gauges\nsubheading: Éire\nsubheading: accidents"],
+]
+
+// Serves those headings as the volumes v1 to v6.
+fn with_unfiled(scenario: fn()) {
+  files = List.filled_by(unfiled.size, at => {
+    ("v{at + 1}.txt", "volume: v{at + 1}\ntitle: T\nheading: {unfiled[at].join("\nheading: ")}")
+  })
+
+  with_files(files.map(file => (file.0[..], file.1.bytes)), scenario)
+}
+
+// The reply that lists some names from one volume, which are given with slashes between them.
+fn listing_in(volume: Str, names: Str) -> Text {
+  lines = names.split_text(" / ").map(name => "{volume} \"{name}\"")
+  listing(lines.map(line => line[..]))
+}
+
+test "matches are filed word by word, whatever their case, accents and punctuation" with scenarios {
+  with_unfiled(() => {
+    expect ask("MATCH v1 prefix s") == listing_in(
+      "v1",
+      "Séguin, Marc / Smith, Adam / steam / steam-boats / steam engine / steamships / Sweden",
+    )
+    expect ask(`MATCH v2 prefix ""`) == listing_in(
+      "v2",
+      `?! / École des Mines / engines / railways / \"Rocket\" (locomotive) / Rothschild family / `
+        + "Zola, Émile / Ørsted, Hans",
+    )
+    expect ask(`MATCH v4 prefix ""`) == listing_in("v4", "A10 / A4 / resume / Resume / résumé")
+  })
+}
+
+test "apostrophes are dropped only for filing" with scenarios {
+  with_unfiled(() => {
+    expect ask("MATCH v3 words o")
+      == listing_in("v3", "Oakes / O'Brien, Patrick / O’Connell, Daniel / Oldham / O'Neill, Hugh")
+    expect ask("MATCH v3 words brien") == listing_in("v3", "O'Brien, Patrick")
+    expect ask("MATCH v3 words obrien") == no_match
+  })
+}
+
+test "a subheading is filed straight after its heading, even if that isn't listed" with scenarios {
+  with_unfiled(() => {
+    expect ask("MATCH v5 words uses")
+      == listing_in("v5", "steam: uses in mills / steam engine: uses / steam: uses abroad")
+  })
+}
+
+test "subheadings are filed in a list, but not in a definition" with scenarios {
+  with_unfiled(() => {
+    expect ask(`MATCH v6 . "railways:"`)
+      == listing_in("v6", "railways: accidents / railways: Éire / railways: gauges")
+    expect ask("DEFINE v6 railways")
+      .ends_with(crlf("\"T\"\nrailways\n  - gauges\n  - Éire\n  - accidents\n.\n250 ok"))
+  })
+}
+
+test "each volume's matches are filed apart from the others'" with scenarios {
+  with_unfiled(() => {
+    expect ask("MATCH * words e") == listing([
+      `v1 "steam engine"`,
+      `v2 "École des Mines"`,
+      `v2 "engines"`,
+      `v2 "Zola, Émile"`,
+      `v5 "steam engine"`,
+      `v6 "railways: Éire"`,
+    ])
+  })
+}
+
+test "headings that tie keep their subheadings apart, and DEFINE files its own too" with scenarios {
+  file = """
+    volume: v
+    title: T
+    heading: Bath: Spa
+    heading: bath
+      subheading: tin
+      subheading: spa
+        subsubheading: waters
+    heading: Bath
+      subheading: spa
+      subheading: abbey
+    """
+  with_files([("v.txt", file)], () => {
+    expect ask("MATCH v prefix bath:")
+      == listing_in("v", "bath: spa / bath: tin / Bath: abbey / Bath: spa / Bath: Spa")
+    expect ask(`MATCH v exact "bath: spa"`) == listing_in("v", "bath: spa / Bath: spa / Bath: Spa")
+    expect ask(`DEFINE v "bath: spa"`) == crlf("""
+      150 3 definitions retrieved
+      151 "bath: spa" v "T"
+      bath: spa
+        - waters
+      .
+      151 "Bath: spa" v "T"
+      Bath: spa
+      .
+      151 "Bath: Spa" v "T"
+      Bath: Spa
+      .
+      250 ok
+      """)
   })
 }

@@ -13,6 +13,8 @@ pub table Letter | typed: Str | plain: Str | in_word: Str {
   period         | "."        | "."        | ""
   colon          | ":"        | ":"        | ""
   quote          | "\""       | "\""       | ""
+  apostrophe     | "'"        | "'"        | ""
+  curly          | "’"        | "’"        | ""
   backslash      | "\\"       | "\\"       | ""
   opening_brace  | "\{"       | "\{"       | ""
   closing_brace  | "}"        | "}"        | ""
@@ -156,6 +158,20 @@ pub fn Search.finds_above(self, items: [Filed], position: Int) -> Bool {
   items[position].parent is some(parent) and (@finds(items[parent]) or @finds_above(items, parent))
 }
 
+// The words that an item is filed by.
+pub fn Item.words(self) -> List<Text> {
+  words_in(@text.filter(letter => letter is not :apostrophe | :curly))
+}
+
+// The positions of all that's under `parent`, or of every item, as a printed index has them.
+fn in_index_order(items: [Filed], parent: Int?) -> List<Int> {
+  List
+    .filled_by(items.size, at => at)
+    .filter(at => items[at].parent == parent)
+    .sorted_by(at => (items[at].item.words(), plain(items[at].full_name), at))
+    .flat_map(at => [at] + in_index_order(items, at))
+}
+
 // Returns the lines that a client should get, in order.
 pub fn Work.answer(self, search: Search) -> List<Text> {
   if search.database is :unknown { return ["550 invalid database, use SHOW DB for a list"] }
@@ -171,9 +187,8 @@ pub fn Work.answer(self, search: Search) -> List<Text> {
     }
 
     items = @items(number)
-    var positions = List.filled_by(items.size, at => at).filter(at => search.finds(items[at]))
+    var positions = in_index_order(items, none).filter(at => search.finds(items[at]))
     if search.kind is not :define { positions.retain(at => not search.finds_above(items, at)) }
-    positions.sort_by(at => (plain(items[at].full_name), at))
     for position in positions {
       count += 1
       full_name = typed(items[position].full_name)

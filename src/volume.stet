@@ -1,7 +1,8 @@
 // One volume's index.
-part proofs/volume
+part filing, proofs/volume
 
 import unicode
+import ./ordering { Ordering }
 import ./word_search
 import ./words
 
@@ -93,8 +94,9 @@ pub spec fn is_outline(entries: [Entry]) -> Bool {
 pub type Volume {
   pub readonly name: Name,
   pub readonly title: Printable,
-  pub readonly entries: List<Entry>,   // in the order that a search lists them
+  pub readonly entries: List<Entry>,   // in order of their keys, for searching
   pub readonly positions: List<Size>,  // where each of the file's entries is among those
+  pub readonly filed: Ordering,        // the order in which replies give them
   pub readonly heading_count: Size,
 
   // The words of each entry. A search reads them all, which is faster if they're kept together.
@@ -136,7 +138,8 @@ pub fn Volume.new(name: Name, title: Printable, take entries: List<Entry>) -> Vo
   for position, entry in entries { positions[entry.index] = position }
   heading_count = entries.count(entry => entry.depth() == 0)
   words = entries.map(entry => word_search.spaced(entry.key))
-  Volume { name, title, entries, positions, heading_count, words }
+  filed = filing_order(entries, positions)
+  Volume { name, title, entries, positions, filed, heading_count, words }
 }
 
 // The positions of all that's under one entry, in the file's order.

@@ -3,9 +3,8 @@ fn found(headings: [Str], strategy: Strategy, query: Str) -> List<Text> {
   searched = Volume("v", "T", List.filled_by(headings.size, at => Entry(headings[at], at)))
   asked = Query(strategy, query)
   span = searched.find(asked)
-  List
-    .filled_by(span.size(), offset => span.start + offset)
-    .filter(at => searched.lists(at, asked))
+  searched.filed.positions
+    .filter(at => span.start <= at < span.end and searched.lists(at, asked))
     .map(at => copy searched.entries[at].full_name)
 }
 
@@ -66,4 +65,27 @@ test "just letters, marks and numbers are in a word" {
   // A letter, a modifier letter, two marks, and three kinds of number.
   for c in "語ʻ\u{20dd}\u{93f}٣Ⅷ²".chars { expect found(["a{c}b"], :words, "b").is_empty() }
   for c in "_'’–+€©\u{a0}\u{ad}\u{200d}😀".chars { expect found(["a{c}b"], :words, "b").size == 1 }
+}
+
+// Checks that these headings are filed in this order, whichever way round they're given.
+fn expect_filed(headings: [Str]) {
+  expect found(headings, :prefix, "") == headings.map(each => copy each)
+  expect found(headings.reversed(), :prefix, "") == headings.map(each => copy each)
+}
+
+test "the first word that differs decides, and what runs out comes first" {
+  expect_filed(["?!", "new", "(new) age", "New  York", "new-york city", "newark", "Newton"])
+}
+
+test "words are filed with their case folded and their accents dropped, by code point" {
+  expect_filed(["Éa", "e\u{301}b", "EC", "Straße a", "STRASSE b", "z", "ø", "ᾠα", "ωκ", "ａ", "𐐨"])
+  expect_filed(["かん", "がく", "하늘", "한"])
+}
+
+test "just the two apostrophes are dropped, wherever they are" {
+  expect_filed(["’", "o‘z", "oa", "o'b", "o’'c", "'od'", "oe", "oʼa"])
+}
+
+test "texts with the same words go by their folded forms" {
+  expect_filed(["'", "?", "\u{301}", `"o'b"`, "o'b", "ob", "OB!", "o’b", "ób"])
 }

@@ -183,13 +183,10 @@ fn add_found<E>(
       == old out.lines + found_lines(layout.found(books, spans[..position]), detail)
 
     source = books.volumes[position]
-    spec before = out.lines
-    spec here = layout.found_in(source, span)
-    for done in 0..span.size() {
-      invariant out.lines == before + found_lines(here[..done], detail)
-
-      prove identical(here[done], layout.Found { source, entry: source.entries[span.start + done] })
-      add_entry(edit out, source, span.start + done, detail, send)
+    var start = 0
+    while source.filed.next_place(span, start) is some(place) {
+      add_entry(edit out, source, source.filed.positions[place], detail, send)
+      start = place + 1
     }
   }
 }

@@ -178,7 +178,11 @@ fn model_matches(
       continue
     }
 
-    for heading in headings.sorted_by(each => copy plain(each).trim()) {
+    filed = headings.sorted_by(each => {
+      (plain(each).replace("é", "e").words().map(word => copy word), copy plain(each).trim())
+    })
+
+    for heading in filed {
       fits = match strategy {
         :exact => plain(heading).trim() == query.trim()
         :prefix => plain(heading).trim().starts_with(query)
