@@ -1,3 +1,4 @@
+import random
 import ./model
 import ./volume_file
 
@@ -273,5 +274,44 @@ test "any line gets one whole reply" (opening: Opening, rest: List<u8>) {
     expect lines.find(".") == lines.size - 2 and lines[lines.size - 1] == "250 ok"
   } else {
     expect lines.size == 1
+  }
+}
+
+// The lines of a file for all that's under `parent`, with each entry's subheadings, and the
+// headings, in an order that `rng` picks.
+fn shuffled_lines(items: [model.Filed], parent: Int?, edit rng: random.Rng) -> Text {
+  var siblings = List.filled_by(items.size, at => at).filter(at => items[at].parent == parent)
+  rng.shuffle(edit siblings)
+  var text = ""
+  for at in siblings {
+    text.add("{items[at].item.level.name}: {model.typed(items[at].item.text)}\n")
+    text.add(shuffled_lines(items, at, edit rng))
+  }
+
+  text
+}
+
+test "rearranging a file doesn't change a list, apart from ties" (work: model.Work, seed: u64) {
+  // Leaves out each item that ties with an earlier one, by putting it under no parent there is.
+  var items = work.items(0)
+  for at in 0..items.size {
+    filed = items[at]
+    if items[..at].any(
+      each => each.parent == filed.parent and each.item.words() == filed.item.words()
+    ) {
+      items[at].parent = items.size
+    }
+  }
+
+  var rng = random.new(seed)
+  first = volume_file.parse("volume: v\ntitle: T\n{shuffled_lines(items, none, edit rng)}")
+  second = volume_file.parse("volume: v\ntitle: T\n{shuffled_lines(items, none, edit rng)}")
+  var commands: List<Text> = ["MATCH v prefix ''", "MATCH v words a", "MATCH v words e"]
+  for filed in items {
+    commands.push("MATCH v prefix {quote("{model.typed(filed.full_name)}:")}")
+  }
+
+  for command in commands {
+    expect lines_for(command, first) == lines_for(command, second)
   }
 }
