@@ -1,6 +1,7 @@
 // What each reply has to look like, as the claims in wire.stet state it. Nothing here is built. It
 // shares no code with the writer on purpose, so that one slip can't change both.
 import ./library { Library }
+import ./ordering
 import ./reply { Reply }
 import ./volume { CrossReference, Entry, Query, Span, Strategy, Volume }
 import ./wire
@@ -41,7 +42,7 @@ pub spec fn lines_of(answer: Reply, books: Library) -> [[u8]] {
 
 pub spec data Found { source: Volume, entry: Entry }
 
-// The entries that some spans select, volume by volume.
+// The entries that some spans select, volume by volume, in filing order.
 pub spec fn found(books: Library, spans: [Span]) -> [Found] {
   decreases spans.size
   claim if books.has_spans(spans) { result.size == spans.sum(span => span.size()) }
@@ -52,8 +53,16 @@ pub spec fn found(books: Library, spans: [Span]) -> [Found] {
 }
 
 pub spec fn found_in(source: Volume, span: Span) -> [Found] {
+  claim if span.end <= source.entries.size { result.size == span.size() } by {
+    ordering.span_is_whole(source.filed, span)
+  }
+
   if span.end > source.entries.size { return [] }
-  source.entries[span.start..span.end].map(entry => Found { source, entry })
+  found_at(source, source.filed.in_span(span, source.entries.size))
+}
+
+pub spec fn found_at(source: Volume, positions: [Size]) -> [Found] {
+  volume.picked(source.entries, positions).map(entry => Found { source, entry })
 }
 
 pub spec fn matches(books: Library, spans: [Span], query: Query) -> [Found] {

@@ -3,7 +3,7 @@ import ./command
 import ./layout { Found }
 import ./library { Library, Scope }
 import ./reply
-import ./volume { Query, Span, Strategy }
+import ./volume { Query, Span, Strategy, Volume }
 import ./words
 
 // The entries that fit, found by a look at each one in the first `count` volumes.
@@ -19,12 +19,13 @@ spec fn fitting(
   source = books.volumes.get(count - 1) else return []
   earlier = fitting(books, count - 1, scope, strategy, query)
   if not books.covers(count - 1, scope, strategy, query) { return earlier }
-  earlier + source.entries
-    .filter(entry => entry.fits(strategy, query))
-    .map(entry => Found { source, entry })
+  earlier
+    + source.in_filing_order()
+      .filter(entry => entry.fits(strategy, query))
+      .map(entry => Found { source, entry })
 }
 
-// DEFINE shows each entry that fits, once and in order, and no other.
+// DEFINE shows each entry that fits, once and in filing order, and no other.
 pub proof fn defines_just_what_fits(books: Library, spans: [Span], scope: Scope, name: Str) {
   require books.are_spans_right(spans, scope, :exact, name)
 
@@ -104,21 +105,49 @@ proof fn found_so_far(
   if count > 0 {
     found_so_far(books, spans, count - 1, scope, strategy, query)
     source = books.volumes[count - 1]
-    entries = source.entries
     span = spans[count - 1]
     if books.covers(count - 1, scope, strategy, query) {
       prove source.is_span_of(span, strategy, query)
-      prove entries[..span.start].filter(entry => entry.fits(strategy, query)) == []
-      prove entries[span.end..].filter(entry => entry.fits(strategy, query)) == []
-      prove entries == entries[..span.start] + entries[span.start..span.end] + entries[span.end..]
-      prove entries.filter(entry => entry.fits(strategy, query))
-        == entries[span.start..span.end].filter(entry => entry.fits(strategy, query))
-      prove layout.found_in(source, span).filter(each => each.entry.fits(strategy, query))
-        == entries
-          .filter(entry => entry.fits(strategy, query))
-          .map(entry => Found { source, entry })
+      span_has_what_fits(source, span, strategy, query, source.filed.positions)
     } else {
       prove span.size() == 0
+    }
+  }
+}
+
+proof fn span_has_what_fits(
+  source: Volume,
+  span: Span,
+  strategy: Strategy,
+  query: Str,
+  order: [Size],
+) {
+  require source.is_span_of(span, strategy, query), every at in order { at < source.entries.size }
+  decreases order.size
+
+  spec found = layout.found_at(source, order.filter(at => span.has(at)))
+  claim found.filter(each => each.entry.fits(strategy, query))
+    == volume.picked(source.entries, order)
+      .filter(entry => entry.fits(strategy, query))
+      .map(entry => Found { source, entry })
+  claim strategy is :words or every each in found { each.entry.fits(strategy, query) }
+
+  if order.last() is some(last) {
+    rest = order[..order.size - 1]
+    span_has_what_fits(source, span, strategy, query, rest)
+    entry = source.entries[last]
+    prove identical(
+      volume.picked(source.entries, order),
+      volume.picked(source.entries, rest) + [entry],
+    )
+    before = rest.filter(at => span.has(at))
+    prove every at in before { at < source.entries.size }
+    if span.has(last) {
+      prove order.filter(at => span.has(at)) == before + [last]
+      prove identical(found, layout.found_at(source, before) + [Found { source, entry }])
+    } else {
+      prove order.filter(at => span.has(at)) == before
+      prove not entry.fits(strategy, query)
     }
   }
 }

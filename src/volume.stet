@@ -1,5 +1,5 @@
 // One volume's index.
-part filing, proofs/volume
+part filing, proofs/filing, proofs/volume
 
 import unicode
 import ./ordering { Ordering }
@@ -103,7 +103,9 @@ pub type Volume {
   words: List<Text>,
 }
   claim every j in 0..@entries.size {
-    every i in 0..j { @entries[i].key <= @entries[j].key }
+    every i in 0..j {
+      (@entries[i].key, @entries[i].index) < (@entries[j].key, @entries[j].index)
+    }
   }
 
   claim @positions.size == @entries.size and every at in @positions { at < @entries.size }
@@ -112,6 +114,8 @@ pub type Volume {
     entry.index < @positions.size and @entries[@positions[entry.index]] == entry
   }
 
+  claim @filed.positions.size == @entries.size
+    and are_in_path_order(@entries, @positions, @filed.positions)
   claim @heading_count == @entries.count(entry => entry.depth() == 0)
   claim @words.size == @entries.size
     and every at, entry in @entries { @words[at] == word_search.spaced(entry.key) }
@@ -122,6 +126,8 @@ pub spec fn picked(entries: [Entry], positions: [Size]) -> [Entry] {
 }
 
 pub spec fn Volume.in_file_order(self) -> [Entry] { picked(@entries, @positions) }
+
+pub spec fn Volume.in_filing_order(self) -> [Entry] { picked(@entries, @filed.positions) }
 
 // Entries whose names have the same key, such as "Bath" and "bath", stay in the given order.
 pub fn Volume.new(name: Name, title: Printable, take entries: List<Entry>) -> Volume {

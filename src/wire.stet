@@ -2,6 +2,7 @@
 // line at a time, since a client that stalls keeps all that was built for it in memory.
 import ./layout
 import ./library { Library }
+import ./ordering
 import ./output { Output }
 import ./reply { Reply, Status }
 import ./volume { Entry, Span, Printable, Query, Strategy, Volume }
@@ -127,15 +128,35 @@ fn match_count(books: Library, spans: [Span], query: Query) -> Int {
 
     source = books.volumes[position]
     spec before = count
-    spec here = layout.found_in(source, span)
     for done in 0..span.size() {
-      invariant count == before + layout.listed_among(here[..done], query).size
+      invariant count
+        == before
+          + range_list(span.start, span.start + done).count(at => is_listed(source, at, query))
 
       if source.lists(span.start + done, query) { count += 1 }
     }
+
+    proof count_ignores_order(source, span, query)
   }
 
   count
+}
+
+spec fn is_listed(source: Volume, position: Int, query: Query) -> Bool {
+  source.entries.get(position) is some(entry) and source.should_list(entry, query)
+}
+
+// The count is taken in order of the keys, and the list is written in filing order.
+proof fn count_ignores_order(source: Volume, span: Span, query: Query) {
+  require span.end <= source.entries.size
+
+  claim layout.listed_among(layout.found_in(source, span), query).size
+    == range_list(span.start, span.end).count(at => is_listed(source, at, query))
+
+  filed = source.filed.in_span(span, source.entries.size)
+  ordering.span_is_whole(source.filed, span)
+  prove layout.listed_among(layout.found_at(source, filed), query).size
+    == filed.count(at => is_listed(source, at, query))
 }
 
 // How much a reply shows of each entry that was found.
@@ -165,6 +186,22 @@ proof fn listed_lines(found: [layout.Found], query: Query) {
   if found.size > 0 { listed_lines(found[..found.size - 1], query) }
 }
 
+proof fn next_is_found(source: Volume, span: Span, start: Int, place: Int) {
+  spec order = source.filed
+
+  require 0 <= start <= place < source.entries.size and span.has(order.positions[place])
+  require every skipped in start..place { not span.has(order.positions[skipped]) }
+
+  claim identical(
+    layout.found_at(source, order.in_span(span, place + 1)),
+    layout.found_at(source, order.in_span(span, start))
+      + [layout.Found { source, entry: source.entries[order.positions[place]] }],
+  )
+
+  ordering.gap_adds_nothing(order, span, start, place)
+  prove order.in_span(span, place + 1) == order.in_span(span, start) + [order.positions[place]]
+}
+
 fn add_found<E>(
   edit out: Output,
   books: Library,
@@ -183,11 +220,19 @@ fn add_found<E>(
       == old out.lines + found_lines(layout.found(books, spans[..position]), detail)
 
     source = books.volumes[position]
+    spec before = out.lines
     var start = 0
     while source.filed.next_place(span, start) is some(place) {
+      invariant 0 <= start <= source.entries.size
+      invariant out.lines
+        == before + found_lines(layout.found_at(source, source.filed.in_span(span, start)), detail)
+
+      proof next_is_found(source, span, start, place)
       add_entry(edit out, source, source.filed.positions[place], detail, send)
       start = place + 1
     }
+
+    proof ordering.gap_adds_nothing(source.filed, span, start, source.entries.size)
   }
 }
 

@@ -18,6 +18,7 @@ spec fn words_in(text: [u8]) -> [[u8]] { text.parts(' ').filter(part => part.siz
 // Returns a text's words without their accents, with at least one space before each.
 pub fn spaced(text: Str) -> Text {
   claim result.starts_with(" ")
+  claim every byte in result.bytes { byte >= ' ' }
 
   var words = " "
   for c in without_accents(text).chars {
