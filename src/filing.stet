@@ -43,8 +43,8 @@ pub proof fn subheadings_follow_at_once(source: Volume, top: Int, between: Int, 
   paths_are_in_order(source, top, between)
   paths_are_in_order(source, between, under)
   under_means_longer_path(source, order[top], order[under])
-  under_means_longer_path(source, order[top], order[between])
   prefix_is_shared(source.path(order[top]), source.path(order[between]), source.path(order[under]))
+  under_means_longer_path(source, order[top], order[between])  // It works both ways.
 }
 
 // The positions of all that an entry is under, outermost first, and then its own.
@@ -104,7 +104,6 @@ fn path_to(
 
   var chain = entries[position].above.map(index => positions[index])
   chain.push(position)
-  prove chain == chain_of(entries, positions, position)
   chain.map(at => (own_words[at].bytes, at))
 }
 

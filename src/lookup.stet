@@ -107,7 +107,6 @@ proof fn found_so_far(
     source = books.volumes[count - 1]
     span = spans[count - 1]
     if books.covers(count - 1, scope, strategy, query) {
-      prove source.is_span_of(span, strategy, query)
       span_has_what_fits(source, span, strategy, query, source.filed.positions)
     } else {
       prove span.size() == 0

@@ -32,23 +32,8 @@ fn inverse(positions: [Size]) -> List<Size> {
   claim every place, at in positions { at < result.size and result[at] == place }
   claim every at, place in result { place < positions.size and positions[place] == at }
 
-  prove every at in positions { at < positions.size }
-  prove every j in 0..positions.size {
-    every i in 0..j { positions[i] != positions[j] }
-  }
-
-  prove every at in 0..positions.size { positions.has(at) } by {
-    prove range_list(0, positions.size)[at] == at
-  }
-
   var places = List.filled(positions.size, Size(0))
-  for place, at in positions {
-    invariant places.size == positions.size
-    invariant every done in 0..place { places[positions[done]] == done }
-
-    places[at] = place
-  }
-
+  for place, at in positions { places[at] = place }
   places
 }
 
@@ -64,7 +49,6 @@ pub proof fn span_is_whole(order: Ordering, span: Span) {
   spec size = order.positions.size
   claim is_permutation(order.in_span(span, size), range_list(span.start, span.end))
 
-  permutation_filter(order.positions, range_list(0, size), at => span.has(at))
   prove range_list(0, size)
     == range_list(0, span.start) + range_list(span.start, span.end) + range_list(span.end, size)
   prove range_list(0, span.start).filter(at => span.has(at)) == []
@@ -100,8 +84,6 @@ pub fn Ordering.next_place(self, span: Span, start: Size) -> Size? {
 
   var next = @positions.size
   for done, place in @places[span.start..span.end] {
-    invariant start <= next <= @positions.size
-    invariant next == @positions.size or span.has(@positions[next])
     invariant every at in span.start..span.start + done { not (start <= @places[at] < next) }
 
     if start <= place < next { next = place }

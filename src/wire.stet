@@ -199,7 +199,6 @@ proof fn next_is_found(source: Volume, span: Span, start: Int, place: Int) {
   )
 
   ordering.gap_adds_nothing(order, span, start, place)
-  prove order.in_span(span, place + 1) == order.in_span(span, start) + [order.positions[place]]
 }
 
 fn add_found<E>(

@@ -62,15 +62,12 @@ proof fn under_means_longer_path(source: Volume, top: Size, other: Size) {
   claim source.entries[other].is_under(source.entries[top])
     == source.path(top).is_prefix_of(source.path(other))
 
-  chain_is_above(source, top)
   chain_is_above(source, other)
   position_goes_by_index(source, top)
   spec depth = source.entries[top].depth()
   if source.entries[other].above.find(source.entries[top].index) is some(level) {
     prove source.chain(other)[level] == top
-    prove level == depth
     prove source.chain(top) == source.chain(other)[..level + 1]
-    prove source.path(top) == source.path(other)[..level + 1]
   } else if source.path(top).is_prefix_of(source.path(other)) {
     prove source.path(top)[depth] == source.path(other)[depth]
     prove source.chain(other)[depth] == top
@@ -102,7 +99,7 @@ proof fn places_are_in_order(source: Volume, i: Int, j: Int) {
 
   first = source.filed.positions[i]
   second = source.filed.positions[j]
-  paths_are_in_order(source, i, j)
+  paths_are_in_order(source, i, j)  // So the first path ends, or is the lesser where they part.
   level = fork(source.path(first), source.path(second))
   if level == source.path(first).size {
     under_means_longer_path(source, first, second)
@@ -123,12 +120,9 @@ proof fn siblings_decide(source: Volume, first: Size, second: Size, level: Int) 
   chain_is_above(source, second)
   left = source.entries[source.chain(first)[level]]
   right = source.entries[source.chain(second)[level]]
-  prove every k in 0..level { source.path(first)[k] == source.path(second)[k] }
   prove every k in 0..level { source.chain(first)[k] == source.chain(second)[k] }
   prove source.entries[first].above[..level] == source.entries[second].above[..level]
-  prove left.above == right.above
   steps_compare_words(source, source.chain(first)[level], source.chain(second)[level])
-  prove left.precedes_sibling(right)
   prove source.entries[first].is_or_is_under(left) and source.entries[second].is_or_is_under(right)
 }
 
@@ -141,6 +135,7 @@ proof fn steps_compare_words(source: Volume, first: Size, second: Size) {
     (left.words(), left.key, left.index) < (right.words(), right.key, right.index)
   }
 
+  // A space ends each word, and sorts before anything that could make it longer.
   words_are_above_a_space(left)
   words_are_above_a_space(right)
   spaces_keep_order(left.words(), right.words())
@@ -152,18 +147,6 @@ spec fn is_above_a_space(word: [u8]) -> Bool {
 
 proof fn words_are_above_a_space(entry: Entry) {
   claim every word in entry.words() { is_above_a_space(word) }
-
-  words_have_no_control(
-    word_search.spaced(
-      key_of(without_apostrophes(if entry.depth() == 0 { entry.full_name } else { entry.own_text }))
-    )
-  )
-}
-
-proof fn words_have_no_control(text: [u8]) {
-  require every byte in text { byte >= ' ' }
-
-  claim every word in text.word_list() { is_above_a_space(word) }
 }
 
 proof fn spaces_keep_order(a: [[u8]], b: [[u8]]) {
@@ -191,9 +174,5 @@ proof fn first_words_decide(a: [u8], b: [u8], after_a: [u8], after_b: [u8]) {
 
   if a.size > 0 and b.size > 0 and a[0] == b[0] {
     first_words_decide(a[1..], b[1..], after_a, after_b)
-    less_past(a + " " + after_a, b + " " + after_b, 1)
-    less_past(a, b, 1)
-  } else if a.size == 0 and b.size == 0 {
-    less_past(a + " " + after_a, b + " " + after_b, 1)
   }
 }
