@@ -40,7 +40,20 @@ A full name fits if each word of the query begins some word of it, in any order.
 
 A word is a run of letters, marks and numbers. Accents (U+0300 to U+036F) are dropped first, so "seguin" finds "Séguin", but "o" doesn't find "Ørsted".
 
-This strategy looks at every name, and other clients wait while it does. With 500,000 names that takes 10 to 70 ms, or a few seconds if they all share a hundred words with the query.
+This strategy looks at every name, and other clients wait while it does. With 500,000 names that takes 10 to 100 ms, or a few seconds if they all share a hundred words with the query.
+
+## The order of matches
+Volumes come in the order of their files. Each volume's matches, by any strategy, are filed word by word, as in a printed index, and so are its definitions if DEFINE finds several. Names are shown as they were written, and inside a definition, subheadings stay in the file's order.
+
+Two headings, or two subheadings of the same parent, are compared by their own text:
+- The apostrophes ' and ’ are dropped, and then the words are taken as `words` finds them, with case folded and accents dropped. So "O'Brien" is filed as "obrien", though `words` still finds it by "brien".
+- The first word that differs decides, by code point, and a word comes before a longer one that it begins. So "steam engine" comes before "steamships".
+- A text that runs out of words comes first, so one with no word is first of all.
+- Texts with the same words go by code point with just their case and spacing folded, so "resume" comes before "résumé". If they still tie, as "resume" and "Resume" do, they keep the file's order.
+
+All that's under a heading or subheading is filed straight after it, whether or not it's listed itself. So the subheadings of "steam" come before "steam engine". A heading with a colon in it is filed as any other is.
+
+There are no rules for a language or for numbers, so "Ørsted" follows "Zola", and "A10" comes before "A4".
 
 ## Time limits
 A client may be silent for ten minutes between commands. It may leave a reply unread for ten minutes too, whether or not it's still sending, and the ten minutes start again when it reads on. After that it's dropped. A client that keeps reading at 1 KB a second or more is never dropped, as long as the server can see it read. A stopping server is gone in four seconds, whatever its clients do.
@@ -79,11 +92,12 @@ The files are read once, at the start. If one has a mistake, the server names th
 The proofs cover any files and any command lines, for calls that return. So they don't rule out a panic, which would end one connection, or keep the server from starting.
 
 ### Proved
-- **Loading** (volume_file.stet, main.stet). If a file is accepted, it has just one `volume:` and one `title:`, at its top. Its volume has every heading and subheading in it, each with just the pages and cross-references that are written under it, in order. No two volumes share a name. Full names are in order of their folded forms, and ties keep the file's order.
+- **Loading** (volume_file.stet, main.stet). If a file is accepted, it has just one `volume:` and one `title:`, at its top. Its volume has every heading and subheading in it, each with just the pages and cross-references that are written under it, in order. No two volumes share a name.
 - **Subheadings** (volume.stet, outline.stet). Each is under just what it was written under, and its full name is its parent's, a colon, a space and its own text.
 - **Syntax** (words.stet, command.stet). A line is split by the grammar in `words_of`. It gets 500 if its first word isn't a command, 502 if that command is left out, and 501 if its parameters don't fit. Any other line is read as the command that it spells.
 - **Codes** (reply.stet). A search gets 550 just when the database is unknown, else 551 just when the strategy is, and else 552 just when nothing fits. Each other command gets its own kind of reply.
-- **Searching** (lookup.stet, outline.stet, word_search.stet). DEFINE shows each entry that fits in the chosen volumes, once and in order, and no other. So does MATCH, apart from those that are under another that fits, each of which is under exactly one that's listed. `DEFINE` with a volume and a quoted full name, as MATCH lists them, finds that very entry.
+- **Searching** (lookup.stet, outline.stet, word_search.stet). DEFINE shows each entry that fits in the chosen volumes, once and in filing order, and no other. So does MATCH, apart from those that are under another that fits, each of which is under exactly one that's listed. `DEFINE` with a volume and a quoted full name, as MATCH lists them, finds that very entry.
+- **Filing** (filing.stet). However a file is arranged, its filing order has each entry once. Headings, and subheadings of one parent, go word by word, then by their folded full names, and only then by the file's order. All that's under an entry comes straight after it.
 - **Writing** (wire.stet). The bytes written for a reply are just those that layout.stet describes, with the right count. A definition has each subheading that's under it, once and in the file's order, and each entry has its own pages and cross-references.
 - **Framing** (framing.stet). Nothing in a volume can put a CR or an LF inside a line, or end a text early. Wrapping loses no locator.
 - **Links** (framing.stet). Braces that the server adds to a cross-reference hold all of it, just as it was written, and are the only braces on their line. A cross-reference that has no brace of its own always gets them.
@@ -91,7 +105,7 @@ The proofs cover any files and any command lines, for calls that return. So they
 - **Waiting** (talk.stet, delivery.stet). Waiting for a client to read takes none of its commands and sends nothing.
 
 ### Where the proofs stop
-- Whether an entry fits is judged on the folded forms of full names and queries. Folding case and spaces, when a space at the end of a prefix counts, dropping accents, and which characters make a word are only tested.
+- Whether an entry fits is judged on the folded forms of full names and queries. Filing is judged on the words of each text. Folding case and spaces, when a space at the end of a prefix counts, dropping accents and apostrophes, and which characters make a word are only tested.
 - They begin at the listener. Each line that's answered is just the bytes that were taken from it, but which bytes are dropped with a line that's too long, and the limit of 6144 bytes, are only tested.
 - They end at `Output.flush`, which records each piece as it hands it on. That those pieces reach the socket is only tested.
 - They don't cover the time limits. That a slow reader gets every answer, and that a stalled one is dropped, are only tested.
@@ -99,6 +113,7 @@ The proofs cover any files and any command lines, for calls that return. So they
 
 ### Tested
 - DEFINE and MATCH are compared, line by line, with a plain model (src/model.tests) on generated files. So is the whole server, with generated batches that arrive in generated pieces.
+- Rearranging a generated file that has no ties doesn't change its lists. The built server files 500,000 headings that begin with accents and punctuation, and answers as many searches for two at opposite ends.
 - A batch is cut at every byte. The built server gets 16 MB of commands at once, with 500,000 headings loaded, and serves a hundred clients together. It also defines and searches a heading with 500,000 subheadings.
 - The built server, with 32 MB of memory, is filled with clients that all stall on each kind of large reply, and each of them then gets every answer.
 - The longest values that a file may have fit RFC 2229's lines.
