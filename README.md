@@ -89,25 +89,25 @@ A definition puts each cross-reference in braces, which DICT clients show as a l
 The files are read once, at the start. If one has a mistake, the server names the line and doesn't start.
 
 ## What's proved, and what's tested
-The proofs cover any files and any command lines, for calls that return. So they don't rule out a panic, which would end one connection, or keep the server from starting.
+The proofs cover any files and any command lines, but they don't say that the work finishes. A panic could end one connection, or keep the server from starting. A connection is also reset, even partway through a reply, if memory runs short or its search computes for ten seconds.
 
 ### Proved
 - **Loading** (volume_file.stet, main.stet). If a file is accepted, it has just one `volume:` and one `title:`, at its top. Its volume has every heading and subheading in it, each with just the pages and cross-references that are written under it, in order. No two volumes share a name.
 - **Subheadings** (volume.stet, outline.stet). Each is under just what it was written under, and its full name is its parent's, a colon, a space and its own text.
-- **Syntax** (words.stet, command.stet). A line is split by the grammar in `words_of`. It gets 500 if its first word isn't a command, 502 if that command is left out, and 501 if its parameters don't fit. Any other line is read as the command that it spells.
-- **Codes** (reply.stet). A search gets 550 just when the database is unknown, else 551 just when the strategy is, and else 552 just when nothing fits. Each other command gets its own kind of reply.
-- **Searching** (lookup.stet, outline.stet, word_search.stet). DEFINE shows each entry that fits in the chosen volumes, once and in filing order, and no other. So does MATCH, apart from those that are under another that fits, each of which is under exactly one that's listed. `DEFINE` with a volume and a quoted full name, as MATCH lists them, finds that very entry.
-- **Filing** (filing.stet). However a file is arranged, its filing order has each entry once. Headings, and subheadings of one parent, go word by word, then by their folded full names, and only then by the file's order. All that's under an entry comes straight after it.
+- **Syntax** (words.stet, command.stet). A line is split at spaces and tabs, with quotes keeping a phrase together and a backslash escaping the next byte. It gets 500 if its first word isn't a command, 502 if that command is left out, and 501 if its parameters are malformed or don't fit the command. Any other line is read as the command that it spells.
+- **Codes** (reply.stet). A search gets the first of these that applies: 550 for an unknown database, 551 for an unknown strategy, or 552 if nothing fits. Otherwise it gets its results. Each other command gets its own kind of reply.
+- **Searching** (lookup.stet, outline.stet, word_search.stet). DEFINE shows each entry that fits in the chosen volumes, once and in filing order, and no other. So does MATCH, but it leaves out a subheading if something that it's under fits too. Such a subheading is under exactly one entry that's listed. `DEFINE` with a volume and a quoted full name, as MATCH lists them, finds that very entry.
+- **Filing** (filing.stet). However a file is arranged, its filing order has each entry once. Headings, and subheadings of one parent, go word by word, then by their full names with case and spacing folded, and only then by the file's order. All that's under an entry comes straight after it.
 - **Writing** (wire.stet). The bytes written for a reply are just those that layout.stet describes, with the right count. A definition has each subheading that's under it, once and in the file's order, and each entry has its own pages and cross-references.
 - **Framing** (framing.stet). Nothing in a volume can put a CR or an LF inside a line, or end a text early. Wrapping loses no locator.
 - **Links** (framing.stet). Braces that the server adds to a cross-reference hold all of it, just as it was written, and are the only braces on their line. A cross-reference that has no brace of its own always gets them.
-- **Order** (talk.stet). A connection writes the right reply to each line that it reads, once, before it reads the next. A line that's too long gets 500. Unless the listener fails a read, a write or a wait, or the client stalls, a connection ends only after QUIT.
-- **Waiting** (talk.stet, delivery.stet). Waiting for a client to read takes none of its commands and sends nothing.
+- **Order** (talk.stet). A connection writes the right reply to each line that it reads, once, before it reads the next. A line that's too long gets 500. The server chooses to hang up only after QUIT, when the client stalls, or when a read, a write or a wait fails, as it does on a timeout or a shutdown.
+- **Waiting** (talk.stet, delivery.stet). Waiting for a client to read between commands loses none of them, and sends nothing. After QUIT or ten minutes' silence, whatever the client sends is ignored.
 
 ### Where the proofs stop
 - Whether an entry fits is judged on the folded forms of full names and queries. Filing is judged on the words of each text. Folding case and spaces, when a space at the end of a prefix counts, dropping accents and apostrophes, and which characters make a word are only tested.
-- They begin at the listener. Each line that's answered is just the bytes that were taken from it, but which bytes are dropped with a line that's too long, and the limit of 6144 bytes, are only tested.
-- They end at `Output.flush`, which records each piece as it hands it on. That those pieces reach the socket is only tested.
+- They begin with the bytes that Stet's server library reads from a client. Each line that's answered is just as it arrived, but which bytes are dropped with a line that's too long, and the limit of 6144 bytes, are only tested.
+- They end where a reply's bytes are handed on for sending (`Output.flush`). That those bytes reach the client, with nothing added, is only tested. So are the 220 greeting, and the 420 and 421 goodbyes.
 - They don't cover the time limits. That a slow reader gets every answer, and that a stalled one is dropped, are only tested.
 - They say what an accepted file gives. That a good file is accepted, that other mistakes are refused, which one is reported, and that volumes are searched in the order of the files are only tested.
 
@@ -115,7 +115,7 @@ The proofs cover any files and any command lines, for calls that return. So they
 - DEFINE and MATCH are compared, line by line, with a plain model (src/model.tests) on generated files. So is the whole server, with generated batches that arrive in generated pieces.
 - Rearranging a generated file that has no ties doesn't change its lists. The built server files 500,000 headings that begin with accents and punctuation, and answers as many searches for two at opposite ends.
 - A batch is cut at every byte. The built server gets 16 MB of commands at once, with 500,000 headings loaded, and serves a hundred clients together. It also defines and searches a heading with 500,000 subheadings.
-- The built server, with 32 MB of memory, is filled with clients that all stall on each kind of large reply, and each of them then gets every answer.
+- The built server, with 32 MB of memory, is filled with clients that all stall on each kind of large reply, and each of them then gets every answer. REVIEWS.md has a case where some don't, with volumes that take most of the memory.
 - The longest values that a file may have fit RFC 2229's lines.
 - A value may have any character but a control or a line or paragraph separator, and no other line ending can hide a line of a file.
 - The time limits, with generated clients that pause, send, read slowly, quit and close their sending side. slow/readers.stet checks them on real sockets. It takes thirteen minutes, so it's run by hand.
