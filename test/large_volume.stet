@@ -1,9 +1,9 @@
 // Checks the built server with a volume that takes most of its memory.
-import exec
 import io
 import net
 import settings
 import tasks
+import ./limited
 import ./visits
 
 const client_count = 256
@@ -12,26 +12,21 @@ const min_clients = 20
 type Outcome = served | refused | cut_off
 
 fn main() {
-  program = Env.get("PROGRAM") else panic("PROGRAM isn't set")
   port = settings.port("PORT") else panic("PORT isn't set")
   entries = List.filled_by(500_000, number => "heading: {heading(number)}\npages: 1, 2\n")
   io.save("v.txt", "volume: v\ntitle: T\n{entries.join("")}", durable: false)
-  command = exec.any_program(program, ["--listen", "127.0.0.1:{port}", "v.txt"])
-  expect_service(command, port)
+  for megabytes in [200, 128] {
+    if limited.start(port, megabytes) is not none { panic("the server listens in {megabytes} MB") }
+  }
+
+  server = limited.start(port, 256) else panic("the server didn't start in 256 MB")
+  expect_service(port)
+  limited.stop(server)
 }
 
 fn heading(number: Int) -> Text { "subject {number.zero_pad(6)}, a note on it" }
 
-fn expect_service(command: exec.Command, port: net.Port) {
-  start = exec.Start {
-    output: :pipe,
-    error: :inherit,
-    settings: [exec.EnvVar { name: "STET_MEMORY", value: "256M" }],
-  }
-
-  :started(server) = exec.start(command, start) else panic("the server didn't start")
-  if Exec.stream(server, :output)?.next() is none { panic("the server didn't start") }
-
+fn expect_service(port: net.Port) {
   batch = "MATCH v prefix \"subject 0\"\r\n" + "STATUS\r\n".repeat(5000)
   matches = List.filled_by(100_000, number => "v \"{heading(number)}\"\r\n").join("")
   expected = "152 100000 matches found\r\n{matches}.\r\n250 ok\r\n" + "210 running\r\n".repeat(5000)
@@ -49,8 +44,6 @@ fn expect_service(command: exec.Command, port: net.Port) {
     served = outcomes.count(outcome => outcome is :served)
     if cut_off > 0 or served < min_clients { panic("{served} were served, and {cut_off} cut off") }
   })
-
-  if exec.stop(server, :term, 10s) is not :exited(0) { panic("the server didn't stop cleanly") }
 }
 
 // A client that's let in sends the batch, closes its sending side, and pauses before it reads.
