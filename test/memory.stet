@@ -1,0 +1,75 @@
+// Checks that the built server answers every client that it lets in, whatever share of its memory
+// the volumes take. test/crowd.stet has each kind of reply, where that share is small.
+import io
+import net
+import settings
+import tasks
+import ./limited
+import ./visits
+
+const heading_count = 250_000
+
+// The volume needs a limit between these two, in MB.
+const too_little = 16
+const plenty = 144
+
+// The lists fill the sockets, and then the rest is more than the server keeps as a backlog.
+fn batch() -> Text {
+  "MATCH v prefix 'subject 00'\r\n".repeat(4)
+    + "CLIENT {"x".repeat(6000)}\r\n".repeat(200)
+    + "QUIT\r\n"
+}
+
+fn main() {
+  port = settings.port("PORT") else panic("PORT isn't set")
+  entries = List.filled_by(heading_count, number => {
+    "heading: subject {number.zero_pad(6)}, a note on it\npages: 1, 2\n"
+  })
+
+  io.save("v.txt", "volume: v\ntitle: T\n{entries.join("")}", durable: false)
+
+  // The volume takes all that it may, then about three quarters, and then just under half.
+  least = least_limit(port)
+  for megabytes in [least, least * 9 / 8, least * 7 / 4] {
+    server = limited.start(port, megabytes) else panic("the server didn't start in {megabytes} MB")
+    if not tasks.limit_waits(100s, () => is_crowd_served(port)) {
+      panic("clients lost some of their replies in {megabytes} MB")
+    }
+
+    limited.stop(server)
+  }
+}
+
+// Returns the fewest MB in which the server listens.
+fn least_limit(port: net.Port) -> Int {
+  var low = too_little, high = plenty
+  while high - low > 1 {
+    middle = (low + high) / 2
+    if limited.start(port, middle) is some(server) {
+      limited.stop(server)
+      high = middle
+    } else {
+      low = middle
+    }
+  }
+
+  high
+}
+
+// Fills the server. Its clients all pause partway through a command, and then all stall at once.
+fn is_crowd_served(port: net.Port) -> Bool {
+  commands = batch()
+  expected = visits.replies_when_alone(port, commands)
+  _ = tasks.sleep(2s)  // That client may have had the only place, which takes a moment to free.
+  clients = visits.fill(port, 1)
+  for client in clients { client.add("STA") }
+  _ = tasks.sleep(6s)
+  for client in clients {
+    client.add("TUS\r\n")
+    if visits.next_line(client) != "210 running\r\n" { return false }
+  }
+
+  not tasks
+    .map(clients, client => visits.is_served_after_stalling(client, commands, expected))
+    .has(false)
+}
