@@ -14,6 +14,7 @@ None.
 8. Where the server adds braces, they hold one whole cross-reference, just as I wrote it.
 9. Each page, cross-reference and subheading is shown once in a definition, under just what I wrote it under, in my order.
 10. Each volume's matches come in the order of an index, however I arranged its file, apart from ties. Inside a definition, subheadings stay in my order.
+11. If the server greets me with 220, I never lose an answer because it let in more clients than it has memory for.
 
 ## Other rules
 - Case is folded by Unicode's full rules, so "STRASSE" finds "Straße". An accented letter may be typed as one character or two.
@@ -44,7 +45,7 @@ None.
 - A client that has quit, or closed its sending side, keeps its place until it has its replies, with the same ten minutes to read on. Whatever it sends after QUIT is ignored.
 - If a stalled client asks for more, and those replies fill the server's socket, its ten minutes start again from then. That happens only once until it reads on.
 - A client that's dropped with a reply unread gets a reset, and no message. A full server says 420, and one that's stopping says 421.
-- The server lets in one client for each MiB of its memory limit, which is `STET_MEMORY`, or else the container's or the machine's.
+- The server works out how many clients to let in just once, after loading, by the rule in README.md. It lets in fewer if it's short of file descriptors.
 - When the server is full, a client that has sent nothing in its first five seconds is told 420 and gives way to a new one. In a flood, that can happen sooner.
 - A server that's stopping first answers the commands that have arrived. A client that hasn't read those replies in about 3.4 seconds is cut off, so that the server is gone in four.
-- The server exits with 2 for a bad option, and with 1 if it can't load a file or listen.
+- The server exits with 2 for a bad option, and with 1 if it can't load a file, has no room for a client, or can't listen.

@@ -62,6 +62,11 @@ The server sees only what the client's system takes from it, which has two effec
 - Reading shows in steps, usually of 100 to 400 KB. A client has to read a step in each ten minutes, so after a long pause, 1 KB a second may be too slow. A client that sets itself a receive buffer of many MB can have steps too large for that speed.
 - Once that system has taken the last of a reply, the time that the client spends reading it counts as silence. It gets all of that reply, but may find the connection closed afterwards.
 
+## Memory
+The server's memory limit is `STET_MEMORY`, as in `STET_MEMORY=512M`, or else the container's or the machine's.
+
+It sets aside an eighth of that limit, 4 MB more, and what its volumes take. It lets in two clients for each MB that's left, up to one for each MB of the limit, and tells the rest 420. So in 256 MB it lets in 256 clients with small volumes, and about 67 with volumes that take 186 MB. If there's no room for even one, it says so and exits with 1, without listening.
+
 ## A volume's file
     # A comment.
     volume: vol1

@@ -6,6 +6,7 @@ import tasks
 import server/config
 import server/listener
 import ./library { Library }
+import ./room
 import ./talk
 import ./volume_file
 
@@ -24,7 +25,7 @@ fn main() {
   has_listened = listener.serve(
     address.host,
     address.port,
-    talk.options,
+    listener.Options { ..talk.options, max_connections: client_limit() },
     port => Console.line("listening on {address.line_with_port(port)}"),
     connection => talk.handle_connection(edit connection, books),
     talk.send_goodbye,
@@ -56,4 +57,13 @@ fn load(files: [cli.File]) -> Library {
   }
 
   books
+}
+
+// Returns how many clients the loaded volumes leave memory for, or none if the listener's own limit
+// is lower, as it is with few file descriptors. It fails if there's no room for even one.
+fn client_limit() -> Int? {
+  memory = try room.measure()
+  count = memory.max_clients()
+  if count == 0 { fail config.exit_error(1, memory.shortage_message()) }
+  if count <= talk.options.effective_max_connections() { count } else { none }
 }

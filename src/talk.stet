@@ -1,19 +1,16 @@
 // Handles one connection: it reads each line, and sends the whole reply before it takes the next.
 import codec
 import net
-import runtime
 import server/listener
 import ./command
 import ./delivery { Delivery, patience }
 import ./library { Library }
 import ./reply { Reply, Status }
+import ./room
 import ./wire
 
 // RFC 2229 section 2.3 has a server accept lines of this many bytes.
 const max_line_size = 6144
-
-// A client may send this many bytes of commands before it reads any reply, if memory allows.
-const max_backlog = 16 << 20
 
 pub const options: listener.Options = listener.Options {
   idle_timeout: patience,
@@ -115,14 +112,7 @@ fn send_reply(edit connection: listener.Connection, answer: Reply, books: Librar
 fn send(edit connection: listener.Connection, text: Str) {
   claim if fails { listener.Connection.send_while_reading failed }
 
-  connection.send_while_reading(text, backlog_limit())
-}
-
-// When memory is short, the runtime stops a connection that holds about a 72nd of the limit. A
-// backlog can take three times its size while it grows, so this keeps it under that.
-fn backlog_limit() -> Size {
-  memory = runtime.read(:memory_limit) else return max_backlog
-  min(memory / 256, max_backlog)
+  connection.send_while_reading(text, room.backlog_limit())
 }
 
 // The banner ends with the optional capabilities, of which there are none, and a unique message id.

@@ -1,0 +1,45 @@
+// Shares out the memory that the volumes leave, since the runtime cuts off a connection that asks
+// for more than there's room for.
+import runtime
+
+const mib = 1 << 20
+
+// What's allowed for each client. A stalled one holds 100 to 200 KB.
+const client_share = 512 << 10
+
+// A client may send this many bytes of commands before it reads any reply, if memory allows.
+const max_backlog = 16 << 20
+
+// In bytes, the process's limit, and what it holds apart from its clients, which is mostly volumes.
+pub data Memory { limit: Size, held: Size }
+
+// Returns none if there's no limit.
+pub fn measure() -> Memory? {
+  Memory { limit: try runtime.read(:memory_limit), held: try runtime.read(:memory_long_lived) }
+}
+
+pub fn Memory.max_clients(self) -> Size {
+  // The runtime lets a connection hold an eighth of what's free below seven eighths of the limit.
+  // So eight shares have to stay free, even when every client has its own.
+  shares = (@limit / 8 * 7 - @held) / client_share - 8
+
+  // With small volumes, the rest is kept for backlogs.
+  min(max(shares, 0), @limit / mib)
+}
+
+// When memory is short, the runtime stops a connection that holds about a 72nd of the limit. A
+// backlog can take three times its size while it grows, so this keeps it under that.
+pub fn backlog_limit() -> Size {
+  memory = measure() else return max_backlog
+  min(memory.limit / 256, max_backlog)
+}
+
+// Loading takes about half as much again as the volumes do, so the advice allows for that too.
+pub fn Memory.shortage_message(self) -> LogLine {
+  held = @held.ceil_div(mib)
+  var message: LogLine =
+    "memory is short: the volumes take {held} MB and the limit is {@limit / mib} MB"
+  message.add(", which leaves no room for a client. Give the server more, as in ")
+  message.add("STET_MEMORY={held * 3 / 2 + 8}M, and raise its container's limit if it has one")
+  message
+}

@@ -1,0 +1,25 @@
+import serving
+
+type Megabytes = Int where 16 <= it <= 1 << 20  // The runtime accepts no smaller limit.
+
+test "by the runtime's own rule, each client may hold its share while all the others do" (
+  megabytes: Megabytes,
+) {
+  limit = megabytes * mib
+  for thousandths in 0..=1500 {
+    held = limit * thousandths / 1000
+    count = Memory { limit, held }.max_clients()
+    expect count == 0 or serving.may_hold(held + (count - 1) * client_share, limit) >= client_share
+  }
+}
+
+test "small volumes leave room for one client for each MiB of the limit" (megabytes: Megabytes) {
+  limit = megabytes * mib
+  expect Memory { limit, held: each(0, limit / 8) }.max_clients() == megabytes
+}
+
+test "larger ones leave room for fewer, or for none" {
+  expect [512, 256, 218, 217, 128].map(each => {
+    Memory { limit: each * mib, held: 186 * mib }.max_clients()
+  }) == [512, 68, 1, 0, 0]
+}
