@@ -41,7 +41,7 @@ None.
 - The server doesn't hang up on a web browser. Each line of an HTTP request gets its code.
 - AUTH, SASLAUTH, SASLRESP and OPTION get 502. `SHOW INFO *` and `SHOW INFO !` get 550.
 - A line may end in LF alone. One that has no ending when the client closes isn't answered.
-- A client may send 16 MiB of commands before it reads any reply. That's a 256th of the memory limit if the limit is under 4 GiB, and less if the server is short of memory. After that, the server reads more only as the client reads.
+- A client may send 16 MiB of commands before it reads any reply. That's a 256th of the memory limit if the limit is under 4 GiB, and less if the server is short of memory. It's 64 KiB if the volumes take over half of the limit. After that, the server reads more only as the client reads.
 - A client that has quit, or closed its sending side, keeps its place until it has its replies, with the same ten minutes to read on. Whatever it sends after QUIT is ignored.
 - If a stalled client asks for more, and those replies fill the server's socket, its ten minutes start again from then. That happens only once until it reads on.
 - A client that's dropped with a reply unread gets a reset, and no message. A full server says 420, and one that's stopping says 421.

@@ -27,10 +27,15 @@ pub fn Memory.max_clients(self) -> Size {
   min(max(shares, 0), @limit / mib)
 }
 
-// When memory is short, the runtime stops a connection that holds about a 72nd of the limit. A
-// backlog can take three times its size while it grows, so this keeps it under that.
+// A backlog can take three times its size while it grows.
 pub fn backlog_limit() -> Size {
   memory = measure() else return max_backlog
+
+  // The listener stops reading backlogs when memory is short, but with large volumes that's too
+  // late. So then each has to fit in its client's share.
+  if memory.held > memory.limit / 2 { return client_share / 8 }
+
+  // Otherwise memory stays under about three quarters full, where a connection may hold a 72nd.
   min(memory.limit / 256, max_backlog)
 }
 
