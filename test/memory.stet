@@ -28,9 +28,9 @@ fn main() {
 
   io.save("v.txt", "volume: v\ntitle: T\n{entries.join("")}", durable: false)
 
-  // The volume takes all that it may, then about three quarters, and then just under half.
+  // The volume takes all that it may, then about three quarters, and then just over and under half.
   least = least_limit(port)
-  for megabytes in [least, least * 9 / 8, least * 7 / 4] {
+  for megabytes in [least, least * 9 / 8, least * 3 / 2, least * 7 / 4] {
     server = limited.start(port, megabytes) else panic("the server didn't start in {megabytes} MB")
     if not tasks.limit_waits(100s, () => is_crowd_served(port)) {
       panic("clients lost some of their replies in {megabytes} MB")
