@@ -18,9 +18,10 @@ pub const options: listener.Options = listener.Options {
   shutdown_timeout: 4s,
   files_per_connection: 0,
 
-  // This decides how many clients are let in. The listener reads less of a backlog when memory is
-  // short, but a stalled client still holds over 100 KB, and the volumes need their share too.
-  memory_per_connection: 512 << 10,
+  // The listener counts this much for each client that pauses inside a command, and drops some if
+  // that comes to a 32nd of the limit while memory is short. So it's just what such a client holds,
+  // and room.stet decides how many are let in.
+  memory_per_connection: 20 << 10,
 
   // Without this, a client that begins with `DEFINE * HTTP/1.1` is taken for a browser and cut off.
   // A web page can then send commands too, but none changes anything, and no reply is HTTP.
