@@ -985,3 +985,35 @@ test "headings that tie keep their subheadings apart, and DEFINE files its own t
       """)
   })
 }
+
+// The file of a volume named v, whose headings are given with slashes between them.
+fn file_of(headings: Str) -> Text {
+  "volume: v\ntitle: T\nheading: {headings.replace(" / ", "\nheading: ")}"
+}
+
+fn with_headings(headings: Str, scenario: fn()) {
+  with_files([("v.txt", file_of(headings))], scenario)
+}
+
+// The reply that defines some of those headings.
+fn definitions_of(headings: Str) -> Text {
+  texts = headings.split_text(" / ").map(name => "151 \"{name}\" v \"T\"\n{name}\n.\n")
+  crlf("150 {texts.size} definitions retrieved\n{texts.join("")}250 ok")
+}
+
+test "either apostrophe finds the other" with scenarios {
+  with_headings("O’Connell, Daniel / miners' strike", () => {
+    expect ask(`DEFINE v "O'Connell, Daniel"`) == definitions_of("O’Connell, Daniel")
+    expect ask(`MATCH v prefix "o'c"`) == listing_in("v", "O’Connell, Daniel")
+    expect ask(`MATCH v exact "miners’ strike"`) == listing_in("v", "miners' strike")
+    expect ask(`DEFINE v "OConnell, Daniel"`) == no_match
+  })
+}
+
+test "names that differ in their apostrophes are separate, and ’ quotes nothing" with scenarios {
+  with_headings("O’Brien / O'Brien", () => {
+    expect ask(`MATCH v exact "O'Brien"`) == listing_in("v", "O’Brien / O'Brien")
+    expect ask("DEFINE v O’Brien") == definitions_of("O’Brien / O'Brien")
+    expect ask("DEFINE v O'Brien") == "501 syntax error, illegal parameters\r\n"
+  })
+}
