@@ -14,7 +14,7 @@ pub table Letter | typed: Str | plain: Str | in_word: Str {
   colon          | ":"        | ":"        | ""
   quote          | "\""       | "\""       | ""
   apostrophe     | "'"        | "'"        | ""
-  curly          | "’"        | "’"        | ""
+  curly          | "’"        | "'"        | ""
   backslash      | "\\"       | "\\"       | ""
   opening_brace  | "\{"       | "\{"       | ""
   closing_brace  | "}"        | "}"        | ""

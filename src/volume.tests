@@ -89,3 +89,38 @@ test "just the two apostrophes are dropped, wherever they are" {
 test "texts with the same words go by their folded forms" {
   expect_filed(["'", "?", "\u{301}", `"o'b"`, "o'b", "ob", "OB!", "o’b", "ób"])
 }
+
+// A piece of a name or a query. Some can be typed in two ways, which should make no difference.
+type Piece = letter | space | accent | apostrophe | other(Char)
+type Pieces = List<Piece> where it.size <= 6
+
+fn Piece.spellings(self) -> (Text, Text) {
+  match self {
+    :letter => ("e", "e")
+    :space => (" ", " ")
+    :accent => ("\u{301}", "\u{301}")
+    :apostrophe => ("'", "’")
+    :other(c) => if Printable.of("{c}") is none { ("", "") } else { ("{c}", "{c}") }
+  }
+}
+
+fn plain(pieces: [Piece]) -> Text { pieces.map(piece => piece.spellings().0).join("") }
+fn typeset(pieces: [Piece]) -> Text { pieces.map(piece => piece.spellings().1).join("") }
+
+test "how a name or a query is typed never changes whether it fits" (name: Pieces, other: Pieces) {
+  for query in [other[..]] + List.filled_by(name.size + 1, size => name[..size]) {
+    for strategy in Strategy.all {
+      count = found([plain(name)], strategy, plain(query)).size
+      expect found([typeset(name)], strategy, plain(query)).size == count
+      expect found([plain(name)], strategy, typeset(query)).size == count
+      expect found([typeset(name)], strategy, typeset(query)).size == count
+    }
+  }
+}
+
+test "nor does it change where the name is filed" (name: Pieces, other: Pieces) {
+  for neighbor in [plain(name), plain(other)] {
+    is_first = found([plain(name), neighbor], :prefix, "")[0] == plain(name)
+    expect (found([typeset(name), neighbor], :prefix, "")[0] == typeset(name)) == is_first
+  }
+}
