@@ -20,7 +20,7 @@ Anyone who can reach that address can read every volume. Ask it with any DICT cl
 | `SHOW INFO vol1`, `SHOW SERVER`, `STATUS`, `HELP` | a description |
 | `CLIENT text`, `QUIT` | an acknowledgment, or a goodbye |
 
-In a search, the database `*` is every volume, and `!` is the first that has a match, in the order of the files. Searches ignore case and extra spaces. Accents and punctuation count, except in `words`. There's no authentication and no MIME option.
+In a search, the database `*` is every volume, and `!` is the first that has a match, in the order of the files. Searches ignore case and extra spaces, and read ’ as '. Otherwise accents and punctuation count, except in `words`. There's no authentication and no MIME option.
 
 ## Subheadings
 Searches go by full names. A heading's is its text. A subheading's is its parent's full name, a colon, a space and its own text, as in "steam engine: patents". A definition ends with its subheadings, in the file's order:
@@ -49,7 +49,7 @@ Two headings, or two subheadings of the same parent, are compared by their own t
 - The apostrophes ' and ’ are dropped, and then the words are taken as `words` finds them, with case folded and accents dropped. So "O'Brien" is filed as "obrien", though `words` still finds it by "brien".
 - The first word that differs decides, by code point, and a word comes before a longer one that it begins. So "steam engine" comes before "steamships".
 - A text that runs out of words comes first, so one with no word is first of all.
-- Texts with the same words go by code point with just their case and spacing folded, so "resume" comes before "résumé". If they still tie, as "resume" and "Resume" do, they keep the file's order.
+- Texts with the same words go by code point with just their case and spacing folded and ’ read as ', so "resume" comes before "résumé". If they still tie, as "resume" and "Resume" do, they keep the file's order.
 
 All that's under a heading or subheading is filed straight after it, whether or not it's listed itself. So the subheadings of "steam" come before "steam engine". A heading with a colon in it is filed as any other is.
 

@@ -302,6 +302,8 @@ fn query_key(strategy: Strategy, query: Str) -> Text {
   if strategy is :prefix and ends_a_word { "{key} " } else { key }
 }
 
-// Headings are compared by this key, which ignores case, spacing, and whether an accented letter
-// was typed as one character or two.
-fn key_of(text: Str) -> Text { unicode.name_key(unicode.words(text).join(" ")) }
+// Headings are compared by this key, which ignores case, spacing, which apostrophe was typed, and
+// whether an accented letter was typed as one character or two.
+fn key_of(text: Str) -> Text {
+  unicode.name_key(unicode.words(text.replace("’", "'")).join(" "))
+}

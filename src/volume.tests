@@ -87,7 +87,7 @@ test "just the two apostrophes are dropped, wherever they are" {
 }
 
 test "texts with the same words go by their folded forms" {
-  expect_filed(["'", "?", "\u{301}", `"o'b"`, "o'b", "ob", "OB!", "o’b", "ób"])
+  expect_filed(["'", "?", "\u{301}", `"o'b"`, each("o'b", "o’b"), "ob", "OB!", "ób"])
 }
 
 // A piece of a name or a query. Some can be typed in two ways, which should make no difference.
