@@ -1017,3 +1017,34 @@ test "names that differ in their apostrophes are separate, and ’ quotes nothin
     expect ask("DEFINE v O'Brien") == "501 syntax error, illegal parameters\r\n"
   })
 }
+
+test "an invisible character hides no heading, and is shown as it was written" with scenarios {
+  with_headings("steam\u{ad}ships / steamboats / \u{200b}coal", () => {
+    expect ask("DEFINE v steamships") == definitions_of("steam\u{ad}ships")
+    expect ask("MATCH v prefix steams") == listing_in("v", "steam\u{ad}ships")
+    expect ask("MATCH v words steamships") == listing_in("v", "steam\u{ad}ships")
+    expect ask("MATCH v words ships") == no_match
+    expect ask("DEFINE v co\u{2060}al") == definitions_of("\u{200b}coal")
+    expect ask(`MATCH v prefix ""`)
+      == listing_in("v", "\u{200b}coal / steamboats / steam\u{ad}ships")
+  })
+}
+
+test "spaces count as they would without an invisible character beside them" with scenarios {
+  with_headings("Newton / New \u{feff} York", () => {
+    expect ask(`DEFINE v "new york"`) == definitions_of("New \u{feff} York")
+    expect ask("MATCH v prefix \"new \u{200b}\"") == listing_in("v", "New \u{feff} York")
+  })
+}
+
+fn expect_second_is_refused(headings: Str, message: Str) {
+  scenarios.run(main, autostart: false, files: [("v.txt", file_of(headings))], () => {
+    ended = run_command("--listen 127.0.0.1:8090 v.txt")
+    expect ended.exit_code == 1 and ended.stdout == ""
+    expect ended.stderr.contains("v.txt, line 4: {message}")
+  })
+}
+
+test "a heading with nothing to see is refused" with scenarios {
+  expect_second_is_refused("coal / \u{200b} \u{ad}", "a value is missing")
+}
