@@ -18,6 +18,8 @@ pub table Letter | typed: Str | plain: Str | in_word: Str {
   backslash      | "\\"       | "\\"       | ""
   opening_brace  | "\{"       | "\{"       | ""
   closing_brace  | "}"        | "}"        | ""
+  soft_hyphen    | "\u{ad}"   | ""         | ""
+  zero_width     | "\u{200b}" | ""         | ""
 }
 
 pub type Phrase = List<Letter> where it.size <= 4
@@ -34,8 +36,12 @@ fn plain(letters: [Letter]) -> Text {
   text
 }
 
+fn visible(letters: [Letter]) -> List<Letter> {
+  letters.filter(letter => letter is not :soft_hyphen | :zero_width)
+}
+
 fn words_in(letters: [Letter]) -> List<Text> {
-  letters
+  visible(letters)
     .split_where(letter => letter.in_word.is_empty())
     .map(run => run.map(letter => letter.in_word).join(""))
     .filter(word => not word.is_empty())
@@ -47,12 +53,21 @@ pub type Detail = pages(first: u8, more: List<u8>) | see(Phrase) | see_also(Phra
 pub type Level = heading | subheading | subsubheading
 pub data Item { level: Level, text: Phrase, details: List<Detail> }
 
-// An item that's in a file. Its `parent` is a position among the others.
-pub data Filed { item: Item, parent: Int?, full_name: List<Letter> }
+// An item that's in a file. Its `parent` is a position among the others, and `seen_name` is what
+// its full name would be if nothing invisible had been typed.
+pub data Filed { item: Item, parent: Int?, full_name: List<Letter>, seen_name: List<Letter> }
 
 fn without_end_spaces(letters: [Letter]) -> List<Letter> {
   start = letters.find_where(letter => letter != :space) else return []
   copy letters[start..(letters.find_last_where(letter => letter != :space) else start) + 1]
+}
+
+// Leaves out each space that has nothing to see after it.
+fn before_colon(name: [Letter]) -> List<Letter> {
+  List
+    .filled_by(name.size, at => at)
+    .filter(at => name[at] != :space or visible(name[at..]).any(letter => letter != :space))
+    .map(at => name[at])
 }
 
 // A work's volumes are named v2, v1 and v0, so that the files' order isn't that of their names.
@@ -74,19 +89,21 @@ pub fn Work.items(self, number: Int) -> List<Filed> {
     }
 
     text = without_end_spaces(item.text)
-    var full_name = copy text
+    seen = without_end_spaces(visible(item.text))
+    var full_name = copy text, seen_name = copy seen
     if parent is some(at) {
-      full_name = kept[at].full_name + [Letter.colon, Letter.space] + text
+      full_name = before_colon(kept[at].full_name) + [Letter.colon, Letter.space] + text
+      seen_name = kept[at].seen_name + [Letter.colon, Letter.space] + seen
     }
 
-    if text.is_empty() or kept.any(each => each.full_name == full_name) { continue }
+    if seen.is_empty() or kept.any(each => each.seen_name == seen_name) { continue }
     if level is :heading {
       heading = kept.size
       subheading = none
     }
 
     if level is :subheading { subheading = kept.size }
-    kept.push(Filed { item: Item { ..item, level }, parent, full_name })
+    kept.push(Filed { item: Item { ..item, level }, parent, full_name, seen_name })
   }
 
   kept
@@ -143,10 +160,10 @@ pub fn Search.finds(self, filed: Filed) -> Bool {
   if @kind is :words {
     starts = words_in(@query)
     return not starts.is_empty()
-      and starts.all(start => words_in(filed.full_name).any(word => word.starts_with(start)))
+      and starts.all(start => words_in(filed.seen_name).any(word => word.starts_with(start)))
   }
 
-  heading = plain(filed.full_name)
+  heading = plain(filed.seen_name)
   if @kind is :define | :exact {
     heading.trim() == plain(@query).trim()
   } else {
@@ -168,7 +185,7 @@ fn in_index_order(items: [Filed], parent: Int?) -> List<Int> {
   List
     .filled_by(items.size, at => at)
     .filter(at => items[at].parent == parent)
-    .sorted_by(at => (items[at].item.words(), plain(items[at].full_name), at))
+    .sorted_by(at => (items[at].item.words(), plain(items[at].seen_name), at))
     .flat_map(at => [at] + in_index_order(items, at))
 }
 

@@ -91,8 +91,15 @@ test "texts with the same words go by their folded forms" {
 }
 
 // A piece of a name or a query. Some can be typed in two ways, which should make no difference.
-type Piece = letter | space | accent | apostrophe | other(Char)
+type Piece = letter | space | accent | apostrophe | unseen(Unseen) | other(Char)
 type Pieces = List<Piece> where it.size <= 6
+
+table Unseen       | typed: Str {
+  soft_hyphen      | "\u{ad}"
+  zero_width_space | "\u{200b}"
+  word_joiner      | "\u{2060}"
+  byte_order_mark  | "\u{feff}"
+}
 
 fn Piece.spellings(self) -> (Text, Text) {
   match self {
@@ -100,6 +107,7 @@ fn Piece.spellings(self) -> (Text, Text) {
     :space => (" ", " ")
     :accent => ("\u{301}", "\u{301}")
     :apostrophe => ("'", "’")
+    :unseen(character) => ("", character.typed)
     :other(c) => if Printable.of("{c}") is none { ("", "") } else { ("{c}", "{c}") }
   }
 }
@@ -122,5 +130,14 @@ test "nor does it change where the name is filed" (name: Pieces, other: Pieces) 
   for neighbor in [plain(name), plain(other)] {
     is_first = found([plain(name), neighbor], :prefix, "")[0] == plain(name)
     expect (found([typeset(name), neighbor], :prefix, "")[0] == typeset(name)) == is_first
+  }
+}
+
+test "any other invisible character counts" {
+  for code in 0..=u32(0xe0fff) {
+    c = Char.of(code) else continue
+    if not unicode.is_default_ignorable(c) { continue }
+    is_dropped = Unseen.all.any(each => each.typed == "{c}")
+    expect found(["a{c}b"], :exact, "ab").is_empty() != is_dropped
   }
 }

@@ -180,3 +180,15 @@ test "a file with any other line ending is refused, or read as an editor shows i
     }
   }
 }
+
+test "a heading or subheading of just spaces and the four invisible characters is empty" {
+  unseen = each("\u{ad}", "\u{200b}", "\u{2060}", "\u{feff}", "\u{feff} \u{ad}\u{a0}\u{2060}")
+  start = "{top}heading: a\nsubheading: b\n"
+  for label in ["heading", "subheading", "subsubheading"] {
+    expect mistake_in("{start}{label}: {unseen}") == (5, :empty_value)
+    expect mistake_in("{start}{label}: {unseen}\u{200d}") is none
+  }
+
+  expect mistake_in("volume: v\ntitle: {unseen}\nheading: a\npages: {unseen}\nsee: {unseen}")
+    is none
+}

@@ -315,3 +315,22 @@ test "rearranging a file doesn't change a list, apart from ties" (work: model.Wo
     expect lines_for(command, first) == lines_for(command, second)
   }
 }
+
+test "an invisible character at any place in a name changes no search of a file" {
+  names: List<Text> = [" e\u{301} b ", " c ", " d "]
+  file = "volume: v\ntitle: T\nheading:{names[0]}\nsubheading:{names[1]}\nsubsubheading:{names[2]}"
+  unseen = each("\u{ad}", "\u{200b}", "\u{2060}", "\u{feff}")
+  for name in names {
+    for cut in 0..=name.size {
+      start = name.slice(0, cut) else continue
+      marked = volume_file.parse(file.replace(name, "{start}{unseen}{name[cut..]}"))
+      for strategy in Strategy.all {
+        for query in ["é b", "é b: c", "é b: c: d"] {
+          listed = lines_for("MATCH v {strategy.name} {quote(query)}", marked)
+          expect listed[0] == "152 1 matches found"
+          expect lines_for("DEFINE {listed[1]}", marked)[1] == "151 {listed[1][2..]} v \"T\""
+        }
+      }
+    }
+  }
+}
