@@ -1,7 +1,7 @@
 # Notes
 
 ## Open questions
-None.
+1. May a subheading's full name leave out a space that its parent ends with? The heading "coal", followed by a space and U+200B, is shown with both. If its subheading's full name kept that space, "coal: prices" wouldn't find it, which would break rule 12. So the full name keeps the U+200B and drops the space.
 
 ## Rules that must always hold
 1. In the volumes searched, whatever fits my search is either listed, or is under exactly one thing that's listed. Nothing is listed that doesn't fit.
@@ -15,10 +15,14 @@ None.
 9. Each page, cross-reference and subheading is shown once in a definition, under just what I wrote it under, in my order.
 10. Each volume's matches come in the order of an index, however I arranged its file, apart from ties. Inside a definition, subheadings stay in my order.
 11. If the server greets me with 220, I never lose an answer because it let in more clients than it has memory for.
+12. Typing ’ for ', or adding U+00AD, U+200B, U+2060 or U+FEFF, in a name or a query, never changes whether the name fits.
+13. Names are shown just as I wrote them.
 
 ## Other rules
 - Case is folded by Unicode's full rules, so "STRASSE" finds "Straße". An accented letter may be typed as one character or two.
 - Accents and punctuation count in `exact` and `prefix`, so "resume" doesn't find "résumé". But ’ is read as ', in names and in queries. Only ' and " quote a parameter.
+- Every search, and filing, treats those four invisible characters as if they had never been typed. Other invisible characters count. A heading or subheading with nothing but those four and spaces is a mistake, but a title, locator or cross-reference isn't.
+- The four still count toward the size of a value or a line, and in the name of a command, database or strategy.
 - A prefix is compared by the characters of its folded form, so "e" doesn't find "école", and "i" finds "İzmir".
 - A space at the end of a prefix counts, so "new " finds "New York" and not "Newton". An empty prefix lists every heading, and so no subheading.
 - Full names that differ only in case, in spacing or in ’ for ', such as "Bath" and "bath", are separate entries, each with its own subheadings, and a search finds both. The very same full name twice in one file is a mistake.

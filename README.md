@@ -22,8 +22,10 @@ Anyone who can reach that address can read every volume. Ask it with any DICT cl
 
 In a search, the database `*` is every volume, and `!` is the first that has a match, in the order of the files. Searches ignore case and extra spaces, and read ’ as '. Otherwise accents and punctuation count, except in `words`. There's no authentication and no MIME option.
 
+Pasted text often has a soft hyphen (U+00AD), a zero-width space (U+200B), a word joiner (U+2060) or a byte-order mark (U+FEFF). Every search, and filing, treats these four invisible characters as if they had never been typed, in names and in queries. Any other invisible character counts. Names are still shown as they were written.
+
 ## Subheadings
-Searches go by full names. A heading's is its text. A subheading's is its parent's full name, a colon, a space and its own text, as in "steam engine: patents". A definition ends with its subheadings, in the file's order:
+Searches go by full names. A heading's is its text. A subheading's is its parent's full name, a colon, a space and its own text, as in "steam engine: patents". If the parent ends in spaces and those invisible characters, the spaces are left out before the colon. A definition ends with its subheadings, in the file's order:
 
     steam engine
       Pages: xii, 25-40, 203n
@@ -85,7 +87,7 @@ It sets aside an eighth of that limit, 4 MB more, and what its volumes take. It 
 
 The file is UTF-8, and begins with `volume:` and `title:`. Headings may come in any order, each with any number of `pages:`, `see:` and `see also:` lines. Commas separate the locators in `pages:`, and each cross-reference has a line of its own. Indenting means nothing. Lines end in LF or CR LF, and a comment can't have any other line ending in it.
 
-A `subheading:` belongs to the latest heading, and a `subsubheading:` to that heading's latest `subheading:`. Pages and cross-references belong to the nearest heading or subheading above them. A subheading with nothing to belong to is a mistake, and so is the very same full name twice.
+A `subheading:` belongs to the latest heading, and a `subsubheading:` to that heading's latest `subheading:`. Pages and cross-references belong to the nearest heading or subheading above them. A subheading with nothing to belong to is a mistake, and so is a heading or subheading with nothing but spaces and the four invisible characters. So is the very same full name twice.
 
 A volume's name has up to 64 ASCII letters, digits, `-`, `_` and `.`. A title has up to 150 characters, and a full name, locator or cross-reference up to 300, so that replies fit the protocol's lines. None of them may have a tab, any other of Unicode's control characters, or a line or paragraph separator.
 

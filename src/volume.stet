@@ -2,6 +2,7 @@
 part filing, proofs/filing, proofs/volume
 
 import unicode
+import ./invisible
 import ./ordering { Ordering }
 import ./word_search
 import ./words
@@ -62,7 +63,9 @@ pub fn next_entry(earlier: [Entry], depth: Size, take text: Printable) -> Entry?
   above.push(earlier.size - 1)
   above.truncate(depth)
   parent = earlier[try above.get(depth - 1)]
-  full_name: Printable = "{parent.full_name}: {text}"
+
+  // A space that escaped trimming would come before the colon, where it would count in a search.
+  full_name: Printable = "{invisible.without_end_spaces(parent.full_name)}: {text}"
   Entry { ..Entry(full_name, earlier.size), own_text: text, above }
 }
 
@@ -82,7 +85,7 @@ pub spec fn Entry.can_follow(self, earlier: [Entry]) -> Bool {
     and @above.is_prefix_of(open_after(earlier))
     and (every index in @above { index < earlier.size })
     and if @above.last() is some(parent) {
-      @full_name == earlier[parent].full_name.bytes + ": " + @own_text
+      @full_name == invisible.without_end_spaces(earlier[parent].full_name).bytes + ": " + @own_text
     }
 }
 
@@ -298,12 +301,14 @@ fn query_key(strategy: Strategy, query: Str) -> Text {
   claim result == key_of(query) or (strategy is :prefix and result == key_of(query).bytes + " ")
 
   key = key_of(query)
-  ends_a_word = not key.is_empty() and query.chars.last() is some(c) and c.is_space()
-  if strategy is :prefix and ends_a_word { "{key} " } else { key }
+  if strategy is not :prefix or key.is_empty() { return key }
+  visible = invisible.removed_from(query)
+  if visible.chars.last() is some(c) and c.is_space() { "{key} " } else { key }
 }
 
-// Headings are compared by this key, which ignores case, spacing, which apostrophe was typed, and
-// whether an accented letter was typed as one character or two.
+// Headings are compared by this key, which ignores case, spacing, the invisible characters, which
+// apostrophe was typed, and whether an accented letter was typed as one character or two.
 fn key_of(text: Str) -> Text {
-  unicode.name_key(unicode.words(text.replace("’", "'")).join(" "))
+  visible = invisible.removed_from(text).replace("’", "'")
+  unicode.name_key(unicode.words(visible).join(" "))
 }

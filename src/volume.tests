@@ -64,7 +64,7 @@ test "words lose their accents before they're found, and keep any other mark" {
 test "just letters, marks and numbers are in a word" {
   // A letter, a modifier letter, two marks, and three kinds of number.
   for c in "語ʻ\u{20dd}\u{93f}٣Ⅷ²".chars { expect found(["a{c}b"], :words, "b").is_empty() }
-  for c in "_'’–+€©\u{a0}\u{ad}\u{200d}😀".chars { expect found(["a{c}b"], :words, "b").size == 1 }
+  for c in "_'’–+€©\u{a0}\u{200d}😀".chars { expect found(["a{c}b"], :words, "b").size == 1 }
 }
 
 // Checks that these headings are filed in this order, whichever way round they're given.

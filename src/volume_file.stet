@@ -2,6 +2,7 @@
 must only panic explicitly
 
 import unicode
+import ./invisible
 import ./volume { CrossReference, Entry, Name, Printable, Volume }
 
 // The sizes are in characters. They keep each line of a reply within RFC 2229's 1024, even a line
@@ -203,6 +204,7 @@ fn parse_entry(earlier: [Entry], line: Line) -> Entry fails Mistake {
 
   claim if succeeds { is_read_from(result, [line]) and result.can_follow(earlier) }
 
+  if invisible.is_blank(line.value) { fail line.mistake(:empty_value) }
   depth = if line.field is :heading { 0 } else if line.field is :subheading { 1 } else { 2 }
   entry = volume.next_entry(earlier, depth, line.checked(line.value))
     else fail line.mistake(if earlier.is_empty() { :no_heading } else { :no_subheading })
