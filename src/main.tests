@@ -1048,3 +1048,16 @@ fn expect_second_is_refused(headings: Str, message: Str) {
 test "a heading with nothing to see is refused" with scenarios {
   expect_second_is_refused("coal / \u{200b} \u{ad}", "a value is missing")
 }
+
+test "a heading that can't be told from an earlier one is refused" with scenarios {
+  expect_second_is_refused(
+    each("caf\u{e9} / cafe\u{301}", "steamships / steam\u{ad}ships"),
+    "this heading is already in the file",
+  )
+}
+
+test "headings that also differ in case or accents are still separate" with scenarios {
+  with_headings("caf\u{e9} / Cafe\u{301} / cafe", () => {
+    expect ask("DEFINE v caf\u{e9}") == definitions_of("caf\u{e9} / Cafe\u{301}")
+  })
+}
