@@ -192,3 +192,42 @@ test "a heading or subheading of just spaces and the four invisible characters i
   expect mistake_in("volume: v\ntitle: {unseen}\nheading: a\npages: {unseen}\nsee: {unseen}")
     is none
 }
+
+// Each of these looks unlike the others, and has all the spellings that are given for it.
+const glyphs: List<List<Text>> = [
+  ["e"],
+  ["\u{e9}", "e\u{301}", "e\u{ad}\u{301}"],
+  ["\u{c9}", "E\u{301}"],
+  ["\u{1ec7}", "e\u{323}\u{302}", "e\u{302}\u{2060}\u{323}", "\u{ea}\u{323}"],
+  ["\u{c5}", "\u{212b}", "A\u{30a}"],
+  ["\u{d55c}", "\u{1112}\u{1161}\u{11ab}"],
+  ["fi"],
+  ["\u{fb01}"],  // A ligature is only compatible with its letters.
+  ["'"],
+  ["’"],
+  ["a b", "a\u{feff} b"],
+  ["a  b", "a \u{200b} b"],
+  ["\u{200d}"],
+]
+
+test "two full names are the same just if they're spellings of the same text" {
+  spellings = glyphs.flat_map(glyph => glyph.map(spelling => (copy glyph[0], copy spelling)))
+  (before, after) = each(("", ""), ("\u{feff}", "\u{ad}"), ("\u{200b} ", " \u{2060}"))
+  for (first_glyph, first) in spellings {
+    for (second_glyph, bare) in spellings {
+      second = "{before}{bare}{after}"
+      for lines in [
+        "heading: x\nheading: {first}\nheading: {second}",
+        "heading: x\nsubheading: {first}\nsubheading: {second}",
+        "heading: x: {first}\nheading: x\nsubheading: {second}",
+        "heading: {second}\nsubheading: x\nheading: {first}: x",
+      ] {
+        if first_glyph == second_glyph {
+          expect mistake_in(top + lines) == (5, :repeated_heading)
+        } else {
+          expect mistake_in(top + lines) is none
+        }
+      }
+    }
+  }
+}
