@@ -87,7 +87,7 @@ It sets aside an eighth of that limit, 4 MB more, and what its volumes take. It 
 
 The file is UTF-8, and begins with `volume:` and `title:`. Headings may come in any order, each with any number of `pages:`, `see:` and `see also:` lines. Commas separate the locators in `pages:`, and each cross-reference has a line of its own. Indenting means nothing. Lines end in LF or CR LF, and a comment can't have any other line ending in it.
 
-A `subheading:` belongs to the latest heading, and a `subsubheading:` to that heading's latest `subheading:`. Pages and cross-references belong to the nearest heading or subheading above them. A subheading with nothing to belong to is a mistake, and so is a heading or subheading with nothing but spaces and the four invisible characters. So is the very same full name twice.
+A `subheading:` belongs to the latest heading, and a `subsubheading:` to that heading's latest `subheading:`. Pages and cross-references belong to the nearest heading or subheading above them. A subheading with nothing to belong to is a mistake, and so is a heading or subheading with nothing but spaces and the four invisible characters. So is the very same full name twice, even if the two differ in those characters, or in how their letters are composed (Unicode's canonical equivalence).
 
 A volume's name has up to 64 ASCII letters, digits, `-`, `_` and `.`. A title has up to 150 characters, and a full name, locator or cross-reference up to 300, so that replies fit the protocol's lines. None of them may have a tab, any other of Unicode's control characters, or a line or paragraph separator.
 

@@ -185,7 +185,7 @@ fn parse_entries(lines: [Line]) -> List<Entry> fails Mistake {
       :volume | :title => fail line.mistake(:second_header)
       :heading | :subheading | :subsubheading => {
         entry = parse_entry(entries, line)
-        if not full_names.add(entry.full_name) { fail line.mistake(:repeated_heading) }
+        if not full_names.add(as_it_looks(entry, entries)) { fail line.mistake(:repeated_heading) }
         entries.push(entry)
       }
       :pages | :see | :see_also => {
@@ -210,6 +210,22 @@ fn parse_entry(earlier: [Entry], line: Line) -> Entry fails Mistake {
     else fail line.mistake(if earlier.is_empty() { :no_heading } else { :no_subheading })
   if entry.full_name.char_count() > Field.heading.max_size { fail line.mistake(:long_name) }
   entry
+}
+
+// An entry's full name with its letters composed, as if no invisible character had been typed.
+// Unlike a search's key, this keeps its case, its apostrophes and the spacing inside each part.
+fn as_it_looks(entry: Entry, earlier: [Entry]) -> Text {
+  proved require entry.can_follow(earlier)
+
+  var name = ""
+  for index in entry.above { name.add("{own_part(earlier[index])}: ") }
+  unicode.nfc(name + own_part(entry))
+}
+
+fn own_part(entry: Entry) -> Text {
+  visible =
+    invisible.removed_from(if entry.depth() == 0 { entry.full_name } else { entry.own_text })
+  unicode.trim(visible)
 }
 
 fn add_detail(edit entry: Entry, line: Line) fails Mistake {
