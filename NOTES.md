@@ -51,6 +51,6 @@
 - If a stalled client asks for more, and those replies fill the server's socket, its ten minutes start again from then. That happens only once until it reads on.
 - A client that's dropped with a reply unread gets a reset, and no message. A full server says 420, and one that's stopping says 421.
 - The server works out how many clients to let in just once, after loading, by the rule in README.md. It lets in fewer if it's short of file descriptors.
-- When the server is full, a client that has sent nothing in its first five seconds is told 420 and gives way to a new one. In a flood, that can happen sooner.
-- A server that's stopping first answers the commands that have arrived. A client that hasn't read those replies in about 3.4 seconds is cut off, so that the server is gone in four.
+- When the server is full, a client that hasn't finished its first command in five seconds may be told 420 and give way to a new one. In a flood, that can happen sooner.
+- A server that's stopping spends up to about 3.4 seconds on the commands that have arrived. It's gone in four, even if that leaves some unanswered or cuts a reply short.
 - The server exits with 2 for a bad option, and with 1 if it can't load a file, has no room for a client, or can't listen.

@@ -12,6 +12,8 @@ Anyone who can reach that address can read every volume. Ask it with any DICT cl
     curl 'dict://127.0.0.1:2628/d:steam%20engine:*'
     curl 'dict://127.0.0.1:2628/m:steam:vol2:prefix'
 
+curl can't send a name with a colon in it, so with curl, define a heading to see its subheadings.
+
 | Command | What it gives |
 |-|-|
 | `DEFINE vol1 "steam engine"` | the heading's pages, cross-references and subheadings |
@@ -20,7 +22,7 @@ Anyone who can reach that address can read every volume. Ask it with any DICT cl
 | `SHOW INFO vol1`, `SHOW SERVER`, `STATUS`, `HELP` | a description |
 | `CLIENT text`, `QUIT` | an acknowledgment, or a goodbye |
 
-In a search, the database `*` is every volume, and `!` is the first that has a match, in the order of the files. Searches ignore case and extra spaces, and read ’ as '. Otherwise accents and punctuation count, except in `words`. There's no authentication and no MIME option.
+In a search, the database `*` is every volume, and `!` is the first that has a match, in the order of the files. Searches ignore case and extra spaces, and read ’ as '. Otherwise accents and punctuation count, except in `words`. Case goes by Unicode's default rules, so Turkish ı doesn't match I or i. There's no authentication and no MIME option.
 
 Pasted text often has a soft hyphen (U+00AD), a zero-width space (U+200B), a word joiner (U+2060) or a byte-order mark (U+FEFF). Every search, and filing, treats these four invisible characters as if they had never been typed, in names and in queries. Any other invisible character counts. Names are still shown as they were written.
 
@@ -40,9 +42,9 @@ MATCH leaves out a subheading if something that it's under fits too, since that 
 ## The `words` strategy
 A full name fits if each word of the query begins some word of it, in any order. So "patents" finds "steam engine: patents", and "James Watt" finds "Watt, James". Pages and cross-references aren't searched, and a query with no word finds nothing.
 
-A word is a run of letters, marks and numbers. Accents (U+0300 to U+036F) are dropped first, so "seguin" finds "Séguin", but "o" doesn't find "Ørsted".
+A word is a run of letters, marks and numbers. Accents (U+0300 to U+036F) are dropped first, so "seguin" finds "Séguin", but "o" doesn't find "Ørsted". ʿ, ʻ and ʼ (U+02BF, U+02BB and U+02BC) are letters and not apostrophes, so "abd" doesn't find "ʿAbd al-Malik", which is filed after "Zola".
 
-This strategy looks at every name, and other clients wait while it does. With 500,000 names that takes 10 to 100 ms, or a few seconds if they all share a hundred words with the query.
+This strategy looks at every name, and other clients wait while it does. With 500,000 names that takes 10 to 100 ms, or a few seconds if they all share a hundred words with the query. The waits add up: with 100 clients searching 500,000 headings, a newcomer waited twelve seconds.
 
 ## The order of matches
 Volumes come in the order of their files. Each volume's matches, by any strategy, are filed word by word, as in a printed index, and so are its definitions if DEFINE finds several. Names are shown as they were written, and inside a definition, subheadings stay in the file's order.
@@ -58,16 +60,20 @@ All that's under a heading or subheading is filed straight after it, whether or 
 There are no rules for a language or for numbers, so "Ørsted" follows "Zola", and "A10" comes before "A4".
 
 ## Time limits
-A client may be silent for ten minutes between commands. It may leave a reply unread for ten minutes too, whether or not it's still sending, and the ten minutes start again when it reads on. After that it's dropped. A client that keeps reading at 1 KB a second or more is never dropped, as long as the server can see it read. A stopping server is gone in four seconds, whatever its clients do.
+A client may be silent for ten minutes between commands. It may leave a reply unread for ten minutes too, whether or not it's still sending, and the ten minutes start again when it reads on. After that it's dropped. A client that keeps reading at 1 KB a second or more is never dropped, as long as the server can see it read.
+
+A full server may drop a client that hasn't finished its first command in five seconds. A stopping server is gone in four seconds, even with commands unanswered.
 
 The server sees only what the client's system takes from it, which has two effects:
 - Reading shows in steps, usually of 100 to 400 KB. A client has to read a step in each ten minutes, so after a long pause, 1 KB a second may be too slow. A client that sets itself a receive buffer of many MB can have steps too large for that speed.
 - Once that system has taken the last of a reply, the time that the client spends reading it counts as silence. It gets all of that reply, but may find the connection closed afterwards.
 
 ## Memory
-The server's memory limit is `STET_MEMORY`, as in `STET_MEMORY=512M`, or else the container's or the machine's.
+The server's memory limit is `STET_MEMORY`, as in `STET_MEMORY=512M`, or else the container's or the machine's. To serve, volumes take roughly 250 bytes for each heading or subheading, and three times the size of their files. To load, they need about half as much again, which `STET_MEMORY` doesn't limit, so the container or the machine has to have it. For example, 500,000 headings in a file of 25 MB take 186 MB to serve, and about 280 MB to load.
 
 It sets aside an eighth of that limit, 4 MB more, and what its volumes take. It lets in two clients for each MB that's left, up to one for each MB of the limit, and tells the rest 420. So in 256 MB it lets in 256 clients with small volumes, and about 67 with volumes that take 186 MB. If there's no room for even one, it says so and exits with 1, without listening.
+
+That half an MB for each client is an estimate. A stalled client holds 100 to 200 KB, and a little more for each volume, so the rule is good for up to about 8,000 volumes. It leaves out the system's own memory for sockets, so in a container, set `STET_MEMORY` to about two thirds of the container's limit.
 
 ## A volume's file
     # A comment.
@@ -85,7 +91,7 @@ It sets aside an eighth of that limit, 4 MB more, and what its volumes take. It 
     heading: engines
       see: steam engine
 
-The file is UTF-8, and begins with `volume:` and `title:`. Headings may come in any order, each with any number of `pages:`, `see:` and `see also:` lines. Commas separate the locators in `pages:`, and each cross-reference has a line of its own. Indenting means nothing. Lines end in LF or CR LF, and a comment can't have any other line ending in it.
+The file is UTF-8, and begins with `volume:` and `title:`. Headings may come in any order, each with any number of `pages:`, `see:` and `see also:` lines. Commas always separate the locators in `pages:`, so `1,024` is two of them, and each cross-reference has a line of its own. Indenting means nothing. Lines end in LF or CR LF, and a comment can't have any other line ending in it. The last line needn't end, so a file that was cut short may still load.
 
 A `subheading:` belongs to the latest heading, and a `subsubheading:` to that heading's latest `subheading:`. Pages and cross-references belong to the nearest heading or subheading above them. A subheading with nothing to belong to is a mistake, and so is a heading or subheading with nothing but spaces and the four invisible characters. So is the very same full name twice, even if the two differ in those characters, or in how their letters are composed (Unicode's canonical equivalence).
 
@@ -100,7 +106,7 @@ The proofs cover any files and any command lines, but they don't say that the wo
 
 ### Proved
 - **Loading** (volume_file.stet, main.stet). If a file is accepted, it has just one `volume:` and one `title:`, at its top. Its volume has every heading and subheading in it, each with just the pages and cross-references that are written under it, in order. No two volumes share a name.
-- **Subheadings** (volume.stet, outline.stet). Each is under just what it was written under, and its full name is its parent's, a colon, a space and its own text.
+- **Subheadings** (volume.stet, outline.stet). Each is under just what it was written under, and its full name is its parent's, less any spaces at the end, then a colon, a space and its own text. Finding those spaces is only tested.
 - **Syntax** (words.stet, command.stet). A line is split at spaces and tabs, with quotes keeping a phrase together and a backslash escaping the next byte. It gets 500 if its first word isn't a command, 502 if that command is left out, and 501 if its parameters are malformed or don't fit the command. Any other line is read as the command that it spells.
 - **Codes** (reply.stet). A search gets the first of these that applies: 550 for an unknown database, 551 for an unknown strategy, or 552 if nothing fits. Otherwise it gets its results. Each other command gets its own kind of reply.
 - **Searching** (lookup.stet, outline.stet, word_search.stet). DEFINE shows each entry that fits in the chosen volumes, once and in filing order, and no other. So does MATCH, but it leaves out a subheading if something that it's under fits too. Such a subheading is under exactly one entry that's listed. `DEFINE` with a volume and a quoted full name, as MATCH lists them, finds that very entry.
@@ -112,17 +118,19 @@ The proofs cover any files and any command lines, but they don't say that the wo
 - **Waiting** (talk.stet, delivery.stet). Waiting for a client to read between commands loses none of them, and sends nothing. After QUIT or ten minutes' silence, whatever the client sends is ignored.
 
 ### Where the proofs stop
-- Whether an entry fits is judged on the folded forms of full names and queries. Filing is judged on the words of each text. Folding case and spaces, when a space at the end of a prefix counts, dropping accents and apostrophes, and which characters make a word are only tested.
+- Whether an entry fits is judged on the folded forms of full names and queries. Filing is judged on the words of each text. Folding case and spaces, reading ’ as ', ignoring the four invisible characters, when a space at the end of a prefix counts, dropping accents and apostrophes, and which characters make a word are only tested.
 - They begin with the bytes that Stet's server library reads from a client. Each line that's answered is just as it arrived, but which bytes are dropped with a line that's too long, and the limit of 6144 bytes, are only tested.
 - They end where a reply's bytes are handed on for sending (`Output.flush`). That those bytes reach the client, with nothing added, is only tested. So are the 220 greeting, and the 420 and 421 goodbyes.
 - They don't cover the time limits. That a slow reader gets every answer, and that a stalled one is dropped, are only tested.
-- They say what an accepted file gives. That a good file is accepted, that other mistakes are refused, which one is reported, and that volumes are searched in the order of the files are only tested.
+- They don't cover memory. That there's room for each client that's let in is only tested.
+- They say what an accepted file gives. That a good file is accepted, that a repeated name and other mistakes are refused, which one is reported, and that volumes are searched in the order of the files are only tested.
 
 ### Tested
 - DEFINE and MATCH are compared, line by line, with a plain model (src/model.tests) on generated files. So is the whole server, with generated batches that arrive in generated pieces.
 - Rearranging a generated file that has no ties doesn't change its lists. The built server files 500,000 headings that begin with accents and punctuation, and answers as many searches for two at opposite ends.
 - A batch is cut at every byte. The built server gets 16 MB of commands at once, with 500,000 headings loaded, and serves a hundred clients together. It also defines and searches a heading with 500,000 subheadings.
-- The built server, with 32 MB of memory, is filled with clients that all stall on each kind of large reply, and each of them then gets every answer. REVIEWS.md has a case where some don't, with volumes that take most of the memory.
+- The built server, with 32 MB of memory, is filled with clients that all stall on each kind of large reply, and each of them then gets every answer. It's also filled in the least memory that it accepts for a large volume, and at four larger limits. With less, it exits without listening.
+- Typing ’ for ', or adding the four invisible characters, doesn't change whether a generated name fits or where it's filed. Pairs of spellings are refused just if they're the same name.
 - The longest values that a file may have fit RFC 2229's lines.
 - A value may have any character but a control or a line or paragraph separator, and no other line ending can hide a line of a file.
 - The time limits, with generated clients that pause, send, read slowly, quit and close their sending side. slow/readers.stet checks them on real sockets. It takes thirteen minutes, so it's run by hand.

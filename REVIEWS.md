@@ -1,4 +1,5 @@
 # Reviews
+The bug below has since been fixed, and the owner has settled every question. README.md and NOTES.md say what holds today.
 
 ## 2027-01-06, at 76e353b
 One bug, which needs a full server that's short of memory.
