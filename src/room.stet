@@ -5,7 +5,10 @@ import runtime
 const mib = 1 << 20
 
 // What's allowed for each client. A stalled one holds 100 to 200 KB.
-const client_share = 512 << 10
+const client_share = 384 << 10
+
+// The most that one client may need for a moment, as for a query with thousands of words.
+const client_peak = 512 << 10
 
 // A client may send this many bytes of commands before it reads any reply, if memory allows.
 const max_backlog = 16 << 20
@@ -20,8 +23,8 @@ pub fn measure() -> Memory? {
 
 pub fn Memory.max_clients(self) -> Size {
   // The runtime lets a connection hold an eighth of what's free below seven eighths of the limit.
-  // So eight shares have to stay free, even when every client has its own.
-  shares = (@limit / 8 * 7 - @held) / client_share - 8
+  // So eight peaks have to stay free, even when every client has its share.
+  shares = (@limit / 8 * 7 - @held - 8 * client_peak) / client_share
 
   // With small volumes, the rest is kept for backlogs.
   min(max(shares, 0), @limit / mib)
@@ -33,7 +36,7 @@ pub fn backlog_limit() -> Size {
 
   // The listener stops reading backlogs when memory is short, but with large volumes that's too
   // late. So then each has to fit in its client's share.
-  if memory.held > memory.limit / 2 { return client_share / 8 }
+  if memory.held > memory.limit / 2 { return client_share / 6 }
 
   // Otherwise memory stays under about three quarters full, where a connection may hold a 72nd.
   min(memory.limit / 256, max_backlog)

@@ -2,14 +2,14 @@ import serving
 
 type Megabytes = Int where 16 <= it <= 1 << 20  // The runtime accepts no smaller limit.
 
-test "by the runtime's own rule, each client may hold its share while all the others do" (
+test "by the runtime's own rule, each client may reach its peak while the others hold their shares" (
   megabytes: Megabytes,
 ) {
   limit = megabytes * mib
   for thousandths in 0..=1500 {
     held = limit * thousandths / 1000
     count = Memory { limit, held }.max_clients()
-    expect count == 0 or serving.may_hold(held + (count - 1) * client_share, limit) >= client_share
+    expect count == 0 or serving.may_hold(held + (count - 1) * client_share, limit) >= client_peak
   }
 }
 
@@ -21,5 +21,5 @@ test "small volumes leave room for one client for each MiB of the limit" (megaby
 test "larger ones leave room for fewer, or for none" {
   expect [512, 256, 218, 217, 128].map(each => {
     Memory { limit: each * mib, held: 186 * mib }.max_clients()
-  }) == [512, 68, 1, 0, 0]
+  }) == [512, 90, 2, 0, 0]
 }
