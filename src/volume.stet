@@ -309,6 +309,11 @@ fn query_key(strategy: Strategy, query: Str) -> Text {
 // Headings are compared by this key, which ignores case, spacing, the invisible characters, which
 // apostrophe was typed, and whether an accented letter was typed as one character or two.
 fn key_of(text: Str) -> Text {
-  visible = invisible.removed_from(text).replace("’", "'")
+  visible: Text = if text.is_ascii() {
+    text
+  } else {
+    invisible.removed_from(text).replace("’", "'")
+  }
+
   unicode.name_key(unicode.words(visible).join(" "))
 }

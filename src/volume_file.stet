@@ -219,7 +219,10 @@ fn as_it_looks(entry: Entry, earlier: [Entry]) -> Text {
 
   var name = ""
   for index in entry.above { name.add("{own_part(earlier[index])}: ") }
-  unicode.nfc(name + own_part(entry))
+  name.add(own_part(entry))
+
+  // Every name is kept until the file is loaded, and a copy has no spare room.
+  if name.is_ascii() { name } else { copy unicode.nfc(name)[..] }
 }
 
 fn own_part(entry: Entry) -> Text {
