@@ -69,7 +69,7 @@ The server sees only what the client's system takes from it, which has two effec
 - Once that system has taken the last of a reply, the time that the client spends reading it counts as silence. It gets all of that reply, but may find the connection closed afterwards.
 
 ## Memory
-The server's memory limit is `STET_MEMORY`, as in `STET_MEMORY=512M`, or else the container's or the machine's. To serve, volumes take roughly 250 bytes for each heading or subheading, and three times the size of their files. To load, they need about half as much again, which `STET_MEMORY` doesn't limit, so the container or the machine has to have it. For example, 500,000 headings in a file of 25 MB take 186 MB to serve, and about 280 MB to load.
+The server's memory limit is `STET_MEMORY`, as in `STET_MEMORY=512M`, or else the container's or the machine's. To serve, volumes take roughly 150 bytes for each heading or subheading, plus five times the size of their files. To load, they need about half as much again, which `STET_MEMORY` doesn't limit, so the container or the machine has to have it. For example, 500,000 headings in a file of 25 MB take 186 MB to serve, and about 280 MB to load.
 
 It sets aside an eighth of that limit, 4 MB more, and what its volumes take. It lets in a client for each 384 KB that's left, up to one for each MB of the limit, and tells the rest 420. So in 256 MB it lets in 256 clients with small volumes, and about 90 with volumes that take 186 MB. If there's no room for even one, it says so and exits with 1, without listening.
 
@@ -129,7 +129,7 @@ The proofs cover any files and any command lines, but they don't say that the wo
 - DEFINE and MATCH are compared, line by line, with a plain model (src/model.tests) on generated files. So is the whole server, with generated batches that arrive in generated pieces.
 - Rearranging a generated file that has no ties doesn't change its lists. The built server files 500,000 headings that begin with accents and punctuation, and answers as many searches for two at opposite ends.
 - A batch is cut at every byte. The built server gets 16 MB of commands at once, with 500,000 headings loaded, and serves a hundred clients together. It also defines and searches a heading with 500,000 subheadings.
-- The built server, with 32 MB of memory, is filled with clients that all stall on each kind of large reply, and each of them then gets every answer. It's also filled in the least memory that it accepts for a large volume, and at four larger limits. With less, it exits without listening.
+- The built server, with 32 MB of memory, is filled with clients that all stall on each kind of large reply, and each of them then gets every answer. It's also filled in the least memory that it accepts for a large volume, and at three larger limits. With less, it exits without listening.
 - Typing ’ for ', or adding the four invisible characters, doesn't change whether a generated name fits or where it's filed. Pairs of spellings are refused just if they're the same name.
 - The longest values that a file may have fit RFC 2229's lines.
 - A value may have any character but a control or a line or paragraph separator, and no other line ending can hide a line of a file.
