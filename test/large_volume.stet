@@ -16,7 +16,10 @@ fn main() {
   entries = List.filled_by(500_000, number => "heading: {heading(number)}\npages: 1, 2\n")
   io.save("v.txt", "volume: v\ntitle: T\n{entries.join("")}", durable: false)
   for megabytes in [200, 128] {
-    if limited.start(port, megabytes) is not none { panic("the server listens in {megabytes} MB") }
+    if limited.start(port, megabytes) is some(server) {
+      limited.stop(server)
+      panic("the server listens in {megabytes} MB")
+    }
   }
 
   server = limited.start(port, 256) else panic("the server didn't start in 256 MB")
