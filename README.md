@@ -71,7 +71,7 @@ The server sees only what the client's system takes from it, which has two effec
 ## Memory
 The server's memory limit is `STET_MEMORY`, as in `STET_MEMORY=512M`, or else the container's or the machine's. To serve, volumes take roughly 150 bytes for each heading or subheading, plus five times the size of their files. To load, they need about half as much again, which `STET_MEMORY` doesn't limit, so the container or the machine has to have it. For example, 500,000 headings in a file of 25 MB take 186 MB to serve, and about 280 MB to load.
 
-It sets aside an eighth of that limit, 4 MB more, and what its volumes take. It lets in a client for each 384 KB that's left, up to one for each MB of the limit, and tells the rest 420. So in 256 MB it lets in 256 clients with small volumes, and about 90 with volumes that take 186 MB. If there's no room for even one, it says so and exits with 1, without listening.
+It sets aside an eighth of that limit, 4.5 MB more, and what its volumes take. It lets in a client for each 384 KB that's left, up to one for each MB of the limit, and tells the rest 420. So in 256 MB it lets in 256 clients with small volumes, and about 90 with volumes that take 186 MB. If there's no room for even one, it says so and exits with 1, without listening.
 
 That 384 KB for each client is an estimate. A stalled client holds 100 to 200 KB, and a little more for each volume, so the rule is good for up to about 4,000 volumes. It leaves out the system's own memory for sockets, so in a container, set `STET_MEMORY` to about two thirds of the container's limit.
 

@@ -23,8 +23,8 @@ pub fn measure() -> Memory? {
 
 pub fn Memory.max_clients(self) -> Size {
   // The runtime lets a connection hold an eighth of what's free below seven eighths of the limit.
-  // So eight peaks have to stay free, even when every client has its share.
-  shares = (@limit / 8 * 7 - @held - 8 * client_peak) / client_share
+  // So besides the shares, there has to be room for one peak, and eight more to stay free.
+  shares = (@limit / 8 * 7 - @held - 9 * client_peak) / client_share
 
   // With small volumes, the rest is kept for backlogs.
   min(max(shares, 0), @limit / mib)

@@ -19,7 +19,7 @@ test "small volumes leave room for one client for each MiB of the limit" (megaby
 }
 
 test "larger ones leave room for fewer, or for none" {
-  expect [512, 256, 218, 217, 128].map(each => {
+  expect [512, 256, 219, 218, 128].map(each => {
     Memory { limit: each * mib, held: 186 * mib }.max_clients()
-  }) == [512, 90, 2, 0, 0]
+  }) == [512, 89, 3, 0, 0]
 }
