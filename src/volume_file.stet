@@ -220,9 +220,7 @@ fn as_it_looks(entry: Entry, earlier: [Entry]) -> Text {
   var name = ""
   for index in entry.above { name.add("{own_part(earlier[index])}: ") }
   name.add(own_part(entry))
-
-  // Every name is kept until the file is loaded, and a copy has no spare room.
-  if name.is_ascii() { name } else { copy unicode.nfc(name)[..] }
+  if name.is_ascii() { name } else { unicode.nfc(name) }
 }
 
 fn own_part(entry: Entry) -> Text {
