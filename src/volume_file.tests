@@ -231,3 +231,8 @@ test "two full names are the same just if they're spellings of the same text" {
     }
   }
 }
+
+test "a heading can't repeat a subheading whose text begins with an invisible character" {
+  expect mistake_in("{top}heading: a\nsubheading: \u{200b} b\nheading: a: \u{200b} b")
+    == (5, :repeated_heading)
+}
