@@ -236,3 +236,17 @@ test "a heading can't repeat a subheading whose text begins with an invisible ch
   expect mistake_in("{top}heading: a\nsubheading: \u{200b} b\nheading: a: \u{200b} b")
     == (5, :repeated_heading)
 }
+
+test "however an entry is typed, a heading with the full name that it's listed by is refused" {
+  before = each("", "\u{ad}", "\u{200b} ", "\u{feff}\u{a0}\u{2060} ")
+  after = each("", "\u{ad}", " \u{200b}", " \u{feff}\u{a0}\u{2060}")
+  texts = ["a", "\u{e9}", "c"].map(text => each(text, "{before}{text}{after}"))
+  lines = "heading: {texts[0]}\nsubheading: {texts[1]}\nsubsubheading: {texts[2]}\n"
+  for entry in parse(top + lines).entries {
+    listed = entry.full_name
+    for name in [listed, unicode.nfd(listed), listed.replace("\u{200b}", ""), "{listed}\u{ad}"] {
+      expect mistake_in("{top}{lines}heading: {name}") == (6, :repeated_heading)
+      expect mistake_in("{top}heading: {name}\n{lines}") == (4 + entry.index, :repeated_heading)
+    }
+  }
+}
