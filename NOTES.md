@@ -26,7 +26,7 @@
 - A prefix is compared by the characters of its folded form, so "e" doesn't find "école", and "i" finds "İzmir".
 - A space at the end of a prefix counts, so "new " finds "New York" and not "Newton". An empty prefix lists every heading, and so no subheading.
 - Full names that differ only in case, in spacing or in ’ for ', such as "Bath" and "bath", are separate entries, each with its own subheadings, and a search finds both.
-- The very same full name twice in one file is a mistake, at the line of the second. Names are the very same if they differ only in how their letters are composed, or in the four invisible characters. A space that would be trimmed but for one of those makes no difference either.
+- The very same full name twice in one file is a mistake, at the line of the second. Names are the very same if they differ only in how their letters are composed, or in the four invisible characters. A space that would be trimmed but for one of those makes no difference either, so a subheading that begins with one takes its full name both with and without that space.
 - Results come volume by volume. MATCH, by any strategy, and DEFINE file each volume's word by word. Two headings, or two subheadings of one parent, are compared by the words of their own text, as `words` finds them once ' and ’ are dropped. The first word that differs decides, by code point, and a word or a text that runs out comes first.
 - Texts with the same words go by the code point order of their folded full names, and then by the file's order.
 - All that's under an entry is filed straight after it, whether or not it's listed, and even if the next entry ties with it. A heading with a colon in it is filed as any other.

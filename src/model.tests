@@ -70,6 +70,10 @@ fn before_colon(name: [Letter]) -> List<Letter> {
     .map(at => name[at])
 }
 
+fn Filed.is_named_as(self, other: Filed) -> Bool { @looks().any(look => other.looks().has(look)) }
+
+fn Filed.looks(self) -> List<List<Letter>> { [@seen_name, without_end_spaces(visible(@full_name))] }
+
 // A work's volumes are named v2, v1 and v0, so that the files' order isn't that of their names.
 pub data Work { volumes: [List<Item>; 3] }
 
@@ -96,14 +100,15 @@ pub fn Work.items(self, number: Int) -> List<Filed> {
       seen_name = kept[at].seen_name + [Letter.colon, Letter.space] + seen
     }
 
-    if seen.is_empty() or kept.any(each => each.seen_name == seen_name) { continue }
+    filed = Filed { item: Item { ..item, level }, parent, full_name, seen_name }
+    if seen.is_empty() or kept.any(each => each.is_named_as(filed)) { continue }
     if level is :heading {
       heading = kept.size
       subheading = none
     }
 
     if level is :subheading { subheading = kept.size }
-    kept.push(Filed { item: Item { ..item, level }, parent, full_name, seen_name })
+    kept.push(filed)
   }
 
   kept

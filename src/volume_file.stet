@@ -185,7 +185,10 @@ fn parse_entries(lines: [Line]) -> List<Entry> fails Mistake {
       :volume | :title => fail line.mistake(:second_header)
       :heading | :subheading | :subsubheading => {
         entry = parse_entry(entries, line)
-        if not full_names.add(as_it_looks(entry, entries)) { fail line.mistake(:repeated_heading) }
+        if not reserve_name(edit full_names, entry, entries) {
+          fail line.mistake(:repeated_heading)
+        }
+
         entries.push(entry)
       }
       :pages | :see | :see_also => {
@@ -212,22 +215,28 @@ fn parse_entry(earlier: [Entry], line: Line) -> Entry fails Mistake {
   entry
 }
 
-// An entry's full name with its letters composed, as if no invisible character had been typed.
-// Unlike a search's key, this keeps its case, its apostrophes and the spacing inside each part.
-fn as_it_looks(entry: Entry, earlier: [Entry]) -> Text {
+// Returns false if an earlier entry has the very same full name.
+fn reserve_name(edit taken: Set<Text>, entry: Entry, earlier: [Entry]) -> Bool {
   proved require entry.can_follow(earlier)
 
-  var name = ""
-  for index in entry.above { name.add("{own_part(earlier[index])}: ") }
-  name.add(own_part(entry))
-  if name.is_ascii() { name } else { unicode.nfc(name) }
+  if entry.full_name.is_ascii() { return taken.add(entry.full_name) }
+
+  // An invisible character can keep a space at the start of a subheading from being trimmed. Then
+  // its name is taken both as it's listed, with that space, and as it would be without it.
+  listed = as_it_looks(entry.full_name)
+  var trimmed = ""
+  for index in entry.above { trimmed.add("{own_part(earlier[index])}: ") }
+  trimmed.add(own_part(entry))
+  (trimmed == listed or taken.add(trimmed)) and taken.add(listed)
 }
 
 fn own_part(entry: Entry) -> Text {
-  visible =
-    invisible.removed_from(if entry.depth() == 0 { entry.full_name } else { entry.own_text })
-  unicode.trim(visible)
+  as_it_looks(if entry.depth() == 0 { entry.full_name } else { entry.own_text })
 }
+
+// A name with its letters composed, as if no invisible character had been typed. Unlike a search's
+// key, this keeps its case, its apostrophes and the spacing inside it.
+fn as_it_looks(name: Str) -> Text { unicode.nfc(unicode.trim(invisible.removed_from(name))) }
 
 fn add_detail(edit entry: Entry, line: Line) fails Mistake {
   proved require line.field is :pages | :see | :see_also
