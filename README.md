@@ -69,7 +69,7 @@ The server sees only what the client's system takes from it, which has two effec
 - Once that system has taken the last of a reply, the time that the client spends reading it counts as silence. It gets all of that reply, but may find the connection closed afterwards.
 
 ## Memory
-The server's memory limit is `STET_MEMORY`, as in `STET_MEMORY=512M`, or else the container's or the machine's. To serve, volumes take roughly 150 bytes for each heading or subheading, plus five times the size of their files. To load, they need about half as much again, which `STET_MEMORY` doesn't limit, so the container or the machine has to have it. For example, 500,000 headings in a file of 25 MB take 186 MB to serve, and about 280 MB to load.
+The server's memory limit is `STET_MEMORY`, as in `STET_MEMORY=512M`, or else the container's or the machine's. To serve, volumes take roughly 200 bytes for each heading or subheading and 40 for each locator, plus four times the size of their files. That can be out by a quarter either way. To load, they need up to about half as much again, which `STET_MEMORY` doesn't limit, so the container or the machine has to have it. For example, 500,000 headings with two locators each, in a file of 25 MB, take 186 MB to serve, and about 280 MB to load.
 
 It sets aside an eighth of that limit, 4.5 MB more, and what its volumes take. It lets in a client for each 384 KB that's left, up to one for each MB of the limit, and tells the rest 420. So in 256 MB it lets in 256 clients with small volumes, and about 90 with volumes that take 186 MB. If there's no room for even one, it says so and exits with 1, without listening.
 
