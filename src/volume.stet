@@ -85,8 +85,14 @@ pub spec fn Entry.can_follow(self, earlier: [Entry]) -> Bool {
     and @above.is_prefix_of(open_after(earlier))
     and (every index in @above { index < earlier.size })
     and if @above.last() is some(parent) {
-      @full_name == invisible.without_end_spaces(earlier[parent].full_name).bytes + ": " + @own_text
+      @full_name == name_under(earlier[parent].full_name, @own_text)
     }
+}
+
+spec fn name_under(parent: Str, own_text: Str) -> [u8] {
+  opaque
+
+  invisible.without_end_spaces(parent).bytes + ": " + own_text
 }
 
 // Says that each subheading is under the right entries, and is named after the innermost.
