@@ -1037,22 +1037,22 @@ test "spaces count as they would without an invisible character beside them" wit
   })
 }
 
-fn expect_second_is_refused(headings: Str, message: Str) {
+fn expect_refused(headings: Str, message: Str) {
   scenarios.run(main, autostart: false, files: [("v.txt", file_of(headings))], () => {
     ended = run_command("--listen 127.0.0.1:8090 v.txt")
     expect ended.exit_code == 1 and ended.stdout == ""
-    expect ended.stderr.contains("v.txt, line 4: {message}")
+    expect ended.stderr.contains("v.txt, {message}")
   })
 }
 
 test "a heading with nothing to see is refused" with scenarios {
-  expect_second_is_refused("coal / \u{200b} \u{ad}", "a value is missing")
+  expect_refused("coal / \u{200b} \u{ad}", "line 4: a value is missing")
 }
 
 test "a heading that can't be told from an earlier one is refused" with scenarios {
-  expect_second_is_refused(
-    each("caf\u{e9} / cafe\u{301}", "steamships / steam\u{ad}ships"),
-    "this heading is already in the file",
+  expect_refused(
+    each("caf\u{e9} / cafe\u{301}", "steamships / steam\u{ad}ships", "coal / coal \u{200b}"),
+    "line 4: this heading is already in the file",
   )
 }
 
@@ -1060,4 +1060,61 @@ test "headings that also differ in case or accents are still separate" with scen
   with_headings("caf\u{e9} / Cafe\u{301} / cafe", () => {
     expect ask("DEFINE v caf\u{e9}") == definitions_of("caf\u{e9} / Cafe\u{301}")
   })
+}
+
+test "a subheading's full name leaves out the spaces at its parent's end" with scenarios {
+  with_headings("coal \u{200b}\nsubheading: prices", () => {
+    expect ask("MATCH v prefix coal") == listing_in("v", "coal \u{200b}")
+    expect ask("MATCH v prefix coal:") == listing_in("v", "coal\u{200b}: prices")
+    expect ask(`DEFINE v "coal: prices"`) == definitions_of("coal\u{200b}: prices")
+  })
+}
+
+test "an invisible character counts in a command's, database's or strategy's name" with scenarios {
+  with_headings("coal", () => {
+    expect ask("DEF\u{ad}INE v coal") == unknown_command
+    expect ask("DEFINE v\u{200b} coal") == unknown_database
+    expect ask("MATCH v pre\u{ad}fix c") == "551 invalid strategy, use SHOW STRAT for a list\r\n"
+    expect ask(`MATCH "V" "PREFIX" c`) == listing_in("v", "coal")
+  })
+}
+
+test "Turkish ı matches neither I nor i, and İ only begins with i" with scenarios {
+  with_headings("Diyarbakır / İzmir", () => {
+    expect ask("DEFINE v DIYARBAKIR") == no_match
+    expect ask("DEFINE v izmir") == no_match
+    expect ask("DEFINE v diyarbakır") == definitions_of("Diyarbakır")
+    expect ask("MATCH v prefix i") == listing_in("v", "İzmir")
+  })
+}
+
+test "ʿ is a letter, and not an apostrophe" with scenarios {
+  with_headings("\u{2bf}Abd al-Malik / Zola", () => {
+    expect ask("MATCH v words abd") == no_match
+    expect ask("MATCH v words malik") == listing_in("v", "\u{2bf}Abd al-Malik")
+    expect ask(`MATCH v prefix ""`) == listing_in("v", "Zola / \u{2bf}Abd al-Malik")
+  })
+}
+
+test "a comma always separates two locators" with scenarios {
+  with_headings("coal\npages: 1,024, 12 (figs 3,4)", () => {
+    expect ask("DEFINE v coal") == definition_in_v("coal", ["  Pages: 1, 024, 12 (figs 3, 4)"])
+  })
+}
+
+test "each line of a browser's request gets its code, and the server reads on" with scenarios {
+  with_server(() => {
+    received = send("b", "GET / HTTP/1.1\r\nHost: x\r\n\r\nSTATUS\r\n")
+    expect received.starts_with("220 ")
+    expect received.cut('\n').1 == some(unknown_command.repeat(3) + running)
+  })
+}
+
+test "an invisible character counts toward a heading's size" with scenarios {
+  longest = "{"a".repeat(299)}\u{ad}"
+  with_headings(longest, () => { expect ask("MATCH v prefix a") == listing_in("v", longest) })
+}
+
+test "so it can make a heading too long" with scenarios {
+  expect_refused("{"a".repeat(300)}\u{ad}", "line 3: a value is too long")
 }
