@@ -73,9 +73,7 @@ spec fn are_in_path_order(entries: [Entry], positions: [Size], order: [Size]) ->
 pub spec fn Entry.words(self) -> [[u8]] {
   opaque
 
-  word_search.spaced(
-    key_of(without_apostrophes(if @depth() == 0 { @full_name } else { @own_text }))
-  ).word_list()
+  spaced_words(key_of(names.without_apostrophes(@written()))).word_list()
 }
 
 spec fn with_spaces(words: [[u8]]) -> [u8] { words.flat_map(word => word + " ") }
@@ -112,10 +110,10 @@ fn path_to(
 fn Entry.filing_words(self) -> Text {
   claim result == with_spaces(@words())
 
-  bare = without_apostrophes(if @depth() == 0 { @full_name } else { @own_text })
+  bare = names.without_apostrophes(@own_text())
   key = if bare == @full_name { @key } else { key_of(bare) }  // Most are already folded.
   var text = ""
-  for word in word_search.spaced(key).words() {
+  for word in spaced_words(key).words() {
     invariant text.bytes + with_spaces(_rest.remaining()) == with_spaces(@words())
 
     text.add(word)
@@ -124,5 +122,3 @@ fn Entry.filing_words(self) -> Text {
 
   text
 }
-
-fn without_apostrophes(text: Str) -> Text { text.replace("'", "").replace("’", "") }

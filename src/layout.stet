@@ -104,7 +104,7 @@ pub spec fn definition_text(shown: Found) -> [[u8]] {
 // A subheading is one or two levels below the entry that's being defined.
 pub spec fn subheading_text(entry: Entry, levels: Int) -> [[u8]] {
   margin = repeated_byte(' ', 2 * levels)
-  [margin + "- " + entry.own_text] + details(entry, margin + "  ")
+  [margin + "- " + entry.written()] + details(entry, margin + "  ")
 }
 
 pub spec fn details(entry: Entry, margin: [u8]) -> [[u8]] {

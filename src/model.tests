@@ -57,7 +57,7 @@ pub data Item { level: Level, text: Phrase, details: List<Detail> }
 // its full name would be if nothing invisible had been typed.
 pub data Filed { item: Item, parent: Int?, full_name: List<Letter>, seen_name: List<Letter> }
 
-fn without_end_spaces(letters: [Letter]) -> List<Letter> {
+fn trimmed(letters: [Letter]) -> List<Letter> {
   start = letters.find_where(letter => letter != :space) else return []
   copy letters[start..(letters.find_last_where(letter => letter != :space) else start) + 1]
 }
@@ -72,7 +72,7 @@ fn before_colon(name: [Letter]) -> List<Letter> {
 
 fn Filed.is_named_as(self, other: Filed) -> Bool { @looks().any(look => other.looks().has(look)) }
 
-fn Filed.looks(self) -> List<List<Letter>> { [@seen_name, without_end_spaces(visible(@full_name))] }
+fn Filed.looks(self) -> List<List<Letter>> { [@seen_name, trimmed(visible(@full_name))] }
 
 // A work's volumes are named v2, v1 and v0, so that the files' order isn't that of their names.
 pub data Work { volumes: [List<Item>; 3] }
@@ -92,8 +92,8 @@ pub fn Work.items(self, number: Int) -> List<Filed> {
       (:heading, none)
     }
 
-    text = without_end_spaces(item.text)
-    seen = without_end_spaces(visible(item.text))
+    text = trimmed(item.text)
+    seen = trimmed(visible(item.text))
     var full_name = copy text, seen_name = copy seen
     if parent is some(at) {
       full_name = before_colon(kept[at].full_name) + [Letter.colon, Letter.space] + text

@@ -1,8 +1,7 @@
 // One volume's index.
 part filing, proofs/filing, proofs/volume
 
-import unicode
-import ./invisible
+import ./names { key_of, prefix_key, spaced_words }
 import ./ordering { Ordering }
 import ./word_search
 import ./words
@@ -28,9 +27,9 @@ pub data CrossReference { relation: Relation, heading: Printable }
 // A heading, or a subheading of either kind.
 pub type Entry {
   pub readonly full_name: Printable,
-  pub readonly own_text: Printable = "",  // A heading has only its full name.
-  pub readonly index: Size = 0,           // how many entries come before it in the file
-  pub readonly above: List<Size> = [],    // the indexes of all that it's under, outermost first
+  subheading_text: Printable = "",      // A heading's is empty, to save a copy of its full name.
+  pub readonly index: Size = 0,         // how many entries come before it in the file
+  pub readonly above: List<Size> = [],  // the indexes of all that it's under, outermost first
   key: Text,
   pub locators: List<Printable> = [],
   pub cross_references: List<CrossReference> = [],
@@ -63,15 +62,29 @@ pub fn next_entry(earlier: [Entry], depth: Size, take text: Printable) -> Entry?
   above.push(earlier.size - 1)
   above.truncate(depth)
   parent = earlier[try above.get(depth - 1)]
-
-  // A space that escaped trimming would come before the colon, where it would count in a search.
-  full_name: Printable = "{invisible.without_end_spaces(parent.full_name)}: {text}"
-  Entry { ..Entry(full_name, earlier.size), own_text: text, above }
+  full_name: Printable = names.full_name(parent.full_name, text)
+  Entry { ..Entry(full_name, earlier.size), subheading_text: text, above }
 }
 
 // What the entry's own line of the file says.
-pub spec fn Entry.written(self) -> [u8] {
-  if @depth() == 0 { @full_name } else { @own_text }
+pub spec fn Entry.written(self) -> Str {
+  if @depth() == 0 { @full_name } else { @subheading_text }
+}
+
+// A heading's text, or a subheading's without its parent's name.
+pub fn Entry.own_text(self) -> Str {
+  claim result == @written()
+
+  if @above.is_empty() { @full_name } else { @subheading_text }
+}
+
+// The texts that the entry's full name is made from, its heading's first.
+pub fn Entry.own_texts(self, earlier: [Entry]) -> List<Str> {
+  proved require @can_follow(earlier)
+
+  var texts = @above.map(index => earlier[index].own_text())
+  texts.push(@own_text())
+  texts
 }
 
 // What a subheading that comes next could be under: the last entry, and all that it's under.
@@ -85,14 +98,14 @@ pub spec fn Entry.can_follow(self, earlier: [Entry]) -> Bool {
     and @above.is_prefix_of(open_after(earlier))
     and (every index in @above { index < earlier.size })
     and if @above.last() is some(parent) {
-      @full_name == name_under(earlier[parent].full_name, @own_text)
+      @full_name == name_under(earlier[parent].full_name, @written())
     }
 }
 
 spec fn name_under(parent: Str, own_text: Str) -> [u8] {
   opaque
 
-  invisible.without_end_spaces(parent).bytes + ": " + own_text
+  names.before_colon(parent).bytes + ": " + own_text
 }
 
 // Says that each subheading is under the right entries, and is named after the innermost.
@@ -127,7 +140,7 @@ pub type Volume {
     and are_in_path_order(@entries, @positions, @filed.positions)
   claim @heading_count == @entries.count(entry => entry.depth() == 0)
   claim @words.size == @entries.size
-    and every at, entry in @entries { @words[at] == word_search.spaced(entry.key) }
+    and every at, entry in @entries { @words[at] == spaced_words(entry.key) }
   claim every each in @words { each.starts_with(" ") }
 
 pub spec fn picked(entries: [Entry], positions: [Size]) -> [Entry] {
@@ -152,7 +165,7 @@ pub fn Volume.new(name: Name, title: Printable, take entries: List<Entry>) -> Vo
   var positions = List.filled(entries.size, Size(0))
   for position, entry in entries { positions[entry.index] = position }
   heading_count = entries.count(entry => entry.depth() == 0)
-  words = entries.map(entry => word_search.spaced(entry.key))
+  words = entries.map(entry => spaced_words(entry.key))
   filed = filing_order(entries, positions)
   Volume { name, title, entries, positions, filed, heading_count, words }
 }
@@ -192,9 +205,8 @@ pub spec fn Entry.fits(self, strategy: Strategy, query: Str) -> Bool {
 
   match strategy {
     :exact => key_of(@full_name) == key_of(query)
-    :prefix => key_of(@full_name).starts_with(query_key(strategy, query))
-    :words =>
-      word_search.fits(word_search.spaced(key_of(@full_name)), word_search.spaced(key_of(query)))
+    :prefix => key_of(@full_name).starts_with(prefix_key(query))
+    :words => word_search.fits(spaced_words(key_of(@full_name)), spaced_words(key_of(query)))
   }
 }
 
@@ -211,17 +223,15 @@ pub type Query {
   key: Text,
   patterns: List<Text>,
 }
-  claim @key == if @strategy is :prefix { query_key(@strategy, @text) } else { key_of(@text) }
-  claim if @strategy is :words {
-    word_search.are_patterns_of(@patterns, word_search.spaced(@key))
-  }
+  claim @key == if @strategy is :prefix { prefix_key(@text) } else { key_of(@text) }
+  claim if @strategy is :words { word_search.are_patterns_of(@patterns, spaced_words(@key)) }
 
 pub fn Query.new(strategy: Strategy, text: Str) -> Query {
   claim result.strategy == strategy and result.text == text
 
-  key = query_key(strategy, text)
+  key = if strategy is :prefix { prefix_key(text) } else { key_of(text) }
   patterns: List<Text> = if strategy is :words {
-    word_search.patterns_of(word_search.spaced(key))
+    word_search.patterns_of(spaced_words(key))
   } else {
     []
   }
@@ -300,26 +310,4 @@ pub spec fn Volume.should_list(self, entry: Entry, query: Query) -> Bool {
 
   (query.strategy is not :words or entry.fits(query.strategy, query.text))
     and not @has_fit_above(entry, query.strategy, query.text)
-}
-
-// A space at the end of a prefix counts, so "new " finds "New York" and not "Newton".
-fn query_key(strategy: Strategy, query: Str) -> Text {
-  claim result == key_of(query) or (strategy is :prefix and result == key_of(query).bytes + " ")
-
-  key = key_of(query)
-  if strategy is not :prefix or key.is_empty() { return key }
-  visible = invisible.removed_from(query)
-  if visible.chars.last() is some(c) and c.is_space() { "{key} " } else { key }
-}
-
-// Headings are compared by this key, which ignores case, spacing, the invisible characters, which
-// apostrophe was typed, and whether an accented letter was typed as one character or two.
-fn key_of(text: Str) -> Text {
-  visible: Text = if text.is_ascii() {
-    text
-  } else {
-    invisible.removed_from(text).replace("’", "'")
-  }
-
-  unicode.name_key(unicode.words(visible).join(" "))
 }

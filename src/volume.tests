@@ -1,3 +1,5 @@
+import unicode
+
 // Returns the headings that a search finds in a volume of the given ones.
 fn found(headings: [Str], strategy: Strategy, query: Str) -> List<Text> {
   searched = Volume("v", "T", List.filled_by(headings.size, at => Entry(headings[at], at)))

@@ -2,7 +2,7 @@
 must only panic explicitly
 
 import unicode
-import ./invisible
+import ./names
 import ./volume { CrossReference, Entry, Name, Printable, Volume }
 
 // The sizes are in characters. They keep each line of a reply within RFC 2229's 1024, even a line
@@ -176,7 +176,7 @@ fn parse_entries(lines: [Line]) -> List<Entry> fails Mistake {
     every line in lines { line.field is not :volume | :title }
   }
 
-  var entries = List<Entry>(), full_names = Set<Text>()
+  var entries = List<Entry>(), full_names = names.Register()
   for at, line in lines {
     invariant are_read_from(entries, lines[..at])
     invariant volume.is_outline(entries)
@@ -185,7 +185,7 @@ fn parse_entries(lines: [Line]) -> List<Entry> fails Mistake {
       :volume | :title => fail line.mistake(:second_header)
       :heading | :subheading | :subsubheading => {
         entry = parse_entry(entries, line)
-        if not reserve_name(edit full_names, entry, entries) {
+        if not full_names.reserve(entry.full_name, () => entry.own_texts(entries)) {
           fail line.mistake(:repeated_heading)
         }
 
@@ -207,7 +207,7 @@ fn parse_entry(earlier: [Entry], line: Line) -> Entry fails Mistake {
 
   claim if succeeds { is_read_from(result, [line]) and result.can_follow(earlier) }
 
-  if invisible.is_blank(line.value) { fail line.mistake(:empty_value) }
+  if names.is_blank(line.value) { fail line.mistake(:empty_value) }
   depth = if line.field is :heading { 0 } else if line.field is :subheading { 1 } else { 2 }
   entry = volume.next_entry(earlier, depth, line.checked(line.value))
     else fail line.mistake(if earlier.is_empty() { :no_heading } else { :no_subheading })
@@ -215,34 +215,11 @@ fn parse_entry(earlier: [Entry], line: Line) -> Entry fails Mistake {
   entry
 }
 
-// Returns false if an earlier entry has the very same full name.
-fn reserve_name(edit taken: Set<Text>, entry: Entry, earlier: [Entry]) -> Bool {
-  proved require entry.can_follow(earlier)
-
-  if entry.full_name.is_ascii() { return taken.add(entry.full_name) }
-
-  // An invisible character can keep a space at the start of a subheading from being trimmed. Then
-  // its name is taken both as it's listed, with that space, and as it would be without it.
-  listed = as_it_looks(entry.full_name)
-  var trimmed = ""
-  for index in entry.above { trimmed.add("{own_part(earlier[index])}: ") }
-  trimmed.add(own_part(entry))
-  (trimmed == listed or taken.add(trimmed)) and taken.add(listed)
-}
-
-fn own_part(entry: Entry) -> Text {
-  as_it_looks(if entry.depth() == 0 { entry.full_name } else { entry.own_text })
-}
-
-// A name with its letters composed, as if no invisible character had been typed. Unlike a search's
-// key, this keeps its case, its apostrophes and the spacing inside it.
-fn as_it_looks(name: Str) -> Text { unicode.nfc(unicode.trim(invisible.removed_from(name))) }
-
 fn add_detail(edit entry: Entry, line: Line) fails Mistake {
   proved require line.field is :pages | :see | :see_also
 
   claim entry.full_name == old entry.full_name
-  claim entry.own_text == old entry.own_text
+  claim entry.written() == old entry.written()
   claim entry.index == old entry.index and entry.above == old entry.above
   claim if succeeds {
     locators_of(entry) == locators_of(old entry) + locators_in(line)

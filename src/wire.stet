@@ -287,7 +287,7 @@ fn add_subheadings<E>(edit out: Output, source: Volume, position: Size, send: fn
     margin = " ".repeat(2 * (entry.depth() - depth))
     prove margin == repeated_byte(' ', 2 * (entry.depth() - depth))
     spec before = out.lines
-    out.add(text_line("{margin}- {entry.own_text}"), send)
+    out.add(text_line("{margin}- {entry.own_text()}"), send)
     add_details(edit out, entry, "{margin}  ", send)
     prove out.lines == before + stuffed_lines(layout.subheading_text(entry, entry.depth() - depth))
   }

@@ -1,10 +1,8 @@
 // The `words` strategy, for names and queries whose case is already folded.
 part proofs/word_search
 
-import unicode
-
-// Says that a query has a word, and that each of its words begins some word of the name. Both have
-// to be `spaced`.
+// Says that a query has a word, and that each of its words begins some word of the name. Both are
+// given as `names.spaced_words`.
 pub spec fn fits(name: [u8], query: [u8]) -> Bool {
   opaque
 
@@ -14,38 +12,6 @@ pub spec fn fits(name: [u8], query: [u8]) -> Bool {
 }
 
 spec fn words_in(text: [u8]) -> [[u8]] { text.parts(' ').filter(part => part.size > 0) }
-
-// Returns a text's words without their accents, with at least one space before each.
-pub fn spaced(text: Str) -> Text {
-  claim result.starts_with(" ")
-  claim every byte in result.bytes { byte >= ' ' }
-
-  var words = " "
-  for c in without_accents(text).chars {
-    words.push_char(if is_in_word(c) { c } else { ' ' })
-  }
-
-  words
-}
-
-// Letters are put back together afterwards, so that か doesn't begin が, whose mark isn't an
-// accent.
-fn without_accents(text: Str) -> Text {
-  if text.is_ascii() { return text }
-
-  var bare = ""
-  for c in unicode.nfd(text).chars {
-    if c is not '\u{300}'..='\u{36f}' { bare.push_char(c) }
-  }
-
-  unicode.nfc(bare)
-}
-
-// Unicode's letters, marks and numbers are the categories whose labels begin with L, M and N.
-fn is_in_word(c: Char) -> Bool {
-  if c <= '\u{7f}' { return c is 'a'..='z' | 'A'..='Z' | '0'..='9' }
-  unicode.category(c).label[0] is 'L' | 'M' | 'N'
-}
 
 pub spec fn are_patterns_of(patterns: [Text], query: [u8]) -> Bool {
   opaque
@@ -58,7 +24,7 @@ pub spec fn are_patterns_of(patterns: [Text], query: [u8]) -> Bool {
     }
 }
 
-// Returns what to look for in a name: each word of a `spaced` query, with a space before it.
+// Returns what to look for in a name: each of a query's `spaced_words`, with a space before it.
 // Repeats are dropped, or a line of 3,000 of them would take 3,000 looks at each name.
 pub fn patterns_of(query: Str) -> List<Text> {
   claim are_patterns_of(result, query)

@@ -74,7 +74,7 @@ proof fn words_find_what_fits(source: Volume, position: Int, query: Query) {
     word_search.patterns_find_what_fits(
       source.words[position],
       query.patterns,
-      word_search.spaced(query.key),
+      spaced_words(query.key),
     )
   }
 }
