@@ -2,7 +2,7 @@
 import ./layout { Found, lines_of }
 import ./library { Library }
 import ./reply { Reply }
-import ./volume { CrossReference, Entry, Printable, Strategy, Volume }
+import ./volume { CrossReference, Entry }
 import ./wire
 import ./words { in_quotes, is_printable }
 

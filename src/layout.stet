@@ -3,7 +3,8 @@
 import ./library { Library }
 import ./ordering
 import ./reply { Reply }
-import ./volume { CrossReference, Entry, Query, Span, Strategy, Volume }
+import ./span { Span }
+import ./volume { CrossReference, Entry, Query, Strategy, Volume }
 import ./wire
 import ./words { in_quotes }
 

@@ -1,5 +1,6 @@
 // All of the volumes, each of which is one DICT database.
-import ./volume { Query, Span, Strategy, Volume }
+import ./span { Span }
+import ./volume { Query, Strategy, Volume }
 
 pub type Library { pub readonly volumes: List<Volume> = [] }
   // No name stands for two volumes.

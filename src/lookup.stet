@@ -3,7 +3,8 @@ import ./command
 import ./layout { Found }
 import ./library { Library, Scope }
 import ./reply
-import ./volume { Query, Span, Strategy, Volume }
+import ./span { Span }
+import ./volume { Query, Strategy, Volume }
 import ./words
 
 // The entries that fit, found by a look at each one in the first `count` volumes.

@@ -1,5 +1,5 @@
 // A second order for a list's items, in which any span of that list can be read.
-import ./volume { Span }
+import ./span { Span }
 
 // An item has a position in the list, and a place in this order.
 pub type Ordering {

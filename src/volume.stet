@@ -3,6 +3,7 @@ part filing, proofs/filing, proofs/volume
 
 import ./names { key_of, prefix_key, spaced_words }
 import ./ordering { Ordering }
+import ./span { Span }
 import ./word_search
 import ./words
 
@@ -186,18 +187,11 @@ pub fn Volume.subheadings_of(self, position: Size) -> [Size] {
   later[..count]
 }
 
-// The positions of some neighboring entries, from `start` up to but not including `end`.
-pub data Span { start: Size = 0, end: Size = 0 } where start <= end
-
-pub fn Span.size(self) -> Size { @end - @start }
-
 pub table Strategy | description: Str {
   exact            | "Match whole headings"
   prefix           | "Match the beginnings of headings"
   words            | "Match the beginnings of words, in any order"
 }
-
-pub spec fn Span.has(self, position: Int) -> Bool { @start <= position < @end }
 
 // Says whether a search should find this entry.
 pub spec fn Entry.fits(self, strategy: Strategy, query: Str) -> Bool {

@@ -5,7 +5,8 @@ import ./library { Library }
 import ./ordering
 import ./output { Output }
 import ./reply { Reply, Status }
-import ./volume { Entry, Span, Printable, Query, Strategy, Volume }
+import ./span { Span }
+import ./volume { Entry, Printable, Query, Strategy, Volume }
 import ./words { quote }
 
 // Locators are wrapped to lines of this many characters, unless one alone is longer.
