@@ -2,9 +2,10 @@
 // shares no code with the writer on purpose, so that one slip can't change both.
 import ./library { Library }
 import ./ordering
+import ./query { Query, Strategy }
 import ./reply { Reply }
 import ./span { Span }
-import ./volume { CrossReference, Entry, Query, Strategy, Volume }
+import ./volume { CrossReference, Entry, Volume }
 import ./wire
 import ./words { in_quotes }
 

@@ -1,6 +1,7 @@
 // All of the volumes, each of which is one DICT database.
+import ./query { Query, Strategy }
 import ./span { Span }
-import ./volume { Query, Strategy, Volume }
+import ./volume { Volume }
 
 pub type Library { pub readonly volumes: List<Volume> = [] }
   // No name stands for two volumes.

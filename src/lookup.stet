@@ -2,9 +2,10 @@
 import ./command
 import ./layout { Found }
 import ./library { Library, Scope }
+import ./query { Query, Strategy }
 import ./reply
 import ./span { Span }
-import ./volume { Query, Strategy, Volume }
+import ./volume { Volume }
 import ./words
 
 // The entries that fit, found by a look at each one in the first `count` volumes.

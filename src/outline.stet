@@ -1,5 +1,6 @@
 // What subheadings have to mean to a reader, however the server keeps track of them.
-import ./volume { Entry, Strategy, Volume }
+import ./query { Strategy }
+import ./volume { Entry, Volume }
 
 // A subheading is under just what it was written under: each earlier entry that's followed only by
 // deeper ones, as far as that subheading.

@@ -1,8 +1,8 @@
 // Decides what the server answers to each line.
 import ./command { Command }
 import ./library { Library }
+import ./query { Query, Strategy }
 import ./span { Span }
-import ./volume { Query, Strategy }
 
 // The replies that are a single line. The codes are from RFC 2229.
 pub table Status   | code: Int | message: Str {

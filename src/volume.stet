@@ -3,6 +3,7 @@ part filing, proofs/filing, proofs/volume
 
 import ./names { key_of, prefix_key, spaced_words }
 import ./ordering { Ordering }
+import ./query { Query, Strategy }
 import ./span { Span }
 import ./word_search
 import ./words
@@ -31,7 +32,7 @@ pub type Entry {
   subheading_text: Printable = "",      // A heading's is empty, to save a copy of its full name.
   pub readonly index: Size = 0,         // how many entries come before it in the file
   pub readonly above: List<Size> = [],  // the indexes of all that it's under, outermost first
-  key: Text,
+  pub readonly key: Text,
   pub locators: List<Printable> = [],
   pub cross_references: List<CrossReference> = [],
 }
@@ -187,12 +188,6 @@ pub fn Volume.subheadings_of(self, position: Size) -> [Size] {
   later[..count]
 }
 
-pub table Strategy | description: Str {
-  exact            | "Match whole headings"
-  prefix           | "Match the beginnings of headings"
-  words            | "Match the beginnings of words, in any order"
-}
-
 // Says whether a search should find this entry.
 pub spec fn Entry.fits(self, strategy: Strategy, query: Str) -> Bool {
   opaque
@@ -208,29 +203,6 @@ pub spec fn Volume.has_fit_above(self, entry: Entry, strategy: Strategy, query: 
   opaque
 
   any other in @entries { entry.is_under(other) and other.fits(strategy, query) }
-}
-
-// What a client is searching for, folded just once for all the entries.
-pub type Query {
-  pub readonly strategy: Strategy,
-  pub readonly text: Text,
-  key: Text,
-  patterns: List<Text>,
-}
-  claim @key == if @strategy is :prefix { prefix_key(@text) } else { key_of(@text) }
-  claim if @strategy is :words { word_search.are_patterns_of(@patterns, spaced_words(@key)) }
-
-pub fn Query.new(strategy: Strategy, text: Str) -> Query {
-  claim result.strategy == strategy and result.text == text
-
-  key = if strategy is :prefix { prefix_key(text) } else { key_of(text) }
-  patterns: List<Text> = if strategy is :words {
-    word_search.patterns_of(spaced_words(key))
-  } else {
-    []
-  }
-
-  Query { strategy, text, key, patterns }
 }
 
 fn Volume.fits_at(self, position: Size, query: Query) -> Bool {

@@ -4,9 +4,10 @@ import ./layout
 import ./library { Library }
 import ./ordering
 import ./output { Output }
+import ./query { Query, Strategy }
 import ./reply { Reply, Status }
 import ./span { Span }
-import ./volume { Entry, Printable, Query, Strategy, Volume }
+import ./volume { Entry, Printable, Volume }
 import ./words { quote }
 
 // Locators are wrapped to lines of this many characters, unless one alone is longer.
