@@ -3,19 +3,23 @@ part of volume
 
 // Compares two headings, or two subheadings of the same parent. The first word that differs
 // decides, and a word or a text that runs out comes first. The rest is for ties.
-spec fn Entry.precedes_sibling(self, other: Entry) -> Bool {
-  @above == other.above and (@words(), @key, @index) < (other.words(), other.key, other.index)
+spec fn precedes_sibling(first: Entry, second: Entry) -> Bool {
+  first.above == second.above
+    and (filing_words(first), first.key, first.index)
+      < (filing_words(second), second.key, second.index)
 }
 
-spec fn Entry.is_or_is_under(self, other: Entry) -> Bool {
-  @index == other.index or @is_under(other)
+spec fn is_or_is_under(entry: Entry, other: Entry) -> Bool {
+  entry.index == other.index or entry.is_under(other)
 }
 
 // An entry comes before all that's under it. Any other two go by the siblings where they part.
 spec fn Volume.files_before(self, first: Entry, second: Entry) -> Bool {
   second.is_under(first) or any left in @entries {
     any right in @entries {
-      first.is_or_is_under(left) and second.is_or_is_under(right) and left.precedes_sibling(right)
+      is_or_is_under(first, left)
+        and is_or_is_under(second, right)
+        and precedes_sibling(left, right)
     }
   }
 }
@@ -55,8 +59,9 @@ spec fn chain_of(entries: [Entry], positions: [Size], position: Size) -> [Size] 
 
 // What an entry is sorted by. `is_filed_as_an_index` proves that this gives the right order.
 spec fn path_of(entries: [Entry], positions: [Size], position: Size) -> [([u8], Size)] {
-  chain_of(entries, positions, position)
-    .map(at => (if entries.get(at) is some(entry) { with_spaces(entry.words()) } else { [] }, at))
+  chain_of(entries, positions, position).map(
+    at => (if entries.get(at) is some(entry) { with_spaces(filing_words(entry)) } else { [] }, at)
+  )
 }
 
 spec fn are_in_path_order(entries: [Entry], positions: [Size], order: [Size]) -> Bool {
@@ -70,10 +75,10 @@ spec fn are_in_path_order(entries: [Entry], positions: [Size], order: [Size]) ->
 }
 
 // The words that an entry is filed by.
-pub spec fn Entry.words(self) -> [[u8]] {
+spec fn filing_words(entry: Entry) -> [[u8]] {
   opaque
 
-  spaced_words(key_of(names.without_apostrophes(@written()))).word_list()
+  spaced_words(key_of(names.without_apostrophes(entry.written()))).word_list()
 }
 
 spec fn with_spaces(words: [[u8]]) -> [u8] { words.flat_map(word => word + " ") }
@@ -83,8 +88,8 @@ fn filing_order(entries: [Entry], positions: [Size]) -> Ordering {
   claim result.positions.size == entries.size
   claim are_in_path_order(entries, positions, result.positions)
 
-  own_words = entries.map(entry => entry.filing_words())
-  paths = List.filled_by(entries.size, position => path_to(entries, positions, own_words, position))
+  texts = entries.map(entry => filing_text(entry))
+  paths = List.filled_by(entries.size, position => path_to(entries, positions, texts, position))
   Ordering(paths)
 }
 
@@ -92,29 +97,29 @@ fn filing_order(entries: [Entry], positions: [Size]) -> Ordering {
 fn path_to(
   entries: [Entry],
   positions: [Size],
-  own_words: [Text],
+  texts: [Text],
   position: Size,
 ) -> List<([u8], Size)> {
-  proved require own_words.size == entries.size
-  proved require every at, entry in entries { own_words[at] == with_spaces(entry.words()) }
+  proved require texts.size == entries.size
+  proved require every at, entry in entries { texts[at] == with_spaces(filing_words(entry)) }
 
   claim result == path_of(entries, positions, position)
 
   var chain = entries[position].above.map(index => positions[index])
   chain.push(position)
-  chain.map(at => (own_words[at].bytes, at))
+  chain.map(at => (texts[at].bytes, at))
 }
 
 // Each word of the entry's own text, with a space after it. A space comes before all that a word
 // may have, so these texts are in the same order as their words.
-fn Entry.filing_words(self) -> Text {
-  claim result == with_spaces(@words())
+fn filing_text(entry: Entry) -> Text {
+  claim result == with_spaces(filing_words(entry))
 
-  bare = names.without_apostrophes(@own_text())
-  key = if bare == @full_name { @key } else { key_of(bare) }  // Most are already folded.
+  bare = names.without_apostrophes(entry.own_text())
+  key = if bare == entry.full_name { entry.key } else { key_of(bare) }  // Most are already folded.
   var text = ""
   for word in spaced_words(key).words() {
-    invariant text.bytes + with_spaces(_rest.remaining()) == with_spaces(@words())
+    invariant text.bytes + with_spaces(_rest.remaining()) == with_spaces(filing_words(entry))
 
     text.add(word)
     text.push(' ')

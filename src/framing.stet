@@ -1,8 +1,8 @@
 // Nothing in a volume can break a reply. These claims read the lines as a client would.
+import ./entry { CrossReference, Entry }
 import ./layout { Found, lines_of }
 import ./library { Library }
 import ./reply { Reply }
-import ./volume { CrossReference, Entry }
 import ./wire
 import ./words { in_quotes, is_printable }
 

@@ -1,11 +1,12 @@
 // What each reply has to look like, as the claims in wire.stet state it. Nothing here is built. It
 // shares no code with the writer on purpose, so that one slip can't change both.
+import ./entry { CrossReference, Entry, Printable }
 import ./library { Library }
 import ./ordering
 import ./query { Query, Strategy }
 import ./reply { Reply }
 import ./span { Span }
-import ./volume { CrossReference, Entry, Volume }
+import ./volume { Volume }
 import ./wire
 import ./words { in_quotes }
 
@@ -123,7 +124,7 @@ pub spec fn reference_line(reference: CrossReference) -> [u8] {
 }
 
 // Each locator has a space before it, and each but the last has a comma after it.
-pub spec fn page_items(locators: [volume.Printable]) -> [[u8]] {
+pub spec fn page_items(locators: [Printable]) -> [[u8]] {
   range_list(0, locators.size)
     .map(at => " " + locators[at].bytes + if at + 1 < locators.size { "," } else { "" })
 }

@@ -1,18 +1,19 @@
 // What subheadings have to mean to a reader, however the server keeps track of them.
+import ./entry { Entry, above_is_a_chain, is_outline }
 import ./query { Strategy }
-import ./volume { Entry, Volume }
+import ./volume { Volume }
 
 // A subheading is under just what it was written under: each earlier entry that's followed only by
 // deeper ones, as far as that subheading.
 pub proof fn is_under_as_written(file: [Entry], index: Size, other: Size) {
-  require volume.is_outline(file), index < file.size, other < file.size
+  require is_outline(file), index < file.size, other < file.size
   decreases index
 
   claim file[index].is_under(file[other])
     == (other < index
       and every at in other + 1..index + 1 { file[at].depth() > file[other].depth() })
 
-  volume.above_is_a_chain(file, index)
+  above_is_a_chain(file, index)
   if other < index { is_under_as_written(file, index - 1, other) }
 }
 
@@ -41,7 +42,7 @@ pub proof fn fit_is_shown_once(source: Volume, entry: Entry, strategy: Strategy,
     }
   }
 
-  volume.above_is_a_chain(file, entry.index)
+  above_is_a_chain(file, entry.index)
   chain = entry.above + [entry.index]
   if chain.find_where(at => file[at].fits(strategy, query)) is some(first) {
     prove every level, at in chain {

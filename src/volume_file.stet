@@ -2,8 +2,9 @@
 must only panic explicitly
 
 import unicode
+import ./entry { CrossReference, Entry, Printable, is_outline, next_entry }
 import ./names
-import ./volume { CrossReference, Entry, Name, Printable, Volume }
+import ./volume { Name, Volume }
 
 // The sizes are in characters. They keep each line of a reply within RFC 2229's 1024, even a line
 // with a heading, a name and a title, in which every character has to be escaped.
@@ -169,7 +170,7 @@ spec fn are_read_from(entries: [Entry], lines: [Line]) -> Bool {
 
 fn parse_entries(lines: [Line]) -> List<Entry> fails Mistake {
   // Each entry has the pages and cross-references that are written under it, and no others.
-  claim if succeeds { are_read_from(result, lines) and volume.is_outline(result) }
+  claim if succeeds { are_read_from(result, lines) and is_outline(result) }
 
   // A second volume's headings are never served as the first's.
   claim if succeeds {
@@ -179,7 +180,7 @@ fn parse_entries(lines: [Line]) -> List<Entry> fails Mistake {
   var entries = List<Entry>(), full_names = names.Register()
   for at, line in lines {
     invariant are_read_from(entries, lines[..at])
-    invariant volume.is_outline(entries)
+    invariant is_outline(entries)
 
     match line.field {
       :volume | :title => fail line.mistake(:second_header)
@@ -203,13 +204,13 @@ fn parse_entries(lines: [Line]) -> List<Entry> fails Mistake {
 
 fn parse_entry(earlier: [Entry], line: Line) -> Entry fails Mistake {
   proved require line.field is :heading | :subheading | :subsubheading
-  proved require volume.is_outline(earlier)
+  proved require is_outline(earlier)
 
   claim if succeeds { is_read_from(result, [line]) and result.can_follow(earlier) }
 
   if names.is_blank(line.value) { fail line.mistake(:empty_value) }
   depth = if line.field is :heading { 0 } else if line.field is :subheading { 1 } else { 2 }
-  entry = volume.next_entry(earlier, depth, line.checked(line.value))
+  entry = next_entry(earlier, depth, line.checked(line.value))
     else fail line.mistake(if earlier.is_empty() { :no_heading } else { :no_subheading })
   if entry.full_name.char_count() > Field.heading.max_size { fail line.mistake(:long_name) }
   entry

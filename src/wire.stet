@@ -1,5 +1,6 @@
 // Writes a reply as the lines that RFC 2229 gives for it. Whatever grows with the files is added a
 // line at a time, since a client that stalls keeps all that was built for it in memory.
+import ./entry { Entry, Printable }
 import ./layout
 import ./library { Library }
 import ./ordering
@@ -7,7 +8,7 @@ import ./output { Output }
 import ./query { Query, Strategy }
 import ./reply { Reply, Status }
 import ./span { Span }
-import ./volume { Entry, Printable, Volume }
+import ./volume { Volume }
 import ./words { quote }
 
 // Locators are wrapped to lines of this many characters, unless one alone is longer.

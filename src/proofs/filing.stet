@@ -123,7 +123,8 @@ proof fn siblings_decide(source: Volume, first: Size, second: Size, level: Int) 
   prove every k in 0..level { source.chain(first)[k] == source.chain(second)[k] }
   prove source.entries[first].above[..level] == source.entries[second].above[..level]
   steps_compare_words(source, source.chain(first)[level], source.chain(second)[level])
-  prove source.entries[first].is_or_is_under(left) and source.entries[second].is_or_is_under(right)
+  prove is_or_is_under(source.entries[first], left)
+    and is_or_is_under(source.entries[second], right)
 }
 
 proof fn steps_compare_words(source: Volume, first: Size, second: Size) {
@@ -131,14 +132,14 @@ proof fn steps_compare_words(source: Volume, first: Size, second: Size) {
 
   spec left = source.entries[first]
   spec right = source.entries[second]
-  claim if (with_spaces(left.words()), first) < (with_spaces(right.words()), second) {
-    (left.words(), left.key, left.index) < (right.words(), right.key, right.index)
+  claim if (with_spaces(filing_words(left)), first) < (with_spaces(filing_words(right)), second) {
+    (filing_words(left), left.key, left.index) < (filing_words(right), right.key, right.index)
   }
 
   // A space ends each word, and sorts before anything that could make it longer.
   words_are_above_a_space(left)
   words_are_above_a_space(right)
-  spaces_keep_order(left.words(), right.words())
+  spaces_keep_order(filing_words(left), filing_words(right))
 }
 
 spec fn is_above_a_space(word: [u8]) -> Bool {
@@ -146,7 +147,7 @@ spec fn is_above_a_space(word: [u8]) -> Bool {
 }
 
 proof fn words_are_above_a_space(entry: Entry) {
-  claim every word in entry.words() { is_above_a_space(word) }
+  claim every word in filing_words(entry) { is_above_a_space(word) }
 }
 
 proof fn spaces_keep_order(a: [[u8]], b: [[u8]]) {
