@@ -106,7 +106,7 @@ pub spec fn Library.are_spans_right(
     and every position, span in spans { @is_span_right(position, span, scope, strategy, query) }
 }
 
-// Says that a heading fits in some volume that the client asked about.
+// Says that an entry fits in some volume that the client asked about.
 pub spec fn Library.has_match(self, scope: Scope, strategy: Strategy, query: Str) -> Bool {
   any position, each in @volumes {
     (scope is not :only(_) or scope == :only(position)) and has_fit(each, strategy, query)

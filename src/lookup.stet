@@ -49,7 +49,7 @@ pub proof fn lists_just_what_fits(books: Library, spans: [Span], scope: Scope, q
 }
 
 // Any full name can be looked up just as MATCH lists it, and the reply has that very entry.
-pub proof fn listed_heading_is_found(books: Library, position: Size, index: Size, line: [u8]) {
+pub proof fn listed_entry_is_found(books: Library, position: Size, index: Size, line: [u8]) {
   require position < books.volumes.size and index < books.volumes[position].entries.size
 
   spec source = books.volumes[position]
@@ -60,18 +60,18 @@ pub proof fn listed_heading_is_found(books: Library, position: Size, index: Size
     and position < spans.size
     and spans[position].has(index)
 
-  heading = source.entries[index].full_name
-  rest = " " + source.name + " " + words.in_quotes(heading)
-  words.quoted_phrase_is_one_word(source.name, heading)
+  full_name = source.entries[index].full_name
+  rest = " " + source.name + " " + words.in_quotes(full_name)
+  words.quoted_phrase_is_one_word(source.name, full_name)
   command.define_is_read(line, rest)
   prove if command.parse(line) returns request {
-    request is :define(d, w) and d == source.name and w == heading
+    request is :define(d, w) and d == source.name and w == full_name
   }
 
-  prove source.entries[index].fits(:exact, heading)
+  prove source.entries[index].fits(:exact, full_name)
   prove if reply.to_line(line, books) is :definitions(spans) {
-    books.are_spans_right(spans, :only(position), :exact, heading)
-      and source.is_span_of(spans[position], :exact, heading)
+    books.are_spans_right(spans, :only(position), :exact, full_name)
+      and source.is_span_of(spans[position], :exact, full_name)
   }
 }
 

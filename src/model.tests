@@ -181,7 +181,7 @@ pub fn Search.finds_above(self, items: [Filed], position: Int) -> Bool {
 }
 
 // The words that an item is filed by.
-pub fn Item.words(self) -> List<Text> {
+pub fn Item.filing_words(self) -> List<Text> {
   words_in(@text.filter(letter => letter is not :apostrophe | :curly))
 }
 
@@ -190,7 +190,7 @@ fn in_index_order(items: [Filed], parent: Int?) -> List<Int> {
   List
     .filled_by(items.size, at => at)
     .filter(at => items[at].parent == parent)
-    .sorted_by(at => (items[at].item.words(), plain(items[at].seen_name), at))
+    .sorted_by(at => (items[at].item.filing_words(), plain(items[at].seen_name), at))
     .flat_map(at => [at] + in_index_order(items, at))
 }
 

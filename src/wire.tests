@@ -297,7 +297,7 @@ test "rearranging a file doesn't change a list, apart from ties" (work: model.Wo
   for at in 0..items.size {
     filed = items[at]
     if items[..at].any(
-      each => each.parent == filed.parent and each.item.words() == filed.item.words()
+      each => each.parent == filed.parent and each.item.filing_words() == filed.item.filing_words()
     ) {
       items[at].parent = items.size
     }

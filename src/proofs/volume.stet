@@ -25,13 +25,13 @@ proof fn words_find_what_fits(source: Volume, position: Int, query: Query) {
   require 0 <= position < source.entries.size
 
   claim if query.strategy is :words {
-    word_search.has_patterns(source.words[position], query.patterns)
+    word_search.has_patterns(source.search_words[position], query.patterns)
       == source.entries[position].fits(:words, query.text)
   }
 
   if query.strategy is :words {
     word_search.patterns_find_what_fits(
-      source.words[position],
+      source.search_words[position],
       query.patterns,
       spaced_words(query.key),
     )
