@@ -107,7 +107,7 @@ The proofs cover any files and any command lines, but they don't say that the wo
 ### Proved
 - **Loading** (volume_file.stet, main.stet). If a file is accepted, it has just one `volume:` and one `title:`, at its top. Its volume has every heading and subheading in it, each with just the pages and cross-references that are written under it, in order. No two volumes share a name.
 - **Subheadings** (volume.stet, outline.stet). Each is under just what it was written under, and its full name is its parent's, less any spaces at the end, then a colon, a space and its own text. Finding those spaces is only tested.
-- **Syntax** (words.stet, command.stet). A line is split at spaces and tabs, with quotes keeping a phrase together and a backslash escaping the next byte. It gets 500 if its first word isn't a command, 502 if that command is left out, and 501 if its parameters are malformed or don't fit the command. Any other line is read as the command that it spells.
+- **Syntax** (syntax.stet, command.stet). A line is split at spaces and tabs, with quotes keeping a phrase together and a backslash escaping the next byte. It gets 500 if its first word isn't a command, 502 if that command is left out, and 501 if its parameters are malformed or don't fit the command. Any other line is read as the command that it spells.
 - **Codes** (reply.stet). A search gets the first of these that applies: 550 for an unknown database, 551 for an unknown strategy, or 552 if nothing fits. Otherwise it gets its results. Each other command gets its own kind of reply.
 - **Searching** (lookup.stet, outline.stet, word_search.stet). DEFINE shows each entry that fits in the chosen volumes, once and in filing order, and no other. So does MATCH, but it leaves out a subheading if something that it's under fits too. Such a subheading is under exactly one entry that's listed. `DEFINE` with a volume and a quoted full name, as MATCH lists them, finds that very entry.
 - **Filing** (filing.stet). However a file is arranged, its filing order has each entry once. Headings, and subheadings of one parent, go word by word, then by their full names with case and spacing folded, and only then by the file's order. All that's under an entry comes straight after it.

@@ -1,5 +1,5 @@
 // Reads a command line (RFC 2229 section 3).
-import ./words
+import ./syntax
 
 pub type Command =
   | define(database: Text, word: Text)
@@ -30,18 +30,18 @@ type Verb =
 
 // A line from its first word on.
 spec fn unindented(line: [u8]) -> [u8] {
-  line[line.find_where(byte => not words.is_blank(byte)) else line.size..]
+  line[line.find_where(byte => not syntax.is_blank(byte)) else line.size..]
 }
 
 spec fn name_size(line: [u8]) -> Int {
-  unindented(line).find_where(byte => words.is_blank(byte)) else unindented(line).size
+  unindented(line).find_where(byte => syntax.is_blank(byte)) else unindented(line).size
 }
 
 // The name of a line's command, in lower case.
 pub spec fn name_in(line: [u8]) -> [u8] { unindented(line)[..name_size(line)].lower_ascii() }
 
 pub spec fn parameters_in(line: [u8]) -> [[u8]]? {
-  words.words_of(unindented(line)[name_size(line)..])
+  syntax.parameters_of(unindented(line)[name_size(line)..])
 }
 
 spec fn is_served(name: [u8]) -> Bool {
@@ -94,8 +94,8 @@ pub fn parse(line: [u8]) -> Command fails CommandError {
   claim (fails :unknown_command) == not (is_served(name) or is_left_out(name))
   claim (fails :not_implemented) == is_left_out(name)
 
-  start = line.skip(0, words.blanks)
-  end = start + (line[start..].find_in(words.blanks) else line.size - start)
+  start = line.skip(0, syntax.blanks)
+  end = start + (line[start..].find_in(syntax.blanks) else line.size - start)
   prove line[start..] == unindented(line)
   prove end == start + name_size(line)
   verb = parse_verb(line[start..end]) else fail CommandError.unknown_command
@@ -114,12 +114,12 @@ fn parse_verb(word: [u8]) -> Verb? {
 
 fn with_parameters(verb: Verb, rest: [u8]) -> Command? {
   claim (result is not none)
-    == (words.words_of(rest) is some(found) and is_well_formed(verb.name, found))
+    == (syntax.parameters_of(rest) is some(found) and is_well_formed(verb.name, found))
   claim if result is some(request) {
-    words.words_of(rest) is some(found) and request.is_written_as(verb.name, found)
+    syntax.parameters_of(rest) is some(found) and request.is_written_as(verb.name, found)
   }
 
-  parameters = try words.split(rest)
+  parameters = try syntax.split(rest)
   match (verb, parameters[..]) {
     (:define, [database, word]) => :define(database, word)
     (:match, [database, strategy, word]) => :match_word(database, strategy, word)
@@ -146,5 +146,5 @@ fn parse_show(topic: Str, parameters: [Text]) -> Command? {
 pub proof fn define_is_read(line: [u8], rest: [u8]) {
   require line == "DEFINE" + rest, rest.starts_with(" ")
 
-  claim name_in(line) == "define" and parameters_in(line) == words.words_of(rest)
+  claim name_in(line) == "define" and parameters_in(line) == syntax.parameters_of(rest)
 }

@@ -3,13 +3,13 @@ part proofs/entry
 
 import ./names { key_of, prefix_key, spaced_words }
 import ./query { Strategy }
+import ./syntax
 import ./word_search
-import ./words
 
 // Text that can't end a line of a reply, even for a client that goes by Unicode's line endings.
 // All that a volume holds but its name is one of these.
 pub type Printable = Text
-  where not it.bytes.any(byte => words.is_control(byte))
+  where not it.bytes.any(byte => syntax.is_control(byte))
     and not it.chars.any(c => c is '\u{80}'..='\u{9f}' | '\u{2028}' | '\u{2029}')
 
 pub table Relation | label: Str {

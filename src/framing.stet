@@ -3,8 +3,8 @@ import ./entry { CrossReference, Entry }
 import ./layout { Found, lines_of }
 import ./library { Library }
 import ./reply { Reply }
+import ./syntax { in_quotes, is_printable }
 import ./wire
-import ./words { in_quotes, is_printable }
 
 spec fn are_printable(lines: [[u8]]) -> Bool {
   every line in lines { is_printable(line) }

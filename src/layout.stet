@@ -6,9 +6,9 @@ import ./ordering
 import ./query { Query, Strategy }
 import ./reply { Reply }
 import ./span { Span }
+import ./syntax { in_quotes }
 import ./volume { Volume }
 import ./wire
-import ./words { in_quotes }
 
 // The lines of a reply, without their endings.
 pub spec fn lines_of(answer: Reply, books: Library) -> [[u8]] {

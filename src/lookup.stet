@@ -5,8 +5,8 @@ import ./library { Library, Scope }
 import ./query { Query, Strategy }
 import ./reply
 import ./span { Span }
+import ./syntax
 import ./volume { Volume }
-import ./words
 
 // The entries that fit, found by a look at each one in the first `count` volumes.
 spec fn fitting(
@@ -61,8 +61,8 @@ pub proof fn listed_entry_is_found(books: Library, position: Size, index: Size, 
     and spans[position].has(index)
 
   full_name = source.entries[index].full_name
-  rest = " " + source.name + " " + words.in_quotes(full_name)
-  words.quoted_phrase_is_one_word(source.name, full_name)
+  rest = " " + source.name + " " + syntax.in_quotes(full_name)
+  syntax.quoted_phrase_is_one_parameter(source.name, full_name)
   command.define_is_read(line, rest)
   prove if command.parse(line) returns request {
     request is :define(d, w) and d == source.name and w == full_name

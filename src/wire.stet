@@ -8,8 +8,8 @@ import ./output { Output }
 import ./query { Query, Strategy }
 import ./reply { Reply, Status }
 import ./span { Span }
+import ./syntax { quote }
 import ./volume { Volume }
-import ./words { quote }
 
 // Locators are wrapped to lines of this many characters, unless one alone is longer.
 const text_width = 72

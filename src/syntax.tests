@@ -2,13 +2,13 @@ fn splits_as(line: [u8], expected: [Text]) -> Bool {
   split(line) is some(found) and found == expected
 }
 
-test "runs of spaces and tabs separate words" {
+test "runs of spaces and tabs separate parameters" {
   expect splits_as("", [])
   expect splits_as(" \t ", [])
   expect splits_as(" vol1 \t café ", ["vol1", "café"])
 }
 
-test "a quoted phrase is one word" {
+test "a quoted phrase is one parameter" {
   expect splits_as(`* "steam engine"`, ["*", "steam engine"])
   expect splits_as(`* 'steam  engine'`, ["*", "steam  engine"])
   expect splits_as(`"" ''`, ["", ""])

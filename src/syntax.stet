@@ -1,5 +1,5 @@
-// The words of a DICT line, and their quoting (RFC 2229 section 2.2).
-part proofs/words
+// The parameters of a DICT command, and their quoting (RFC 2229 section 2.2).
+part proofs/syntax
 
 pub const blanks = ascii_set(" \t")
 
@@ -12,22 +12,22 @@ pub spec fn is_printable(text: [u8]) -> Bool {
   every byte in text { byte >= ' ' and byte != 0x7f }
 }
 
-// Says that some text is one word as it stands, with no need of quotes.
-pub spec fn is_bare_word(text: [u8]) -> Bool {
+// Says that some text is one parameter as it stands, with no need of quotes.
+pub spec fn is_bare(text: [u8]) -> Bool {
   text.size > 0 and every byte in text { byte > ' ' and byte is not 0x7f | '"' | '\'' | '\\' }
 }
 
-// The words of a line, or none if it breaks the grammar.
-pub spec fn words_of(line: [u8]) -> [[u8]]? { read_on([], none, none, line) }
+// The parameters of a line, or none if it breaks the grammar.
+pub spec fn parameters_of(line: [u8]) -> [[u8]]? { read_on([], none, none, line) }
 
-// Reads `rest`, which comes after the words in `done`, and perhaps after the start of another.
-spec fn read_on(done: [[u8]], word: [u8]?, open_quote: u8?, rest: [u8]) -> [[u8]]? {
+// Reads `rest`, which comes after the parameters in `done`, and perhaps after the start of another.
+spec fn read_on(done: [[u8]], parameter: [u8]?, open_quote: u8?, rest: [u8]) -> [[u8]]? {
   decreases rest.size
 
-  so_far = word else []
+  so_far = parameter else []
   if rest.size == 0 or (open_quote is none and is_blank(rest[0])) {
     if open_quote is not none or not is_utf8(so_far) { return none }
-    ended = if word is none { done } else { done + [so_far] }
+    ended = if parameter is none { done } else { done + [so_far] }
     return if rest.size == 0 { ended } else { read_on(ended, none, none, rest[1..]) }
   }
 
@@ -46,38 +46,39 @@ spec fn read_on(done: [[u8]], word: [u8]?, open_quote: u8?, rest: [u8]) -> [[u8]
 }
 
 // Splits a line at spaces and tabs. Single or double quotes keep a phrase together, a backslash
-// takes the next byte as it is, and pieces that touch make one word. Returns none if a quote isn't
-// closed, a backslash ends the line, a control character isn't escaped, or a word isn't UTF-8.
+// takes the next byte as it is, and pieces that touch make one parameter. Returns none if a quote
+// isn't closed, a backslash ends the line, a control character isn't escaped, or a parameter isn't
+// UTF-8.
 //
-// Words are decoded last, because curl puts a backslash before each byte of a letter such as é.
+// They're decoded last, because curl puts a backslash before each byte of a letter such as é.
 pub fn split(line: [u8]) -> List<Text>? {
-  claim (result is none) == (words_of(line) is none)
-  claim if result is some(found) { words_of(line) == some(found.map(each => each.bytes)) }
+  claim (result is none) == (parameters_of(line) is none)
+  claim if result is some(found) { parameters_of(line) == some(found.map(each => each.bytes)) }
 
-  var words = List<Text>(), word = List<u8>()
-  var is_in_word = false  // `word` can't show this, since "" is a word too.
+  var parameters = List<Text>(), parameter = List<u8>()
+  var is_begun = false  // `parameter` can't show this, since "" is a parameter too.
   var open_quote: u8? = none
   var is_escaped = false
   for at, byte in line {
-    invariant is_in_word or (word.is_empty() and open_quote is none and not is_escaped)
+    invariant is_begun or (parameter.is_empty() and open_quote is none and not is_escaped)
     invariant if is_escaped { at > 0 and line[at - 1] == '\\' }
-    invariant words_of(line) == read_on(
-      words.map(each => each.bytes),
-      if is_in_word { some(word[..]) } else { none },
+    invariant parameters_of(line) == read_on(
+      parameters.map(each => each.bytes),
+      if is_begun { some(parameter[..]) } else { none },
       open_quote,
       line[if is_escaped { at - 1 } else { at }..],
     )
 
     if is_escaped {
-      word.push(byte)
+      parameter.push(byte)
       is_escaped = false
     } else if open_quote is none and blanks.has(byte) {
-      if is_in_word { words.push(try replace(edit word, []).into_text()) }
-      is_in_word = false
+      if is_begun { parameters.push(try replace(edit parameter, []).into_text()) }
+      is_begun = false
     } else if is_control(byte) {
       return none
     } else {
-      is_in_word = true
+      is_begun = true
       if byte == '\\' {
         is_escaped = true
       } else if open_quote == some(byte) {
@@ -85,14 +86,14 @@ pub fn split(line: [u8]) -> List<Text>? {
       } else if open_quote is none and byte is '"' | '\'' {
         open_quote = byte
       } else {
-        word.push(byte)
+        parameter.push(byte)
       }
     }
   }
 
   if is_escaped or open_quote is not none { return none }
-  if is_in_word { words.push(try word.into_text()) }
-  words
+  if is_begun { parameters.push(try parameter.into_text()) }
+  parameters
 }
 
 pub spec fn escaped(text: [u8]) -> [u8] {
@@ -101,7 +102,7 @@ pub spec fn escaped(text: [u8]) -> [u8] {
 
 pub spec fn in_quotes(text: [u8]) -> [u8] { "\"" + escaped(text) + "\"" }
 
-// Writes any text that has no control characters as one word.
+// Writes any text that has no control characters as one parameter.
 pub fn quote(text: Str) -> Text {
   claim result == in_quotes(text)
 
@@ -117,12 +118,12 @@ pub fn quote(text: Str) -> Text {
   quoted
 }
 
-// After a database's name, any phrase in quotes is one word, which is that very phrase.
-pub proof fn quoted_phrase_is_one_word(name: [u8], phrase: [u8]) {
-  require is_bare_word(name), is_utf8(name), is_printable(phrase), is_utf8(phrase)
+// After a database's name, any phrase in quotes is one parameter, which is that very phrase.
+pub proof fn quoted_phrase_is_one_parameter(name: [u8], phrase: [u8]) {
+  require is_bare(name), is_utf8(name), is_printable(phrase), is_utf8(phrase)
 
-  claim words_of(" " + name + " " + in_quotes(phrase)) == some([name, phrase])
+  claim parameters_of(" " + name + " " + in_quotes(phrase)) == some([name, phrase])
 
-  reads_bare_word([], none, name, " " + in_quotes(phrase))
+  reads_bare([], none, name, " " + in_quotes(phrase))
   reads_quoted([name], phrase, [])
 }

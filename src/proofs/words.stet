@@ -1,34 +1,0 @@
-part of words
-
-proof fn reads_bare_word(done: [[u8]], word: [u8]?, text: [u8], rest: [u8]) {
-  require is_bare_word(text)
-  decreases text.size
-
-  claim read_on(done, word, none, text + rest) == read_on(done, (word else []) + text, none, rest)
-
-  if text.size > 1 {
-    reads_bare_word(done, (word else []) + [text[0]], text[1..], rest)
-  }
-}
-
-proof fn reads_escaped(done: [[u8]], word: [u8], text: [u8], rest: [u8]) {
-  require is_printable(text)
-  decreases text.size
-
-  claim read_on(done, word, '"', escaped(text) + rest) == read_on(done, word + text, '"', rest)
-
-  if text.last() is some(last) {
-    before = text[..text.size - 1]
-    reads_escaped(done, word, before, escaped([last]) + rest)
-    prove read_on(done, word + before, '"', escaped([last]) + rest)
-      == read_on(done, word + before + [last], '"', rest)
-  }
-}
-
-proof fn reads_quoted(done: [[u8]], phrase: [u8], rest: [u8]) {
-  require is_printable(phrase)
-
-  claim read_on(done, none, none, in_quotes(phrase) + rest) == read_on(done, phrase, none, rest)
-
-  reads_escaped(done, [], phrase, "\"" + rest)
-}
