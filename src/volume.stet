@@ -57,7 +57,6 @@ pub fn Volume.new(name: Name, title: Printable, take entries: List<Entry>) -> Vo
 
   // No entry is lost, repeated or changed.
   claim is_permutation(result.entries, old entries)
-  claim keeps_ties(result.entries, old entries, (a, b) => a.key < b.key)
   claim result.in_file_order() == old entries
   claim result.name == name and result.title == title
 

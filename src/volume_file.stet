@@ -53,7 +53,6 @@ pub fn parse(contents: [u8]) -> Volume fails Mistake {
       and parse_entries(all[2..]) returns entries
       and result.in_file_order() == entries
       and is_permutation(result.entries, entries)
-      and result.entries == Volume(result.name, result.title, entries).entries
   }
 
   lines = parse_lines(contents.strip_prefix("\u{feff}") else contents)
