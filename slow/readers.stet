@@ -1,11 +1,10 @@
 // Checks the time limits on real sockets, where the server sees reading only in large steps, and
 // the system soon discards what a closed socket still holds. It takes about thirteen minutes. Run
 // it in an empty folder, with the built server's path in PROGRAM and a free port in PORT.
-import exec
 import io
 import net
-import settings
 import tasks
+import ../test/built
 
 // The server is still writing the long list when its client stalls. It has finished writing the
 // short one, of which the client's system has taken only a part.
@@ -29,14 +28,10 @@ const running = "210 running\r\n"
 const goodbye = "221 closing connection\r\n"
 
 fn main() {
-  program = Env.get("PROGRAM") else panic("PROGRAM isn't set")
-  port = settings.port("PORT") else panic("PORT isn't set")
+  port = built.port()
   text = List.filled_by(Listing.long.count, number => "heading: {heading(number)}\n").join("")
   io.save("vol1.txt", "volume: vol1\ntitle: T\n{text}", durable: false)
-  command = exec.any_program(program, ["--listen", "127.0.0.1:{port}", "vol1.txt"])
-  :started(server) = exec.start(command, exec.Start { output: :pipe, error: :inherit })
-    else panic("the server didn't start")
-  if Exec.stream(server, :output)?.next() is none { panic("the server didn't start") }
+  server = built.start(port, ["vol1.txt"])
 
   clients = Listing.all.flat_map(listing => Habit.all.map(habit => (listing, habit)))
   wrong = tasks
@@ -50,7 +45,7 @@ fn main() {
     .join("")
 
   if not wrong.is_empty() { panic("these clients were treated wrongly:{wrong}") }
-  if exec.stop(server, :term, 10s) is not :exited(0) { panic("the server didn't stop cleanly") }
+  built.stop(server)
 }
 
 fn heading(number: Int) -> Text { "subject {number.zero_pad(5)}, a note on it" }

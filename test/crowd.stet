@@ -1,13 +1,12 @@
 // Checks that the built server has the memory for every client that it lets in, even if they all
 // stall at once. A simulated one has no limit on its memory.
-import exec
 import io
 import net
-import settings
 import tasks
+import ./built
 import ./visits
 
-const memory_limit = "32M"
+const megabytes = 32
 const min_clients = 30  // A server can't pass by turning nearly everyone away.
 
 // A stalled client's query stays in memory too, so this is nearly as long as a line may be.
@@ -32,7 +31,7 @@ table Backlog | line_size: Int | line_count: Int {
 }
 
 fn main() {
-  first_port = settings.port("PORT") else panic("PORT isn't set")
+  first_port = built.port()
   files = save_volumes()
 
   // Most of the time goes in waiting, so each kind of backlog has a server of its own.
@@ -43,16 +42,7 @@ fn main() {
 }
 
 fn check_server(port: net.Port, files: [Text], backlog: Backlog) {
-  program = Env.get("PROGRAM") else panic("PROGRAM isn't set")
-  command = exec.any_program(program, ["--listen", "127.0.0.1:{port}"] + files)
-  start = exec.Start {
-    output: :pipe,
-    error: :inherit,
-    settings: [exec.EnvVar { name: "STET_MEMORY", value: memory_limit }],
-  }
-
-  :started(server) = exec.start(command, start) else panic("the server didn't start")
-  if Exec.stream(server, :output)?.next() is none { panic("the server didn't start") }
+  server = built.start(port, files, megabytes)
 
   var lost = List<(Request, Backlog)>()
   for request in Request.all {
@@ -62,7 +52,7 @@ fn check_server(port: net.Port, files: [Text], backlog: Backlog) {
   }
 
   if not lost.is_empty() { panic("clients lost some of their replies to {lost}") }
-  if exec.stop(server, :term, 10s) is not :exited(0) { panic("the server didn't stop cleanly") }
+  built.stop(server)
 }
 
 // Returns the files' names. The first volume has many headings, one of which has many pages and

@@ -1,9 +1,8 @@
 // Checks the built server on a large volume, whose filing order is far from that of its keys.
-import exec
 import io
 import net
-import settings
 import tasks
+import ./built
 
 const heading_count = 500_000
 
@@ -13,15 +12,11 @@ const openings: List<Text> = ["e ", "É-", "(e) ", "’e, "]
 fn heading(number: Int) -> Text { "{openings[number % openings.size]}{number.zero_pad(6)}" }
 
 fn main() {
-  program = Env.get("PROGRAM") else panic("PROGRAM isn't set")
-  port = settings.port("PORT") else panic("PORT isn't set")
+  port = built.port()
   var file = "volume: v\ntitle: T\nheading: [z]\nheading: [a]\n"
   for number in reverse 0..heading_count { file.add("heading: {heading(number)}\n") }
   io.save("v.txt", file, durable: false)
-  command = exec.any_program(program, ["--listen", "127.0.0.1:{port}", "v.txt"])
-  :started(server) = exec.start(command, exec.Start { output: :pipe, error: :inherit })
-    else panic("the server didn't start")
-  if Exec.stream(server, :output)?.next() is none { panic("the server didn't start") }
+  server = built.start(port, ["v.txt"])
 
   tasks.limit_waits(50s, () => {
     all = List.filled_by(heading_count, number => heading(number))
@@ -38,7 +33,7 @@ fn main() {
     expect_replies(port, "MATCH v . [\r\n".repeat(count), expected)
   })
 
-  if exec.stop(server, :term, 10s) is not :exited(0) { panic("the server didn't stop cleanly") }
+  built.stop(server)
 }
 
 fn listing(names: [Text]) -> Text {

@@ -1,8 +1,7 @@
 // Checks what the built server says when it's full. A simulated one never runs out of sockets.
-import exec
 import net
-import settings
 import tasks
+import ./built
 
 // The server has fewer slots for clients than it has file descriptors.
 const descriptor_count = 64
@@ -10,13 +9,8 @@ const descriptor_count = 64
 const unavailable = "420 server temporarily unavailable\r\n"
 
 fn main() {
-  program = Env.get("PROGRAM") else panic("PROGRAM isn't set")
-  port = settings.port("PORT") else panic("PORT isn't set")
-  script = "ulimit -n {descriptor_count} && exec \"$0\" --listen 127.0.0.1:{port}"
-  command = exec.any_program("/bin/sh", ["-c", script, copy Str(program)])
-  :started(server) = exec.start(command, exec.Start { output: :pipe, error: :inherit })
-    else panic("the server didn't start")
-  if Exec.stream(server, :output)?.next() is none { panic("the server didn't start") }
+  port = built.port()
+  server = built.start(port, [], descriptors: descriptor_count)
 
   tasks.limit_waits(50s, () => {
     silent = net.connect("127.0.0.1", port)
@@ -44,7 +38,7 @@ fn main() {
     expect_greeting(net.connect("127.0.0.1", port))
   })
 
-  if exec.stop(server, :term, 10s) is not :exited(0) { panic("the server didn't stop cleanly") }
+  built.stop(server)
 }
 
 // Connects clients until one is refused, and returns the others.

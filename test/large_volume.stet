@@ -1,9 +1,8 @@
 // Checks the built server with a volume that takes most of its memory.
 import io
 import net
-import settings
 import tasks
-import ./limited
+import ./built
 import ./visits
 
 const client_count = 256
@@ -12,19 +11,18 @@ const min_clients = 20
 type Outcome = served | refused | cut_off
 
 fn main() {
-  port = settings.port("PORT") else panic("PORT isn't set")
+  port = built.port()
   entries = List.filled_by(500_000, number => "heading: {heading(number)}\npages: 1, 2\n")
   io.save("v.txt", "volume: v\ntitle: T\n{entries.join("")}", durable: false)
   for megabytes in [200, 128] {
-    if limited.start(port, megabytes) is some(server) {
-      limited.stop(server)
+    if built.advice(port, ["v.txt"], megabytes) is none {
       panic("the server listens in {megabytes} MB")
     }
   }
 
-  server = limited.start(port, 256) else panic("the server didn't start in 256 MB")
+  server = built.start(port, ["v.txt"], megabytes: 256)
   expect_service(port)
-  limited.stop(server)
+  built.stop(server)
 }
 
 fn heading(number: Int) -> Text { "subject {number.zero_pad(6)}, a note on it" }

@@ -2,9 +2,8 @@
 // the volumes take. test/crowd.stet has each kind of reply, where that share is small.
 import io
 import net
-import settings
 import tasks
-import ./limited
+import ./built
 import ./visits
 
 const heading_count = 250_000
@@ -21,7 +20,7 @@ fn batch() -> Text {
 }
 
 fn main() {
-  port = settings.port("PORT") else panic("PORT isn't set")
+  port = built.port()
   entries = List.filled_by(heading_count, number => {
     "heading: subject {number.zero_pad(6)}, a note on it\npages: 1, 2\n"
   })
@@ -31,12 +30,12 @@ fn main() {
   // The volume takes all that it may, then about three quarters, and then just over and under half.
   least = least_limit(port)
   for megabytes in [least, least * 9 / 8, least * 3 / 2, least * 7 / 4] {
-    server = limited.start(port, megabytes) else panic("the server didn't start in {megabytes} MB")
+    server = built.start(port, ["v.txt"], megabytes)
     if not tasks.limit_waits(100s, () => is_crowd_served(port)) {
       panic("clients lost some of their replies in {megabytes} MB")
     }
 
-    limited.stop(server)
+    built.stop(server)
   }
 }
 
@@ -45,12 +44,7 @@ fn least_limit(port: net.Port) -> Int {
   var low = too_little, high = plenty
   while high - low > 1 {
     middle = (low + high) / 2
-    if limited.start(port, middle) is some(server) {
-      limited.stop(server)
-      high = middle
-    } else {
-      low = middle
-    }
+    if built.advice(port, ["v.txt"], middle) is none { high = middle } else { low = middle }
   }
 
   high

@@ -1,31 +1,21 @@
 // Checks the built server for what a simulation can't show: real sockets, large volumes and large
 // batches.
-import exec
 import io
 import net
-import settings
 import tasks
+import ./built
 
 const volume_count = 5
 const heading_count = 100_000  // in each volume
 
-const memory_limit = "4G"  // the least that allows the largest backlog
+const megabytes = 4096  // the least memory that allows the largest backlog
 
 const goodbye = "221 closing connection\r\n"
 
 fn main() {
-  program = Env.get("PROGRAM") else panic("PROGRAM isn't set")
-  port = settings.port("PORT") else panic("PORT isn't set")
+  port = built.port()
   files = List.filled_by(volume_count, number => save_volume(number))
-  command = exec.any_program(program, ["--listen", "127.0.0.1:{port}"] + files)
-  start = exec.Start {
-    output: :pipe,
-    error: :inherit,
-    settings: [exec.EnvVar { name: "STET_MEMORY", value: memory_limit }],
-  }
-
-  :started(server) = exec.start(command, start) else panic("the server didn't start")
-  if Exec.stream(server, :output)?.next() is none { panic("the server didn't start") }
+  server = built.start(port, files, megabytes)
 
   tasks.limit_waits(50s, () => {
     // This client reads nothing until the others have been served.
@@ -36,7 +26,7 @@ fn main() {
     expect_replies(stalled, every_heading() + goodbye, "the list of every heading")
   })
 
-  if exec.stop(server, :term, 10s) is not :exited(0) { panic("the server didn't stop cleanly") }
+  built.stop(server)
 }
 
 fn heading(number: Int) -> Text { "subject number {number.zero_pad(6)}" }

@@ -1,21 +1,16 @@
 // Checks the built server on a heading with very many subheadings, and on the longest queries.
-import exec
 import io
 import net
-import settings
 import tasks
+import ./built
 
 const subheading_count = 250_000  // each of which has one subsubheading
 
 fn main() {
-  program = Env.get("PROGRAM") else panic("PROGRAM isn't set")
-  port = settings.port("PORT") else panic("PORT isn't set")
+  port = built.port()
   file = for_each(part => "subheading: {part}\nsubsubheading: Séguin\npages: 1\n")
   io.save("v.txt", "volume: v\ntitle: T\nheading: all\n{file}", durable: false)
-  command = exec.any_program(program, ["--listen", "127.0.0.1:{port}", "v.txt"])
-  :started(server) = exec.start(command, exec.Start { output: :pipe, error: :inherit })
-    else panic("the server didn't start")
-  if Exec.stream(server, :output)?.next() is none { panic("the server didn't start") }
+  server = built.start(port, ["v.txt"])
 
   tasks.limit_waits(50s, () => {
     text = for_each(part => "  - {part}\r\n    - Séguin\r\n      Pages: 1\r\n")
@@ -34,7 +29,7 @@ fn main() {
     expect_reply(port, "MATCH v words '{repeats}z'", "552 no match\r\n")
   })
 
-  if exec.stop(server, :term, 10s) is not :exited(0) { panic("the server didn't stop cleanly") }
+  built.stop(server)
 }
 
 // Joins some text for each subheading, in order.
