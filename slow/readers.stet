@@ -1,10 +1,11 @@
 // Checks the time limits on real sockets, where the server sees reading only in large steps, and
 // the system soon discards what a closed socket still holds. It takes about thirteen minutes. Run
 // it in an empty folder, with the built server's path in PROGRAM and a free port in PORT.
-import io
 import net
 import tasks
 import ../test/built
+import ../test/visits { goodbye, is_answered, running }
+import ../test/volumes
 
 // The server is still writing the long list when its client stalls. It has finished writing the
 // short one, of which the client's system has taken only a part.
@@ -24,14 +25,10 @@ type Habit =
   | quits_and_stalls
   | stalls_and_keeps_sending
 
-const running = "210 running\r\n"
-const goodbye = "221 closing connection\r\n"
-
 fn main() {
   port = built.port()
   text = List.filled_by(Listing.long.count, number => "heading: {heading(number)}\n").join("")
-  io.save("vol1.txt", "volume: vol1\ntitle: T\n{text}", durable: false)
-  server = built.start(port, ["vol1.txt"])
+  server = built.start(port, [volumes.save("vol1", text)])
 
   clients = Listing.all.flat_map(listing => Habit.all.map(habit => (listing, habit)))
   wrong = tasks
@@ -51,8 +48,7 @@ fn main() {
 fn heading(number: Int) -> Text { "subject {number.zero_pad(5)}, a note on it" }
 
 fn Listing.reply(self) -> Text {
-  lines = List.filled_by(@count, number => "vol1 \"{heading(number)}\"\r\n")
-  "152 {@count} matches found\r\n{lines.join("")}.\r\n250 ok\r\n"
+  volumes.listing(["vol1"], List.filled_by(@count, number => heading(number)))
 }
 
 fn is_treated_right(port: net.Port, listing: Listing, habit: Habit) -> Bool {
@@ -63,26 +59,26 @@ fn is_treated_right(port: net.Port, listing: Listing, habit: Habit) -> Bool {
   match habit {
     :pauses => {
       _ = tasks.sleep(9m + 55s)
-      receives(client, whole) and is_answered(client)
+      reads(client, whole) and is_answered(client)
     }
     :quits => {
       client.add("QUIT\r\n")
       _ = tasks.sleep(9m + 55s)
-      receives(client, whole + goodbye) and client.next() is none
+      reads(client, whole + goodbye) and client.next() is none
     }
     :half_closes => {
       Net.shutdown(client)
       _ = tasks.sleep(9m + 55s)
-      receives(client, whole) and client.next() is none
+      reads(client, whole) and client.next() is none
     }
     :keeps_sending => {
       send_each_second(client, 90)
       client.add("QUIT\r\n")
-      receives(client, whole + running.repeat(90) + goodbye)
+      reads(client, whole + running.repeat(90) + goodbye)
     }
     :reads_slowly => {
       for piece in whole.bytes.chunks(1000) {
-        if not receives(client, piece) { return false }
+        if not reads(client, piece) { return false }
         _ = tasks.sleep(1s)
       }
 
@@ -90,7 +86,7 @@ fn is_treated_right(port: net.Port, listing: Listing, habit: Habit) -> Bool {
     }
     :thinks_afterwards => {
       _ = tasks.sleep(3m)
-      if not receives(client, whole) { return false }
+      if not reads(client, whole) { return false }
       _ = tasks.sleep(9m + 55s)
       is_answered(client)
     }
@@ -119,7 +115,7 @@ fn send_each_second(client: net.Conn, count: Int) {
 }
 
 // Reads no more than what's expected.
-fn receives(client: net.Conn, expected: [u8]) -> Bool {
+fn reads(client: net.Conn, expected: [u8]) -> Bool {
   var received = List<u8>()
   while received.size < expected.size {
     wanted = expected.size - received.size
@@ -127,11 +123,6 @@ fn receives(client: net.Conn, expected: [u8]) -> Bool {
   }
 
   received == expected
-}
-
-fn is_answered(client: net.Conn) -> Bool {
-  client.add("STATUS\r\n")
-  receives(client, running)
 }
 
 // Says whether the connection ends after only the start of the reply.

@@ -5,6 +5,7 @@ import net
 import tasks
 import ./built
 import ./visits
+import ./volumes
 
 const megabytes = 32
 const min_clients = 30  // A server can't pass by turning nearly everyone away.
@@ -58,7 +59,7 @@ fn check_server(port: net.Port, files: [Text], backlog: Backlog) {
 // Returns the files' names. The first volume has many headings, one of which has many pages and
 // cross-references, and another many subheadings. The others only lengthen the list of databases.
 fn save_volumes() -> List<Text> {
-  var text = "volume: v\ntitle: T\nheading: everything\n"
+  var text = "heading: everything\n"
   for number in 0..2000 {
     text.add("pages: {number.zero_pad(300)}\nsee: {number.zero_pad(300)}\n")
   }
@@ -70,9 +71,8 @@ fn save_volumes() -> List<Text> {
   }
 
   for number in 0..2000 { text.add("heading: {number.zero_pad(300)}\n") }
-  io.save("v.txt", text, durable: false)
 
-  var names: List<Text> = ["v.txt"]
+  var names: List<Text> = [volumes.save("v", text)]
   for number in 0..2000 {
     io.save("v{number}.txt", "volume: {number}\ntitle: {"𝄞".repeat(150)}\n", durable: false)
     names.push("v{number}.txt")

@@ -1,9 +1,9 @@
 // Checks the built server with a volume that takes most of its memory.
-import io
 import net
 import tasks
 import ./built
 import ./visits
+import ./volumes
 
 const client_count = 256
 const min_clients = 20
@@ -12,25 +12,22 @@ type Outcome = served | refused | cut_off
 
 fn main() {
   port = built.port()
-  entries = List.filled_by(500_000, number => "heading: {heading(number)}\npages: 1, 2\n")
-  io.save("v.txt", "volume: v\ntitle: T\n{entries.join("")}", durable: false)
+  files = [volumes.save_subjects(500_000)]
   for megabytes in [200, 128] {
-    if built.advice(port, ["v.txt"], megabytes) is none {
+    if built.advice(port, files, megabytes) is none {
       panic("the server listens in {megabytes} MB")
     }
   }
 
-  server = built.start(port, ["v.txt"], megabytes: 256)
+  server = built.start(port, files, megabytes: 256)
   expect_service(port)
   built.stop(server)
 }
 
-fn heading(number: Int) -> Text { "subject {number.zero_pad(6)}, a note on it" }
-
 fn expect_service(port: net.Port) {
   batch = "MATCH v prefix \"subject 0\"\r\n" + "STATUS\r\n".repeat(5000)
-  matches = List.filled_by(100_000, number => "v \"{heading(number)}\"\r\n").join("")
-  expected = "152 100000 matches found\r\n{matches}.\r\n250 ok\r\n" + "210 running\r\n".repeat(5000)
+  matches = List.filled_by(100_000, number => volumes.subject(number))
+  expected = volumes.listing(["v"], matches) + visits.running.repeat(5000)
   tasks.limit_waits(100s, () => {
     if visit(port, batch, 0s, expected) is not :served { panic("a lone client wasn't served") }
     _ = tasks.sleep(3s)
@@ -51,7 +48,7 @@ fn expect_service(port: net.Port) {
 fn visit(port: net.Port, batch: Str, pause: Duration, expected: Str) -> Outcome {
   client = net.connect("127.0.0.1", port)
   greeting = visits.next_line(client)
-  if greeting == "420 server temporarily unavailable\r\n" { return :refused }
+  if greeting == visits.unavailable { return :refused }
   if not greeting.starts_with("220 ") { return :cut_off }
   client.add(batch)
   Net.shutdown(client)

@@ -1,10 +1,10 @@
 // Checks that the built server answers every client that it lets in, whatever share of its memory
 // the volumes take. test/crowd.stet has each kind of reply, where that share is small.
-import io
 import net
 import tasks
 import ./built
 import ./visits
+import ./volumes
 
 const heading_count = 250_000
 
@@ -21,16 +21,12 @@ fn batch() -> Text {
 
 fn main() {
   port = built.port()
-  entries = List.filled_by(heading_count, number => {
-    "heading: subject {number.zero_pad(6)}, a note on it\npages: 1, 2\n"
-  })
-
-  io.save("v.txt", "volume: v\ntitle: T\n{entries.join("")}", durable: false)
+  files = [volumes.save_subjects(heading_count)]
 
   // The volume takes all that it may, then about three quarters, and then just over and under half.
-  least = least_limit(port)
+  least = least_limit(port, files)
   for megabytes in [least, least * 9 / 8, least * 3 / 2, least * 7 / 4] {
-    server = built.start(port, ["v.txt"], megabytes)
+    server = built.start(port, files, megabytes)
     if not tasks.limit_waits(100s, () => is_crowd_served(port)) {
       panic("clients lost some of their replies in {megabytes} MB")
     }
@@ -40,11 +36,11 @@ fn main() {
 }
 
 // Returns the fewest MB in which the server listens.
-fn least_limit(port: net.Port) -> Int {
+fn least_limit(port: net.Port, files: [Text]) -> Int {
   var low = too_little, high = plenty
   while high - low > 1 {
     middle = (low + high) / 2
-    if built.advice(port, ["v.txt"], middle) is none { high = middle } else { low = middle }
+    if built.advice(port, files, middle) is none { high = middle } else { low = middle }
   }
 
   high
@@ -60,7 +56,7 @@ fn is_crowd_served(port: net.Port) -> Bool {
   _ = tasks.sleep(6s)
   for client in clients {
     client.add("TUS\r\n")
-    if visits.next_line(client) != "210 running\r\n" { return false }
+    if visits.next_line(client) != visits.running { return false }
   }
 
   not tasks
