@@ -22,10 +22,12 @@ Options is cli.Cli { files as "FILE" }
 fn main() {
   Options { listen: address, files } = cli.read<Options>("index-server")
   books = load(files)
+  var options = talk.options
+  room.limit_clients(edit options)
   has_listened = listener.serve(
     address.host,
     address.port,
-    listener.Options { ..talk.options, max_connections: client_limit() },
+    options,
     port => Console.line("listening on {address.line_with_port(port)}"),
     connection => talk.handle_connection(edit connection, books),
     talk.send_goodbye,
@@ -57,13 +59,4 @@ fn load(files: [cli.File]) -> Library {
   }
 
   books
-}
-
-// Returns how many clients the loaded volumes leave memory for, or none if the listener's own limit
-// is lower, as it is with few file descriptors. It fails if there's no room for even one.
-fn client_limit() -> Int? {
-  memory = try room.measure()
-  count = memory.max_clients()
-  if count == 0 { fail config.exit_error(1, memory.shortage_message()) }
-  if count <= talk.options.effective_max_connections() { count } else { none }
 }

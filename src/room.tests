@@ -23,3 +23,17 @@ test "larger ones leave room for fewer, or for none" {
     Memory { limit: each * mib, held: 186 * mib }.max_clients()
   }) == [512, 89, 3, 0, 0]
 }
+
+test "by that rule too, a backlog may grow whole until the listener stops reading it" (
+  megabytes: Megabytes,
+) {
+  limit = megabytes * mib
+  backlog = Memory { limit, held: each(0, limit / 2) }.backlog_limit()
+  expect backlog * backlog_growth <= serving.may_hold(limit / 4 * 3, limit)
+}
+
+test "a backlog is a 256th of the limit up to 16 MiB, or 64 KiB beside large volumes" {
+  expect [(256, 128), (4096, 0), (8192, 0), (256, 129)].map(((limit, held)) => {
+    Memory { limit: limit * mib, held: held * mib }.backlog_limit()
+  }) == [mib, 16 * mib, 16 * mib, 64 << 10]
+}

@@ -12,16 +12,12 @@ import ./wire
 // RFC 2229 section 2.3 has a server accept lines of this many bytes.
 const max_line_size = 6144
 
+// room.stet adds the options that have to do with memory.
 pub const options: listener.Options = listener.Options {
   idle_timeout: patience,
   write_timeout: patience,
   shutdown_timeout: 4s,
   files_per_connection: 0,
-
-  // The listener counts this much for each client that pauses inside a command, and drops some if
-  // that comes to a 32nd of the limit while memory is short. So it's just what such a client holds,
-  // and room.stet decides how many are let in.
-  memory_per_connection: 20 << 10,
 
   // Without this, a client that begins with `DEFINE * HTTP/1.1` is taken for a browser and cut off.
   // A web page can then send commands too, but none changes anything, and no reply is HTTP.
