@@ -642,7 +642,7 @@ test "any batch, in any pieces, gets the model's answers" (
   for Request { kind, database, query, ends_in_crlf } in requests {
     search = model.Search { kind, database, query }
     commands.add(search.line() + if ends_in_crlf { "\r\n" } else { "\n" })
-    expected.add(crlf(work.answer(search).join("\n")))
+    expected.add(crlf(model.answer(work.indexes(), search).join("\n")))
   }
 
   files = [work.file(0), work.file(1), work.file(2)]

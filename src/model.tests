@@ -53,9 +53,24 @@ pub type Detail = pages(first: u8, more: List<u8>) | see(Phrase) | see_also(Phra
 pub type Level = heading | subheading | subsubheading
 pub data Item { level: Level, text: Phrase, details: List<Detail> }
 
-// An item that's in a file. Its `parent` is a position among the others, and `seen_name` is what
+// An item that's in a volume. Its `parent` is a position among the others, and `seen_name` is what
 // its full name would be if nothing invisible had been typed.
-pub data Filed { item: Item, parent: Int?, full_name: List<Letter>, seen_name: List<Letter> }
+pub data Filed {
+  level: Level = :heading,
+  text: List<Letter>,
+  details: List<Detail> = [],
+  parent: Int? = none,
+  full_name: List<Letter>,
+  seen_name: List<Letter>,
+}
+
+// With fewer letters still, even long names are often blank, or the same as another.
+pub type PlainLetter = Letter where it is :a | :upper_a | :b | :accented | :space
+
+// A heading that's put in a volume without a file, so it may be long, blank, untrimmed or repeated.
+pub fn heading(name: [Letter]) -> Filed {
+  Filed { text: copy name, full_name: copy name, seen_name: trimmed(visible(name)) }
+}
 
 fn trimmed(letters: [Letter]) -> List<Letter> {
   start = letters.find_where(letter => letter != :space) else return []
@@ -77,7 +92,7 @@ fn Filed.looks(self) -> List<List<Letter>> { [@seen_name, trimmed(visible(@full_
 // A work's volumes are named v2, v1 and v0, so that the files' order isn't that of their names.
 pub data Work { volumes: [List<Item>; 3] }
 
-fn name_of(number: Int) -> Text { "v{2 - number}" }
+pub fn name_of(number: Int) -> Text { "v{2 - number}" }
 
 // Leaves out the blank and repeated names, which a file may not have. An item with nothing to
 // belong to moves up a level.
@@ -100,7 +115,7 @@ pub fn Work.items(self, number: Int) -> List<Filed> {
       seen_name = kept[at].seen_name + [Letter.colon, Letter.space] + seen
     }
 
-    filed = Filed { item: Item { ..item, level }, parent, full_name, seen_name }
+    filed = Filed { level, text: item.text, details: item.details, parent, full_name, seen_name }
     if seen.is_empty() or kept.any(each => each.is_named_as(filed)) { continue }
     if level is :heading {
       heading = kept.size
@@ -120,8 +135,7 @@ fn target(owner: Str, phrase: Phrase) -> Text { "{typed(phrase)}{owner}".trim() 
 
 pub fn Work.file(self, number: Int) -> Text {
   var text = "volume: {name_of(number)}\ntitle: Part {number}\n"
-  for position, filed in @items(number) {
-    item = filed.item
+  for position, item in @items(number) {
     owner = "{number}:{position}"
     text.add("\n# heading: a comment\n{item.level.name}: {typed(item.text)}\n")
     for detail in item.details {
@@ -181,7 +195,7 @@ pub fn Search.finds_above(self, items: [Filed], position: Int) -> Bool {
 }
 
 // The words that an item is filed by.
-pub fn Item.filing_words(self) -> List<Text> {
+pub fn Filed.filing_words(self) -> List<Text> {
   words_in(@text.filter(letter => letter is not :apostrophe | :curly))
 }
 
@@ -190,17 +204,28 @@ fn in_index_order(items: [Filed], parent: Int?) -> List<Int> {
   List
     .filled_by(items.size, at => at)
     .filter(at => items[at].parent == parent)
-    .sorted_by(at => (items[at].item.filing_words(), plain(items[at].seen_name), at))
+    .sorted_by(at => (items[at].filing_words(), plain(items[at].seen_name), at))
     .flat_map(at => [at] + in_index_order(items, at))
 }
 
+// One volume's items, and their positions in the order of an index.
+pub type Index { items: List<Filed>, order: List<Int> }
+
+pub fn Index.new(take items: List<Filed>) -> Index {
+  Index { order: in_index_order(items, none), items }
+}
+
+pub fn Work.indexes(self) -> List<Index> {
+  List.filled_by(@volumes.size, number => Index(@items(number)))
+}
+
 // Returns the lines that a client should get, in order.
-pub fn Work.answer(self, search: Search) -> List<Text> {
+pub fn answer(volumes: [Index], search: Search) -> List<Text> {
   if search.database is :unknown { return ["550 invalid database, use SHOW DB for a list"] }
   if search.kind is :unknown_strategy { return ["551 invalid strategy, use SHOW STRAT for a list"] }
 
   var lines = List<Text>(), count = 0
-  for number in 0..@volumes.size {
+  for number, index in volumes {
     name = name_of(number)
     if not (search.database is :each
         or (search.database is :first and count == 0)
@@ -208,8 +233,8 @@ pub fn Work.answer(self, search: Search) -> List<Text> {
       continue
     }
 
-    items = @items(number)
-    var positions = in_index_order(items, none).filter(at => search.finds(items[at]))
+    items = index.items
+    var positions = index.order.filter(at => search.finds(items[at]))
     if search.kind is not :define { positions.retain(at => not search.finds_above(items, at)) }
     for position in positions {
       count += 1
@@ -238,7 +263,7 @@ pub fn Work.answer(self, search: Search) -> List<Text> {
 fn contents(items: [Filed], number: Int, position: Int, margin: Str) -> List<Text> {
   owner = "{number}:{position}"
   var pages = List<Text>(), references = List<Text>()
-  for detail in items[position].item.details {
+  for detail in items[position].details {
     match detail {
       :pages(first, more) => {
         pages.push(locator(owner, first))
@@ -263,7 +288,7 @@ fn contents(items: [Filed], number: Int, position: Int, margin: Str) -> List<Tex
   lines.append(references)
   for at, filed in items {
     if filed.parent == position {
-      lines.push("{margin}- {typed(filed.item.text).trim()}")
+      lines.push("{margin}- {typed(filed.text).trim()}")
       lines.append(contents(items, number, at, "{margin}  "))
     }
   }

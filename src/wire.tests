@@ -108,95 +108,28 @@ test "a volume's name can't lose a period in a list of matches" {
   expect lines_for("MATCH * exact coal", Volume(".v", "T", [Entry("coal")]))[1] == `..v "coal"`
 }
 
-// With so few letters, headings often tie, or begin one another.
-table Letter | typed: Str | plain: Str {
-  a          | "a"        | "a"
-  upper_a    | "A"        | "a"
-  b          | "b"        | "b"
-  accented   | "É"        | "é"
-  space      | " "        | " "
-}
-
-type Database = each | first | v0 | v1 | v2
-
-// Lower case, with no space at the start and none doubled.
-fn plain(letters: [Letter]) -> Text {
-  var text = ""
-  for letter in letters {
-    if letter != :space or not (text.is_empty() or text.ends_with(" ")) { text.add(letter.plain) }
+// Tries a query with each kind of search, in each database.
+fn expect_model_answers(books: Library, volumes: [model.Index], query: [model.Letter]) {
+  for database in model.Database.all {
+    for kind in model.Kind.all {
+      search = model.Search { kind, database, query: copy query }
+      expect reply_lines(search.line(), books) == model.answer(volumes, search)
+    }
   }
-
-  text
 }
 
-fn typed(letters: [Letter]) -> Text { letters.map(letter => letter.typed).join("") }
-
-test "MATCH agrees with a look at every heading" (
-  volumes: [List<List<Letter>>; 3],
-  query: List<Letter>,
+test "each search of long, blank and repeated headings gets the model's lines" (
+  names: [List<List<model.PlainLetter>>; 3],
+  query: List<model.PlainLetter>,
 ) {
   var books = Library()
-  for number, headings in volumes {
-    entries = List.filled_by(headings.size, at => Entry(typed(headings[at]), at))
-    expect books.add(Volume("v{number}", "T", entries))
+  volumes = names.map(each => model.Index(each.map(name => model.heading(name))))
+  for number, headings in names {
+    entries = List.filled_by(headings.size, at => Entry(model.typed(headings[at]), at))
+    expect books.add(Volume(model.name_of(number), "Part {number}", entries))
   }
 
-  for database in Database.all {
-    for strategy in Strategy.all {
-      for size in 0..=min(query.size, 3) {
-        name = match database {
-          :each => "*"
-          :first => "!"
-          :v0 | :v1 | :v2 => database.name
-        }
-
-        command = "MATCH {name} {strategy.name} '{typed(query[..size])}'"
-        lines = reply_lines(command, books)
-
-        expected = model_matches(volumes, database, strategy, plain(query[..size]))
-        if expected.is_empty() {
-          expect lines == ["552 no match"]
-        } else {
-          expect lines[0] == "152 {expected.size} matches found"
-          expect lines[1..] == expected + [".", "250 ok"]
-        }
-      }
-    }
-  }
-}
-
-fn model_matches(
-  volumes: [List<List<Letter>>],
-  database: Database,
-  strategy: Strategy,
-  query: Str,
-) -> List<Text> {
-  var lines = List<Text>()
-  for number, headings in volumes {
-    if not (database is :each
-        or (database is :first and lines.is_empty())
-        or database.name == "v{number}") {
-      continue
-    }
-
-    filed = headings.sorted_by(each => {
-      (plain(each).replace("é", "e").words().map(word => copy word), copy plain(each).trim())
-    })
-
-    for heading in filed {
-      fits = match strategy {
-        :exact => plain(heading).trim() == query.trim()
-        :prefix => plain(heading).trim().starts_with(query)
-        :words => not query.is_blank() and query.replace("é", "e").words().all(start => {
-          plain(heading).replace("é", "e").words().any(word => word.starts_with(start))
-        })
-      }
-
-      if fits { lines.push("v{number} \"{typed(heading)}\"") }
-    }
-  }
-
-  lines
+  for size in 0..=min(query.size, 3) { expect_model_answers(books, volumes, query[..size]) }
 }
 
 test "each search of some files gets the model's lines, in order" (
@@ -207,21 +140,15 @@ test "each search of some files gets the model's lines, in order" (
   for number in 0..work.volumes.size {
     expect books.add(volume_file.parse(work.file(number)))
     for filed in work.items(number).first_items(3) {
-      queries.push_unique(filed.item.text)
-      queries.push_unique(copy filed.item.text[..1])
+      queries.push_unique(filed.text)
+      queries.push_unique(copy filed.text[..1])
       queries.push_unique(filed.full_name)
       queries.push_unique(filed.full_name + [model.Letter.colon])
     }
   }
 
-  for query in queries {
-    for database in model.Database.all {
-      for kind in model.Kind.all {
-        search = model.Search { kind, database, query }
-        expect reply_lines(search.line(), books) == work.answer(search)
-      }
-    }
-  }
+  volumes = work.indexes()
+  for query in queries { expect_model_answers(books, volumes, query) }
 }
 
 // This reads the replies as a client would. A definition also shows all that's under its entry.
@@ -233,7 +160,7 @@ test "all that fits a search is shown just once by looking up what's listed" (
   items = work.items(0)
   var file = "volume: v\ntitle: T\n", books = Library()
   for at, filed in items {
-    file.add("{filed.item.level.name}: {model.typed(filed.item.text)}\npages: {at}\n")
+    file.add("{filed.level.name}: {model.typed(filed.text)}\npages: {at}\n")
   }
 
   expect books.add(volume_file.parse(file))
@@ -284,7 +211,7 @@ fn shuffled_lines(items: [model.Filed], parent: Int?, edit rng: random.Rng) -> T
   rng.shuffle(edit siblings)
   var text = ""
   for at in siblings {
-    text.add("{items[at].item.level.name}: {model.typed(items[at].item.text)}\n")
+    text.add("{items[at].level.name}: {model.typed(items[at].text)}\n")
     text.add(shuffled_lines(items, at, edit rng))
   }
 
@@ -297,7 +224,7 @@ test "rearranging a file doesn't change a list, apart from ties" (work: model.Wo
   for at in 0..items.size {
     filed = items[at]
     if items[..at].any(
-      each => each.parent == filed.parent and each.item.filing_words() == filed.item.filing_words()
+      each => each.parent == filed.parent and each.filing_words() == filed.filing_words()
     ) {
       items[at].parent = items.size
     }
