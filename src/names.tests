@@ -1,14 +1,9 @@
-import unicode
-
-// Returns the headings that a search finds in a volume of the given ones.
-fn found(headings: [Str], strategy: Strategy, query: Str) -> List<Text> {
-  searched = Volume("v", "T", List.filled_by(headings.size, at => Entry(headings[at], at)))
-  asked = Query(strategy, query)
-  span = searched.find(asked)
-  searched.filed.positions
-    .filter(at => span.start <= at < span.end and searched.lists(at, asked))
-    .map(at => copy searched.entries[at].full_name)
-}
+// Which spellings a search takes to be alike. volume_file.tests has those that a file can't repeat.
+import ./asking { found, lines_for }
+import ./entry { Printable }
+import ./query { Strategy }
+import ./syntax { quote }
+import ./volume_file
 
 test "an exact search ignores case, spacing and how an accent was typed" {
   expect found(["coal", "bath", "baths", "Bath"], :exact, "BATH") == ["bath", "Bath"]
@@ -22,33 +17,6 @@ test "case is folded by Unicode's full rules" {
 
   // Lower case alone would end this prefix in ς, which the heading doesn't have.
   expect found(["Οδυσσέας"], :prefix, "ΟΔΥΣ") == ["Οδυσσέας"]
-}
-
-test "accents, punctuation and the gaps between words count" {
-  expect found(["résumé", "resume"], :exact, "resume") == ["resume"]
-  expect found(["C", "C++"], :exact, "c") == ["C"]
-  expect found(["a part", "apart"], :exact, "apart") == ["apart"]
-}
-
-test "a prefix has to begin the heading, and a space at its end counts" {
-  headings: List<Str> = ["Newton", "New York", "renew", "new", "née"]
-  expect found(headings, :prefix, "NEW") == ["new", "New York", "Newton"]
-  expect found(headings, :prefix, "new ") == ["New York"]
-  expect found(headings, :prefix, "ne") == ["new", "New York", "Newton"]
-  expect found(headings, :prefix, "york").is_empty()
-  expect found(headings, :prefix, each("", " ")).size == 5
-}
-
-test "each word of a query has to begin some word, in any order" {
-  headings: List<Str> = ["Watt, James", "watts", "kilowatt", "James I", "x-ray_tube (1896)"]
-  expect found(headings, :words, "watt") == ["Watt, James", "watts"]
-  expect found(headings, :words, each("james watt", "w,J", "wa watt wa j")) == ["Watt, James"]
-  expect found(headings, :words, "18 tube-ray") == ["x-ray_tube (1896)"]
-  expect found(headings, :words, each("att", "watt i", "xray", "96", "jameswatt")).is_empty()
-}
-
-test "a query with no word finds nothing, even a name with none" {
-  expect found(["coal", "?!", "\u{301}"], :words, each("", " ", "?!", "\u{301}")).is_empty()
 }
 
 test "words lose their accents before they're found, and keep any other mark" {
@@ -67,29 +35,6 @@ test "just letters, marks and numbers are in a word" {
   // A letter, a modifier letter, two marks, and three kinds of number.
   for c in "語ʻ\u{20dd}\u{93f}٣Ⅷ²".chars { expect found(["a{c}b"], :words, "b").is_empty() }
   for c in "_'’–+€©\u{a0}\u{200d}😀".chars { expect found(["a{c}b"], :words, "b").size == 1 }
-}
-
-// Checks that these headings are filed in this order, whichever way round they're given.
-fn expect_filed(headings: [Str]) {
-  expect found(headings, :prefix, "") == headings.map(each => copy each)
-  expect found(headings.reversed(), :prefix, "") == headings.map(each => copy each)
-}
-
-test "the first word that differs decides, and what runs out comes first" {
-  expect_filed(["?!", "new", "(new) age", "New  York", "new-york city", "newark", "Newton"])
-}
-
-test "words are filed with their case folded and their accents dropped, by code point" {
-  expect_filed(["Éa", "e\u{301}b", "EC", "Straße a", "STRASSE b", "z", "ø", "ᾠα", "ωκ", "ａ", "𐐨"])
-  expect_filed(["かん", "がく", "하늘", "한"])
-}
-
-test "just the two apostrophes are dropped, wherever they are" {
-  expect_filed(["’", "o‘z", "oa", "o'b", "o’'c", "'od'", "oe", "oʼa"])
-}
-
-test "texts with the same words go by their folded forms" {
-  expect_filed(["'", "?", "\u{301}", `"o'b"`, each("o'b", "o’b"), "ob", "OB!", "ób"])
 }
 
 // A piece of a name or a query. Some can be typed in two ways, which should make no difference.
@@ -132,6 +77,25 @@ test "nor does it change where the name is filed" (name: Pieces, other: Pieces) 
   for neighbor in [plain(name), plain(other)] {
     is_first = found([plain(name), neighbor], :prefix, "")[0] == plain(name)
     expect (found([typeset(name), neighbor], :prefix, "")[0] == typeset(name)) == is_first
+  }
+}
+
+test "an invisible character at any place in a name changes no search of a file" {
+  names: List<Text> = [" e\u{301} b ", " c ", " d "]
+  file = "volume: v\ntitle: T\nheading:{names[0]}\nsubheading:{names[1]}\nsubsubheading:{names[2]}"
+  unseen = each("\u{ad}", "\u{200b}", "\u{2060}", "\u{feff}")
+  for name in names {
+    for cut in 0..=name.size {
+      start = name.slice(0, cut) else continue
+      marked = volume_file.parse(file.replace(name, "{start}{unseen}{name[cut..]}"))
+      for strategy in Strategy.all {
+        for query in ["é b", "é b: c", "é b: c: d"] {
+          listed = lines_for("MATCH v {strategy.name} {quote(query)}", marked)
+          expect listed[0] == "152 1 matches found"
+          expect lines_for("DEFINE {listed[1]}", marked)[1] == "151 {listed[1][2..]} v \"T\""
+        }
+      }
+    }
   }
 }
 
