@@ -21,13 +21,47 @@ fn with_server(scenario: fn()) {
   with_files([("vol1.txt", vol1), ("vol2.txt", vol2)], scenario)
 }
 
-// Serves one volume, v, and gives the scenario the reply that lists all of its headings. That is
-// several times what a connection holds.
-fn with_long_list(scenario: fn(Str)) {
-  headings = List.filled_by(1000, number => "{number.zero_pad(3)}{"x".repeat(297)}")
-  file = "volume: v\ntitle: T\nheading: {headings.join("\nheading: ")}"
-  whole = crlf("152 1000 matches found\nv \"{headings.join("\"\nv \"")}\"\n.\n250 ok")
-  with_files([("v.txt", file)], () => scenario(whole))
+// The file of a volume. Each heading may go on with more lines, such as its subheadings.
+fn file_of(name: Str, headings: [Text]) -> Text {
+  "volume: {name}\ntitle: T\nheading: {headings.join("\nheading: ")}"
+}
+
+// Serves one volume, v.
+fn with_headings(headings: [Text], scenario: fn()) {
+  with_files([("v.txt", file_of("v", headings))], scenario)
+}
+
+// Serves those headings, which are in filing order, and gives the scenario the list of them all.
+fn with_list(headings: [Text], scenario: fn(Str)) {
+  with_headings(headings, () => scenario(listing_in("v", headings)))
+}
+
+const list_all = "MATCH v prefix ''\r\n"
+
+// A list of these is several times what a connection holds.
+fn long_names() -> List<Text> {
+  List.filled_by(1000, number => "{number.zero_pad(3)}{"x".repeat(297)}")
+}
+
+// A list of these takes over twelve minutes to read at 1 KB a second.
+fn subjects() -> List<Text> {
+  List.filled_by(22_000, number => "subject {number.zero_pad(5)}, a note on it")
+}
+
+// The reply that has these lines as its matches.
+fn listing(lines: [Text]) -> Text {
+  crlf("152 {lines.size} matches found\n{lines.join("\n")}\n.\n250 ok")
+}
+
+// The reply that lists some names from one volume.
+fn listing_in(volume: Str, names: [Text]) -> Text {
+  listing(names.map(name => "{volume} \"{name}\""))
+}
+
+// The reply that has these definitions from v. Each is a full name, and then any other lines.
+fn definitions(texts: [Text]) -> Text {
+  each_one = texts.map(text => "151 \"{text.cut('\n').0}\" v \"T\"\n{text}\n.\n")
+  crlf("150 {texts.size} definitions retrieved\n{each_one.join("")}250 ok")
 }
 
 // Sends text on the named connection, which stays open, and returns what arrives within a second.
@@ -40,9 +74,18 @@ fn ask(command: Str) -> Text { send("a", "{command}\r\n") }
 // Ends each line as the protocol does.
 fn crlf(text: Str) -> Text { "{text}\n".replace("\n", "\r\n") }
 
+const running = "210 running\r\n"
+const goodbye = "221 closing connection\r\n"
+const ok = "250 ok\r\n"
+const shutting_down = "421 server shutting down at operator request\r\n"
 const unknown_command = "500 syntax error, command not recognized\r\n"
+const line_too_long = "500 syntax error, line too long\r\n"
+const bad_parameters = "501 syntax error, illegal parameters\r\n"
+const not_implemented = "502 command not implemented\r\n"
 const unknown_database = "550 invalid database, use SHOW DB for a list\r\n"
+const unknown_strategy = "551 invalid strategy, use SHOW STRAT for a list\r\n"
 const no_match = "552 no match\r\n"
+const no_databases = "554 no databases present\r\n"
 
 test "the banner offers no capabilities, and has a new message id each time" with scenarios {
   with_server(() => {
@@ -56,7 +99,7 @@ test "the banner offers no capabilities, and has a new message id each time" wit
 test "QUIT closes the connection, and nothing after it is answered" with scenarios {
   with_server(() => {
     reply = write_bytes("a", "QUIT\r\nHELP\r\n", 1s)
-    expect reply.bytes() == "221 closing connection\r\n"
+    expect reply.bytes() == goodbye
     expect reply.is_closed()
   })
 }
@@ -64,9 +107,8 @@ test "QUIT closes the connection, and nothing after it is answered" with scenari
 test "a line that's too long gets one answer, and the next is still read" with scenarios {
   with_server(() => {
     expect ask("x".repeat(6144)) == unknown_command
-    expect ask("x".repeat(6145)) == "500 syntax error, line too long\r\n"
-    expect ask("{" ".repeat(20_000)}QUIT\r\nFETCH")
-      == "500 syntax error, line too long\r\n{unknown_command}"
+    expect ask("x".repeat(6145)) == line_too_long
+    expect ask("{" ".repeat(20_000)}QUIT\r\nFETCH") == "{line_too_long}{unknown_command}"
   })
 }
 
@@ -78,18 +120,6 @@ test "a client may be silent for ten minutes" with scenarios {
     expect write_bytes("a", "", 1s).is_closed()
   })
 }
-
-// Serves a volume of 20,000 headings, and gives the scenario the reply to `list_subjects`.
-fn with_subjects(scenario: fn(Str)) {
-  headings = List.filled_by(20_000, number => "subject {number.zero_pad(5)}, a note on it")
-  file = "volume: vol1\ntitle: T\nheading: {headings.join("\nheading: ")}"
-  whole = crlf("152 20000 matches found\nvol1 \"{headings.join("\"\nvol1 \"")}\"\n.\n250 ok")
-  with_files([("vol1.txt", file)], () => scenario(whole))
-}
-
-const list_subjects = "MATCH vol1 prefix s\r\n"
-const running = "210 running\r\n"
-const goodbye = "221 closing connection\r\n"
 
 // A client that reads only as much as it's told to.
 type Reader { socket: net.Conn, received: List<u8> = [] }
@@ -122,8 +152,8 @@ fn Reader.read_rest(edit self) -> Text {
 }
 
 test "a client may leave a reply unread for ten minutes, and holds up nobody" with scenarios {
-  with_subjects(whole => {
-    var reader = Reader(list_subjects)
+  with_list(subjects(), whole => {
+    var reader = Reader(list_all)
     wait(5m)
     expect ask("STATUS") == running
     wait(4m + 55s)
@@ -132,8 +162,8 @@ test "a client may leave a reply unread for ten minutes, and holds up nobody" wi
 }
 
 test "a client may go on sending while it leaves a reply unread" with scenarios {
-  with_subjects(whole => {
-    var reader = Reader(list_subjects)
+  with_list(subjects(), whole => {
+    var reader = Reader(list_all)
     for _ in 0..90 {
       wait(1s)
       reader.socket.add("STATUS\r\n")
@@ -145,8 +175,8 @@ test "a client may go on sending while it leaves a reply unread" with scenarios 
 }
 
 test "a client that reads 1 KB a second gets the whole list, and can ask again" with scenarios {
-  with_subjects(whole => {
-    var reader = Reader(list_subjects)
+  with_list(subjects(), whole => {
+    var reader = Reader(list_all)
     while reader.read(1000) { wait(1s) }
     reader.socket.add("STATUS\r\n")
     expect reader.read_rest() == whole + running
@@ -154,8 +184,8 @@ test "a client that reads 1 KB a second gets the whole list, and can ask again" 
 }
 
 test "a client that leaves a reply unread for over ten minutes is dropped" with scenarios {
-  with_subjects(whole => {
-    var reader = Reader(list_subjects)
+  with_list(subjects(), whole => {
+    var reader = Reader(list_all)
     wait(10m + 5s)
     cut_off = reader.read_rest()
     expect cut_off.size < whole.size and whole.starts_with(cut_off)
@@ -256,7 +286,7 @@ test "a client that never stops for ten minutes gets every answer" (
   habits: Habits,
   keeps_sending: Bool,
 ) with scenarios {
-  with_long_list(_ => {
+  with_list(long_names(), _ => {
     var visit = Visit(habits)
     visit.pause(595, keeps_sending)
     expect visit.reader.read_rest() == visit.owed
@@ -272,7 +302,7 @@ test "a client that stops reading for ten minutes is dropped, whatever it did be
   habits: Habits,
   keeps_sending: Bool,
 ) with scenarios {
-  with_long_list(_ => {
+  with_list(long_names(), _ => {
     var visit = Visit(habits)
     had_room = visit.unread_size() <= 2 * buffer_size
     visit.pause(595, keeps_sending)
@@ -287,7 +317,7 @@ test "a client that stops reading for ten minutes is dropped, whatever it did be
 }
 
 test "sending doesn't keep a client's place while it leaves a short reply unread" with scenarios {
-  with_long_list(_ => {
+  with_list(long_names(), _ => {
     reader = Reader(list_ten.repeat(12))
     for _ in 0..595 {
       wait(1s)
@@ -300,7 +330,7 @@ test "sending doesn't keep a client's place while it leaves a short reply unread
 }
 
 test "a client that never ends a long line is still given time to read" with scenarios {
-  with_long_list(_ => {
+  with_list(long_names(), _ => {
     owed = send("a", list_ten).repeat(20)
     var reader = Reader(list_ten.repeat(20) + "x".repeat(7000))
     wait(9m)
@@ -319,13 +349,13 @@ test "a shutdown tells an idle client, and doesn't wait for it" with scenarios {
     send_sigterm()
     expect since.exit_codes() == [0]
     expect checkpoint().at - since.at < 1000
-    expect send("a", "") == "421 server shutting down at operator request\r\n"
+    expect send("a", "") == shutting_down
   })
 }
 
 test "a shutdown lets a reply finish before it says 421" with scenarios {
-  with_long_list(whole => {
-    expect write_bytes("a", "MATCH v prefix ''\r\nSTATUS\r\n", 0s).bytes().is_empty()
+  with_list(long_names(), whole => {
+    expect write_bytes("a", "{list_all}STATUS\r\n", 0s).bytes().is_empty()
     wait(1s)
     (_, received) = tasks.all(
       () => send_sigterm(),
@@ -335,15 +365,15 @@ test "a shutdown lets a reply finish before it says 421" with scenarios {
       },
     )
 
-    expect received == "{whole}210 running\r\n421 server shutting down at operator request\r\n"
+    expect received == "{whole}{running}{shutting_down}"
   })
 }
 
 test "a shutdown waits three seconds for a client to read, and is over in four" with scenarios {
-  with_long_list(whole => {
+  with_list(long_names(), whole => {
     for name in ["slow", "stalled"] {
       expect send(name, "").starts_with("220 ")
-      expect write_bytes(name, "MATCH v prefix ''\r\n", 0s).bytes().is_empty()
+      expect write_bytes(name, list_all, 0s).bytes().is_empty()
     }
 
     wait(1s)
@@ -356,7 +386,7 @@ test "a shutdown waits three seconds for a client to read, and is over in four" 
       },
     )
 
-    expect received == "{whole}421 server shutting down at operator request\r\n"
+    expect received == "{whole}{shutting_down}"
     expect since.exit_codes() == [0]
     expect checkpoint().at - since.at <= 4000
     cut_off = write_bytes("stalled", "", 1s)
@@ -366,31 +396,29 @@ test "a shutdown waits three seconds for a client to read, and is over in four" 
 }
 
 test "a shutdown is over in four seconds, however a stalled client left off" with scenarios {
-  with_long_list(_ => {
+  with_list(long_names(), _ => {
     var visit = Visit(Habits { request_count: 15, sequel: each(Sequel.all), turns: [] })
     wait(5m)
     since = checkpoint()
     send_sigterm()
     expect since.exit_codes() == [0]
     expect checkpoint().at - since.at <= 4000
-    expect "{visit.owed}421 server shutting down at operator request\r\n".starts_with(
-      visit.reader.read_rest()
-    )
+    expect "{visit.owed}{shutting_down}".starts_with(visit.reader.read_rest())
   })
 }
 
 test "each kind of bad line has its code, and leaves the connection open" with scenarios {
   with_server(() => {
     expect ask("") == unknown_command
-    expect ask("QUIT now") == "501 syntax error, illegal parameters\r\n"
-    expect ask("OPTION MIME") == "502 command not implemented\r\n"
-    expect ask("CLIENT a test") == "250 ok\r\n"
+    expect ask("QUIT now") == bad_parameters
+    expect ask("OPTION MIME") == not_implemented
+    expect ask("CLIENT a test") == ok
   })
 }
 
 test "a control character is bad syntax, unless it has a backslash before it" with scenarios {
   with_server(() => {
-    expect ask("DEFINE * \"steam\tengine\"") == "501 syntax error, illegal parameters\r\n"
+    expect ask("DEFINE * \"steam\tengine\"") == bad_parameters
     expect ask("DEFINE * \"steam\\\tengine\"") == ask(`DEFINE * "steam engine"`)
     expect ask("DEFINE * coal\\\r.") == no_match
   })
@@ -409,7 +437,7 @@ test "SHOW DB lists a database for each file" with scenarios {
 }
 
 test "with no files, there are no databases" with scenarios {
-  with_files([], () => { expect ask("SHOW DB") == "554 no databases present\r\n" })
+  with_files([], () => { expect ask("SHOW DB") == no_databases })
 }
 
 test "SHOW INFO describes one volume, and a title can't end the text" with scenarios {
@@ -482,41 +510,29 @@ test "DEFINE gives a heading's pages and cross-references from the chosen volume
 }
 
 test "a cross-reference that has a brace is shown as it's written, with no link" with scenarios {
-  file = [
-    "volume: v",
-    "title: T",
-    "heading: brackets",
+  brackets: List<Text> = [
+    "brackets",
     "pages: 4",
     `see: x} and {y`,
     `see also: closing brace (})`,
     "see also: commas",
-    "heading: sets",
-    `see: {a, b} notation`,
-    `heading: closing brace (})`,
-    "pages: 9",
-  ].join("\n")
-  with_files([("v.txt", file)], () => {
-    expect ask("DEFINE v brackets") == definition_in_v("brackets", [
-      "  Pages: 4",
-      `  See: x} and {y`,
-      `  See also: closing brace (})`,
-      `  See also: {commas}`,
-    ])
-    expect ask("DEFINE v sets") == definition_in_v("sets", [`  See: {a, b} notation`])
-    expect ask(`DEFINE v "closing brace (})"`)
-      == definition_in_v(`closing brace (})`, ["  Pages: 9"])
-  })
-}
-
-fn definition_in_v(heading: Str, details: [Str]) -> Text {
-  crlf("""
-    150 1 definitions retrieved
-    151 "{heading}" v "T"
-    {heading}
-    {details.join("\n")}
-    .
-    250 ok
-    """)
+  ]
+  with_headings(
+    [brackets.join("\n"), "sets\nsee: \{a, b} notation", "closing brace (})\npages: 9"],
+    () => {
+      expect ask("DEFINE v brackets") == definitions([
+        """
+          brackets
+            Pages: 4
+            See: x} and \{y
+            See also: closing brace (})
+            See also: \{commas}
+          """,
+      ])
+      expect ask("DEFINE v sets") == definitions(["sets\n  See: \{a, b} notation"])
+      expect ask(`DEFINE v "closing brace (})"`) == definitions(["closing brace (})\n  Pages: 9"])
+    },
+  )
 }
 
 test "DEFINE tells no match from an unknown database and from bad syntax" with scenarios {
@@ -526,7 +542,7 @@ test "DEFINE tells no match from an unknown database and from bad syntax" with s
     }
 
     expect ask("DEFINE vol3 coal") == unknown_database
-    expect ask("DEFINE vol1 steam engine") == "501 syntax error, illegal parameters\r\n"
+    expect ask("DEFINE vol1 steam engine") == bad_parameters
   })
 }
 
@@ -552,9 +568,9 @@ test "MATCH lists the headings that fit the strategy and the volumes" with scena
 
 test "MATCH checks the syntax, then the database, then the strategy" with scenarios {
   with_server(() => {
-    expect ask("MATCH vol3 soundex") == "501 syntax error, illegal parameters\r\n"
+    expect ask("MATCH vol3 soundex") == bad_parameters
     expect ask("MATCH vol3 soundex coal") == unknown_database
-    expect ask("MATCH vol1 soundex coal") == "551 invalid strategy, use SHOW STRAT for a list\r\n"
+    expect ask("MATCH vol1 soundex coal") == unknown_strategy
     expect ask("MATCH vol2 prefix coal") == no_match
   })
 }
@@ -593,7 +609,7 @@ test "HELP names each command, and the server describes itself" with scenarios {
     }
 
     expect help.contains("subheading") and help.contains("MATCH * words ")
-    expect ask("STATUS") == "210 running\r\n"
+    expect ask("STATUS") == running
     expect ask("SHOW SERVER") == crlf("""
       114 server information follows
       Index heading lookup server, with 2 volumes
@@ -665,11 +681,11 @@ test "any batch, in any pieces, gets the model's answers" (
 test "a line near the limit gets the same answer wherever its end is cut" with scenarios {
   with_server(() => {
     for size in 6143..=6146 {
-      answer = if size <= 6144 { "250 ok\r\n" } else { "500 syntax error, line too long\r\n" }
+      answer = if size <= 6144 { ok } else { line_too_long }
       for ending in ["\r\n", "\n"] {
         bytes = "{"CLIENT ".pad_end(size, 'x')}{ending}STATUS\r\n"
         for cut in 6142..=size + 3 {
-          expect send("a", bytes[..cut]) + send("a", bytes[cut..]) == "{answer}210 running\r\n"
+          expect send("a", bytes[..cut]) + send("a", bytes[cut..]) == "{answer}{running}"
         }
       }
     }
@@ -677,9 +693,8 @@ test "a line near the limit gets the same answer wherever its end is cut" with s
 }
 
 test "replies that are sent in several pieces stay whole and in order" with scenarios {
-  with_long_list(whole => {
-    expect ask("MATCH v prefix ''\r\nSTATUS\r\nMATCH v prefix ''\r\nQUIT")
-      == "{whole}210 running\r\n{whole}221 closing connection\r\n"
+  with_list(long_names(), whole => {
+    expect ask("{list_all}STATUS\r\n{list_all}QUIT") == "{whole}{running}{whole}{goodbye}"
   })
 }
 
@@ -698,7 +713,7 @@ test "a client that leaves partway through a command harms nobody" with scenario
   with_server(() => {
     _ = send("b", `DEFINE * "ste`)
     close("b")
-    expect ask("STATUS") == "210 running\r\n"
+    expect ask("STATUS") == running
   })
 }
 
@@ -791,10 +806,6 @@ test "a subheading is defined by its full name" with scenarios {
   })
 }
 
-fn listing(lines: [Str]) -> Text {
-  crlf("152 {lines.size} matches found\n{lines.join("\n")}\n.\n250 ok")
-}
-
 test "MATCH leaves out a subheading if something that it's under fits too" with scenarios {
   with_subheadings(() => {
     expect ask("MATCH v1 prefix steam") == listing([`v1 "steam engine"`])
@@ -806,17 +817,7 @@ test "MATCH leaves out a subheading if something that it's under fits too" with 
 }
 
 test "an entry is under only what it was written under, whatever its name" with scenarios {
-  file = """
-    volume: v
-    title: T
-    heading: Bath: spa
-    heading: bath
-      subheading: tin
-    heading: Bath
-      subheading: Tin
-        pages: 4
-    """
-  with_files([("v.txt", file)], () => {
+  with_headings(["Bath: spa", "bath\nsubheading: tin", "Bath\nsubheading: Tin\npages: 4"], () => {
     expect ask("MATCH v prefix bath") == listing([`v "bath"`, `v "Bath"`, `v "Bath: spa"`])
     expect ask("MATCH v prefix bath:")
       == listing([`v "bath: tin"`, `v "Bath: Tin"`, `v "Bath: spa"`])
@@ -862,7 +863,7 @@ test "words has the same codes as the other strategies" with scenarios {
     }
 
     expect ask("MATCH v3 words engine") == unknown_database
-    expect ask("MATCH * word engine") == "551 invalid strategy, use SHOW STRAT for a list\r\n"
+    expect ask("MATCH * word engine") == unknown_strategy
   })
 }
 
@@ -886,39 +887,36 @@ const unfiled: List<List<Text>> = [
 
 // Serves those headings as the volumes v1 to v6.
 fn with_unfiled(scenario: fn()) {
-  files = List.filled_by(unfiled.size, at => {
-    ("v{at + 1}.txt", "volume: v{at + 1}\ntitle: T\nheading: {unfiled[at].join("\nheading: ")}")
-  })
-
+  files = List.filled_by(unfiled.size, at => ("v{at + 1}.txt", file_of("v{at + 1}", unfiled[at])))
   with_files(files.map(file => (file.0[..], file.1.bytes)), scenario)
-}
-
-// The reply that lists some names from one volume, which are given with slashes between them.
-fn listing_in(volume: Str, names: Str) -> Text {
-  lines = names.split_text(" / ").map(name => "{volume} \"{name}\"")
-  listing(lines.map(line => line[..]))
 }
 
 test "matches are filed word by word, whatever their case, accents and punctuation" with scenarios {
   with_unfiled(() => {
-    expect ask("MATCH v1 prefix s") == listing_in(
-      "v1",
-      "Séguin, Marc / Smith, Adam / steam / steam-boats / steam engine / steamships / Sweden",
-    )
-    expect ask(`MATCH v2 prefix ""`) == listing_in(
-      "v2",
-      `?! / École des Mines / engines / railways / \"Rocket\" (locomotive) / Rothschild family / `
-        + "Zola, Émile / Ørsted, Hans",
-    )
-    expect ask(`MATCH v4 prefix ""`) == listing_in("v4", "A10 / A4 / resume / Resume / résumé")
+    expect ask("MATCH v1 prefix s") == listing_in("v1", [
+      "Séguin, Marc", "Smith, Adam", "steam", "steam-boats", "steam engine", "steamships", "Sweden",
+    ])
+    expect ask(`MATCH v2 prefix ""`) == listing_in("v2", [
+      "?!",
+      "École des Mines",
+      "engines",
+      "railways",
+      `\"Rocket\" (locomotive)`,
+      "Rothschild family",
+      "Zola, Émile",
+      "Ørsted, Hans",
+    ])
+    expect ask(`MATCH v4 prefix ""`)
+      == listing_in("v4", ["A10", "A4", "resume", "Resume", "résumé"])
   })
 }
 
 test "apostrophes are dropped only for filing" with scenarios {
   with_unfiled(() => {
-    expect ask("MATCH v3 words o")
-      == listing_in("v3", "Oakes / O'Brien, Patrick / O’Connell, Daniel / Oldham / O'Neill, Hugh")
-    expect ask("MATCH v3 words brien") == listing_in("v3", "O'Brien, Patrick")
+    expect ask("MATCH v3 words o") == listing_in("v3", [
+      "Oakes", "O'Brien, Patrick", "O’Connell, Daniel", "Oldham", "O'Neill, Hugh",
+    ])
+    expect ask("MATCH v3 words brien") == listing_in("v3", ["O'Brien, Patrick"])
     expect ask("MATCH v3 words obrien") == no_match
   })
 }
@@ -926,14 +924,14 @@ test "apostrophes are dropped only for filing" with scenarios {
 test "a subheading is filed straight after its heading, even if that isn't listed" with scenarios {
   with_unfiled(() => {
     expect ask("MATCH v5 words uses")
-      == listing_in("v5", "steam: uses in mills / steam engine: uses / steam: uses abroad")
+      == listing_in("v5", ["steam: uses in mills", "steam engine: uses", "steam: uses abroad"])
   })
 }
 
 test "subheadings are filed in a list, but not in a definition" with scenarios {
   with_unfiled(() => {
     expect ask(`MATCH v6 . "railways:"`)
-      == listing_in("v6", "railways: accidents / railways: Éire / railways: gauges")
+      == listing_in("v6", ["railways: accidents", "railways: Éire", "railways: gauges"])
     expect ask("DEFINE v6 railways")
       .ends_with(crlf("\"T\"\nrailways\n  - gauges\n  - Éire\n  - accidents\n.\n250 ok"))
   })
@@ -953,22 +951,16 @@ test "each volume's matches are filed apart from the others'" with scenarios {
 }
 
 test "headings that tie keep their subheadings apart, and DEFINE files its own too" with scenarios {
-  file = """
-    volume: v
-    title: T
-    heading: Bath: Spa
-    heading: bath
-      subheading: tin
-      subheading: spa
-        subsubheading: waters
-    heading: Bath
-      subheading: spa
-      subheading: abbey
-    """
-  with_files([("v.txt", file)], () => {
+  headings: List<Text> = [
+    "Bath: Spa",
+    "bath\nsubheading: tin\nsubheading: spa\nsubsubheading: waters",
+    "Bath\nsubheading: spa\nsubheading: abbey",
+  ]
+  with_headings(headings, () => {
     expect ask("MATCH v prefix bath:")
-      == listing_in("v", "bath: spa / bath: tin / Bath: abbey / Bath: spa / Bath: Spa")
-    expect ask(`MATCH v exact "bath: spa"`) == listing_in("v", "bath: spa / Bath: spa / Bath: Spa")
+      == listing_in("v", ["bath: spa", "bath: tin", "Bath: abbey", "Bath: spa", "Bath: Spa"])
+    expect ask(`MATCH v exact "bath: spa"`)
+      == listing_in("v", ["bath: spa", "Bath: spa", "Bath: Spa"])
     expect ask(`DEFINE v "bath: spa"`) == crlf("""
       150 3 definitions retrieved
       151 "bath: spa" v "T"
@@ -986,59 +978,44 @@ test "headings that tie keep their subheadings apart, and DEFINE files its own t
   })
 }
 
-// The file of a volume named v, whose headings are given with slashes between them.
-fn file_of(headings: Str) -> Text {
-  "volume: v\ntitle: T\nheading: {headings.replace(" / ", "\nheading: ")}"
-}
-
-fn with_headings(headings: Str, scenario: fn()) {
-  with_files([("v.txt", file_of(headings))], scenario)
-}
-
-// The reply that defines some of those headings.
-fn definitions_of(headings: Str) -> Text {
-  texts = headings.split_text(" / ").map(name => "151 \"{name}\" v \"T\"\n{name}\n.\n")
-  crlf("150 {texts.size} definitions retrieved\n{texts.join("")}250 ok")
-}
-
 test "either apostrophe finds the other" with scenarios {
-  with_headings("O’Connell, Daniel / miners' strike", () => {
-    expect ask(`DEFINE v "O'Connell, Daniel"`) == definitions_of("O’Connell, Daniel")
-    expect ask(`MATCH v prefix "o'c"`) == listing_in("v", "O’Connell, Daniel")
-    expect ask(`MATCH v exact "miners’ strike"`) == listing_in("v", "miners' strike")
+  with_headings(["O’Connell, Daniel", "miners' strike"], () => {
+    expect ask(`DEFINE v "O'Connell, Daniel"`) == definitions(["O’Connell, Daniel"])
+    expect ask(`MATCH v prefix "o'c"`) == listing_in("v", ["O’Connell, Daniel"])
+    expect ask(`MATCH v exact "miners’ strike"`) == listing_in("v", ["miners' strike"])
     expect ask(`DEFINE v "OConnell, Daniel"`) == no_match
   })
 }
 
 test "names that differ in their apostrophes are separate, and ’ quotes nothing" with scenarios {
-  with_headings("O’Brien / O'Brien", () => {
-    expect ask(`MATCH v exact "O'Brien"`) == listing_in("v", "O’Brien / O'Brien")
-    expect ask("DEFINE v O’Brien") == definitions_of("O’Brien / O'Brien")
-    expect ask("DEFINE v O'Brien") == "501 syntax error, illegal parameters\r\n"
+  with_headings(["O’Brien", "O'Brien"], () => {
+    expect ask(`MATCH v exact "O'Brien"`) == listing_in("v", ["O’Brien", "O'Brien"])
+    expect ask("DEFINE v O’Brien") == definitions(["O’Brien", "O'Brien"])
+    expect ask("DEFINE v O'Brien") == bad_parameters
   })
 }
 
 test "an invisible character hides no heading, and is shown as it was written" with scenarios {
-  with_headings("steam\u{ad}ships / steamboats / \u{200b}coal", () => {
-    expect ask("DEFINE v steamships") == definitions_of("steam\u{ad}ships")
-    expect ask("MATCH v prefix steams") == listing_in("v", "steam\u{ad}ships")
-    expect ask("MATCH v words steamships") == listing_in("v", "steam\u{ad}ships")
+  with_headings(["steam\u{ad}ships", "steamboats", "\u{200b}coal"], () => {
+    expect ask("DEFINE v steamships") == definitions(["steam\u{ad}ships"])
+    expect ask("MATCH v prefix steams") == listing_in("v", ["steam\u{ad}ships"])
+    expect ask("MATCH v words steamships") == listing_in("v", ["steam\u{ad}ships"])
     expect ask("MATCH v words ships") == no_match
-    expect ask("DEFINE v co\u{2060}al") == definitions_of("\u{200b}coal")
+    expect ask("DEFINE v co\u{2060}al") == definitions(["\u{200b}coal"])
     expect ask(`MATCH v prefix ""`)
-      == listing_in("v", "\u{200b}coal / steamboats / steam\u{ad}ships")
+      == listing_in("v", ["\u{200b}coal", "steamboats", "steam\u{ad}ships"])
   })
 }
 
 test "spaces count as they would without an invisible character beside them" with scenarios {
-  with_headings("Newton / New \u{feff} York", () => {
-    expect ask(`DEFINE v "new york"`) == definitions_of("New \u{feff} York")
-    expect ask("MATCH v prefix \"new \u{200b}\"") == listing_in("v", "New \u{feff} York")
+  with_headings(["Newton", "New \u{feff} York"], () => {
+    expect ask(`DEFINE v "new york"`) == definitions(["New \u{feff} York"])
+    expect ask("MATCH v prefix \"new \u{200b}\"") == listing_in("v", ["New \u{feff} York"])
   })
 }
 
-fn expect_refused(headings: Str, message: Str) {
-  scenarios.run(main, autostart: false, files: [("v.txt", file_of(headings))], () => {
+fn expect_refused(headings: [Text], message: Str) {
+  scenarios.run(main, autostart: false, files: [("v.txt", file_of("v", headings))], () => {
     ended = run_command("--listen 127.0.0.1:8090 v.txt")
     expect ended.exit_code == 1 and ended.stdout == ""
     expect ended.stderr.contains("v.txt, {message}")
@@ -1046,59 +1023,61 @@ fn expect_refused(headings: Str, message: Str) {
 }
 
 test "a heading with nothing to see is refused" with scenarios {
-  expect_refused("coal / \u{200b} \u{ad}", "line 4: a value is missing")
+  expect_refused(["coal", "\u{200b} \u{ad}"], "line 4: a value is missing")
 }
 
 test "a heading that can't be told from an earlier one is refused" with scenarios {
-  expect_refused(
-    each("caf\u{e9} / cafe\u{301}", "steamships / steam\u{ad}ships", "coal / coal \u{200b}"),
-    "line 4: this heading is already in the file",
+  (first, second) = each(
+    ("caf\u{e9}", "cafe\u{301}"),
+    ("steamships", "steam\u{ad}ships"),
+    ("coal", "coal \u{200b}"),
   )
+  expect_refused([first, second], "line 4: this heading is already in the file")
 }
 
 test "headings that also differ in case or accents are still separate" with scenarios {
-  with_headings("caf\u{e9} / Cafe\u{301} / cafe", () => {
-    expect ask("DEFINE v caf\u{e9}") == definitions_of("caf\u{e9} / Cafe\u{301}")
+  with_headings(["caf\u{e9}", "Cafe\u{301}", "cafe"], () => {
+    expect ask("DEFINE v caf\u{e9}") == definitions(["caf\u{e9}", "Cafe\u{301}"])
   })
 }
 
 test "a subheading's full name leaves out the spaces at its parent's end" with scenarios {
-  with_headings("coal \u{200b}\nsubheading: prices", () => {
-    expect ask("MATCH v prefix coal") == listing_in("v", "coal \u{200b}")
-    expect ask("MATCH v prefix coal:") == listing_in("v", "coal\u{200b}: prices")
-    expect ask(`DEFINE v "coal: prices"`) == definitions_of("coal\u{200b}: prices")
+  with_headings(["coal \u{200b}\nsubheading: prices"], () => {
+    expect ask("MATCH v prefix coal") == listing_in("v", ["coal \u{200b}"])
+    expect ask("MATCH v prefix coal:") == listing_in("v", ["coal\u{200b}: prices"])
+    expect ask(`DEFINE v "coal: prices"`) == definitions(["coal\u{200b}: prices"])
   })
 }
 
 test "an invisible character counts in a command's, database's or strategy's name" with scenarios {
-  with_headings("coal", () => {
+  with_headings(["coal"], () => {
     expect ask("DEF\u{ad}INE v coal") == unknown_command
     expect ask("DEFINE v\u{200b} coal") == unknown_database
-    expect ask("MATCH v pre\u{ad}fix c") == "551 invalid strategy, use SHOW STRAT for a list\r\n"
-    expect ask(`MATCH "V" "PREFIX" c`) == listing_in("v", "coal")
+    expect ask("MATCH v pre\u{ad}fix c") == unknown_strategy
+    expect ask(`MATCH "V" "PREFIX" c`) == listing_in("v", ["coal"])
   })
 }
 
 test "Turkish ı matches neither I nor i, and İ only begins with i" with scenarios {
-  with_headings("Diyarbakır / İzmir", () => {
+  with_headings(["Diyarbakır", "İzmir"], () => {
     expect ask("DEFINE v DIYARBAKIR") == no_match
     expect ask("DEFINE v izmir") == no_match
-    expect ask("DEFINE v diyarbakır") == definitions_of("Diyarbakır")
-    expect ask("MATCH v prefix i") == listing_in("v", "İzmir")
+    expect ask("DEFINE v diyarbakır") == definitions(["Diyarbakır"])
+    expect ask("MATCH v prefix i") == listing_in("v", ["İzmir"])
   })
 }
 
 test "ʿ is a letter, and not an apostrophe" with scenarios {
-  with_headings("\u{2bf}Abd al-Malik / Zola", () => {
+  with_headings(["\u{2bf}Abd al-Malik", "Zola"], () => {
     expect ask("MATCH v words abd") == no_match
-    expect ask("MATCH v words malik") == listing_in("v", "\u{2bf}Abd al-Malik")
-    expect ask(`MATCH v prefix ""`) == listing_in("v", "Zola / \u{2bf}Abd al-Malik")
+    expect ask("MATCH v words malik") == listing_in("v", ["\u{2bf}Abd al-Malik"])
+    expect ask(`MATCH v prefix ""`) == listing_in("v", ["Zola", "\u{2bf}Abd al-Malik"])
   })
 }
 
 test "a comma always separates two locators" with scenarios {
-  with_headings("coal\npages: 1,024, 12 (figs 3,4)", () => {
-    expect ask("DEFINE v coal") == definition_in_v("coal", ["  Pages: 1, 024, 12 (figs 3, 4)"])
+  with_headings(["coal\npages: 1,024, 12 (figs 3,4)"], () => {
+    expect ask("DEFINE v coal") == definitions(["coal\n  Pages: 1, 024, 12 (figs 3, 4)"])
   })
 }
 
@@ -1112,9 +1091,9 @@ test "each line of a browser's request gets its code, and the server reads on" w
 
 test "an invisible character counts toward a heading's size" with scenarios {
   longest = "{"a".repeat(299)}\u{ad}"
-  with_headings(longest, () => { expect ask("MATCH v prefix a") == listing_in("v", longest) })
+  with_headings([longest], () => { expect ask("MATCH v prefix a") == listing_in("v", [longest]) })
 }
 
 test "so it can make a heading too long" with scenarios {
-  expect_refused("{"a".repeat(300)}\u{ad}", "line 3: a value is too long")
+  expect_refused(["{"a".repeat(300)}\u{ad}"], "line 3: a value is too long")
 }
