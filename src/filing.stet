@@ -44,8 +44,8 @@ pub proof fn subheadings_follow_at_once(source: Volume, top: Int, between: Int, 
   claim filed[between].is_under(filed[top])
 
   spec order = source.filed.positions
-  paths_are_in_order(source, top, between)
-  paths_are_in_order(source, between, under)
+  paths_are_in_order(source, top, between)    // The middle path is after the top one,
+  paths_are_in_order(source, between, under)  // and before one that begins with that.
   under_means_longer_path(source, order[top], order[under])
   prefix_is_shared(source.path(order[top]), source.path(order[between]), source.path(order[under]))
   under_means_longer_path(source, order[top], order[between])  // It works both ways.

@@ -158,6 +158,8 @@ proof fn count_ignores_order(source: Volume, span: Span, query: Query) {
 
   filed = source.filed.in_span(span, source.entries.size)
   ordering.span_is_whole(source.filed, span)
+
+  // Both sides then count the same positions, in different orders.
   prove layout.listed_among(layout.found_at(source, filed), query).size
     == filed.count(at => is_listed(source, at, query))
 }

@@ -29,7 +29,9 @@ pub proof fn subheadings_are_together(file: [Entry], index: Size, end: Int) {
 
   claim file.filter(entry => entry.is_under(file[index])) == file[index + 1..end]
 
-  prove file[index].index == index
+  prove file[index].index == index  // So `is_under` looks for this index.
+
+  // Nothing before the run is under the entry, and nothing after it.
   prove every at in 0..index + 1 { not file[at].above.has(index) } by { above_is_a_chain(file, at) }
   prove every at in end..file.size { not file[at].above.has(index) } by {
     none_is_under_after(file, index, end, at)
@@ -38,5 +40,5 @@ pub proof fn subheadings_are_together(file: [Entry], index: Size, end: Int) {
   prove file[..index + 1].filter(entry => entry.is_under(file[index])) == []
   prove file[end..].filter(entry => entry.is_under(file[index])) == []
   prove file[index + 1..end].filter(entry => entry.is_under(file[index])) == file[index + 1..end]
-  prove file == file[..index + 1] + file[index + 1..end] + file[end..]
+  prove file == file[..index + 1] + file[index + 1..end] + file[end..]  // That's all of it.
 }
